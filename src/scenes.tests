@@ -1,0 +1,51 @@
+// Helpers for tests that run the real server beside an empty database, on a simulated network and
+// clock. The clock starts on 2027-03-01.
+import json
+import keys { FakeKeys }
+import server/db { Schema }
+import server/scenarios { Reply, TestClient, as_user }
+import server/test_db
+import ./database
+import ./main
+
+const admin_token: Str = "the admin's token for tests"
+
+// The test database accepts any client, so its password is empty.
+pub fn test_keys() -> FakeKeys {
+  FakeKeys.with_keys([("DATABASE_URL", "".bytes), ("ADMIN_TOKEN", admin_token.bytes)])
+}
+
+pub fn with_server(scene: fn()) { test_db.run(main.main, database.Migrations.steps, scene) }
+
+fn with_token(name: Str, token: Str) -> TestClient {
+  as_user(name).with_header("authorization", "Bearer {token}")
+}
+
+pub fn forester() -> TestClient { with_token("admin", admin_token) }
+
+pub fn add_worker(name: Str) -> TestClient {
+  body = json.object().put("name", name).put("role", "worker").finish()
+  id = created(forester().post("/accounts", body))
+  with_token(name, forester().post("/accounts/{id}/token", "").text_at("token"))
+}
+
+// Returns the id of what a request added.
+pub fn created(reply: Reply) -> Int {
+  expect reply.status() == 201
+  reply.int_at("id")
+}
+
+// It's on the benches for 30 days, and ready 90 days after sowing. Of 100 seeds, 36 get that far.
+pub fn species_body(name: Str) -> Text {
+  json.object()
+    .put("name", name)
+    .put("seeds_per_tray", 100)
+    .object("days", json.object().put("germination", 10).put("trays", 20).put("bags", 60))
+    .object(
+      "survival_percent",
+      json.object().put("germination", 50).put("trays", 80).put("bags", 90),
+    )
+    .finish()
+}
+
+pub fn add_species(name: Str) -> Int { created(forester().post("/species", species_body(name))) }
