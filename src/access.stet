@@ -59,3 +59,25 @@ pub AllSpecies is row_ids.Table {
 
 pub fn species() -> sql.Rows<AllSpecies> { AllSpecies.rows().read_only() }
 pub fn species_for(_: Forester) -> sql.Writable<AllSpecies, sql.Everyone> { AllSpecies.rows() }
+
+pub type Sources {}
+Sources is tables.Shared { name = "source" }
+
+pub Sources is row_ids.Table {
+  Key = Int
+  fn column() -> row_ids.Column { Sources.whole().ids_in("id") }
+}
+
+pub fn sources() -> sql.Rows<Sources> { Sources.rows().read_only() }
+pub fn sources_for(_: Forester) -> sql.Writable<Sources, sql.Everyone> { Sources.rows() }
+
+pub type Sites {}
+Sites is tables.Shared { name = "site" }
+
+pub Sites is row_ids.Table {
+  Key = Int
+  fn column() -> row_ids.Column { Sites.whole().ids_in("id") }
+}
+
+pub fn sites() -> sql.Rows<Sites> { Sites.rows().read_only() }
+pub fn sites_for(_: Forester) -> sql.Writable<Sites, sql.Everyone> { Sites.rows() }

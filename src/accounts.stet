@@ -10,7 +10,7 @@ import ./access { Forester, Role }
 import ./fields { Name }
 
 pub fn add_routes(edit router: http.Router<Text>) {
-  router.change("POST /accounts", add_account)
+  router.change("POST /accounts", create_account)
 
   // A token is never stored, so a retry can't be sent the same one. It gets a new one.
   router.change("POST /accounts/:id/token", replace_token, key: :ignored)
@@ -19,7 +19,7 @@ pub fn add_routes(edit router: http.Router<Text>) {
 data NewAccount is Json { name: Name, role: Role }
 data Added is Json, Row { id: Int }
 
-fn add_account(by: Forester, edit tx: Tx, new: NewAccount) -> Created<Added> {
+fn create_account(by: Forester, edit tx: Tx, new: NewAccount) -> Created<Added> {
   Created(row.required(tx.execute_one<Added>("""
     insert into {access.accounts_for(by)} (name, role) values ({new.name}, {new.role})
     returning *

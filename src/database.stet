@@ -38,5 +38,26 @@ pub Migrations is db.Schema {
           bag_percent integer not null)
         """,
     ),
+    db.step(
+      "create_source",
+      """
+        create table source (
+          id bigserial primary key,
+          species_id bigint not null references species,
+          origin text not null,
+          min_elevation_m integer not null,
+          max_elevation_m integer not null check (max_elevation_m >= min_elevation_m),
+          unique (species_id, origin))
+        """,
+    ),
+    db.step(
+      "create_site",
+      """
+        create table site (
+          id bigserial primary key,
+          name text not null unique,
+          elevation_m integer not null)
+        """,
+    ),
   ]
 }

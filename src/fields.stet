@@ -1,4 +1,5 @@
 // Inputs that several routes take.
+import error
 import server/owned
 
 pub type Name = Text
@@ -7,3 +8,8 @@ pub type Name = Text
 
 // Reads a list's `after` and `limit` from the query string.
 pub type Paging = owned.Wanted<100>
+
+// Returns the row that a field of the body refers to, or fails with 400.
+pub fn known<T>(field: Str, take row: T?) -> T { error.check_field(field, row, "wasn't found") }
+
+pub fn name_taken() -> error.Error { error.conflict("that name is taken", code: "name_taken") }

@@ -13,11 +13,15 @@ import server/http
 import ./access { Role }
 import ./accounts
 import ./database
+import ./sites
+import ./sources
 import ./species
 
 fn add_routes(edit router: http.Router<Text>) {
   accounts.add_routes(edit router)
   species.add_routes(edit router)
+  sources.add_routes(edit router)
+  sites.add_routes(edit router)
   router.health("/healthz", () => true)
 }
 

@@ -49,3 +49,20 @@ pub fn species_body(name: Str) -> Text {
 }
 
 pub fn add_species(name: Str) -> Int { created(forester().post("/species", species_body(name))) }
+
+pub fn source_body(species_id: Int, origin: Str, lowest: Int, highest: Int) -> Text {
+  json.object()
+    .put("species_id", species_id)
+    .put("origin", origin)
+    .object("elevation_m", json.object().put("min", lowest).put("max", highest))
+    .finish()
+}
+
+pub fn add_source(species_id: Int, origin: Str, lowest: Int, highest: Int) -> Int {
+  created(forester().post("/sources", source_body(species_id, origin, lowest, highest)))
+}
+
+pub fn add_site(name: Str, elevation_m: Int) -> Int {
+  body = json.object().put("name", name).put("elevation_m", elevation_m).finish()
+  created(forester().post("/sites", body))
+}

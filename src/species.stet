@@ -13,7 +13,7 @@ import ./fields { Name, Paging }
 
 pub fn add_routes(edit router: http.Router<Text>) {
   router.read("GET /species", list_species)
-  router.change("POST /species", add_species)
+  router.change("POST /species", create_species)
   router.change("PATCH /species/:id", change_species)
 }
 
@@ -30,7 +30,7 @@ fn list_species(_: Worker, paging: Paging) -> Page<Species> {
   db.page<Species>(access.species(), "id", paging.page())
 }
 
-fn add_species(by: Forester, edit tx: Tx, new: Details) -> Created<Species> {
+fn create_species(by: Forester, edit tx: Tx, new: Details) -> Created<Species> {
   Details { name, seeds_per_tray, days, survival_percent } = new
   Created(
     tx.execute_one<Species>("""
@@ -42,7 +42,7 @@ fn add_species(by: Forester, edit tx: Tx, new: Details) -> Created<Species> {
         {survival_percent.germination}, {survival_percent.trays}, {survival_percent.bags})
       on conflict (name) do nothing returning *
       """)
-      else fail error.conflict("that name is taken", code: "name_taken")
+      else fail fields.name_taken()
   )
 }
 

@@ -1,8 +1,8 @@
-import keys
+import keys { Keys }
 import server/scenarios
 import ./scenes { forester, species_body, with_server }
 
-with scenarios, Keys, keys.KeyChecks = scenes.test_keys()
+with scenarios, Keys, KeyChecks = scenes.test_keys()
 
 test "a species is added, corrected and listed" {
   with_server(() => {
