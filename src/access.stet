@@ -81,3 +81,9 @@ pub Sites is row_ids.Table {
 
 pub fn sites() -> sql.Rows<Sites> { Sites.rows().read_only() }
 pub fn sites_for(_: Forester) -> sql.Writable<Sites, sql.Everyone> { Sites.rows() }
+
+pub type Collections {}
+Collections is tables.Shared { name = "collection" }
+
+pub fn collections() -> sql.Rows<Collections> { Collections.rows().read_only() }
+pub fn collections_for(_: Worker) -> sql.Writable<Collections, sql.Everyone> { Collections.rows() }

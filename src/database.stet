@@ -1,5 +1,6 @@
 // The tables, and the rules that the database keeps whichever route writes to them.
 import server/db
+import server/db_rules
 import server/idempotency_sql
 
 pub type Migrations {}
@@ -58,6 +59,23 @@ pub Migrations is db.Schema {
           name text not null unique,
           elevation_m integer not null)
         """,
+    ),
+    db.step(
+      "create_collection",
+      """
+        create table collection (
+          id bigserial primary key,
+          source_id bigint not null references source,
+          collected_on date not null,
+          seeds integer not null check (seeds > 0));
+        create index collection_by_source on collection (source_id, id)
+        """,
+    ),
+    db_rules.always(
+      "seed_is_countable",
+      "source",
+      "(select coalesce(sum(seeds), 0) from collection where source_id = source.id) <= 1000000000",
+      message: "a source can't have more than a billion seeds",
     ),
   ]
 }

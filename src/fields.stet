@@ -1,5 +1,6 @@
 // Inputs that several routes take.
 import error
+import server/http
 import server/owned
 
 pub type Name = Text
@@ -8,6 +9,9 @@ pub type Name = Text
 
 // Reads a list's `after` and `limit` from the query string.
 pub type Paging = owned.Wanted<100>
+
+pub data OfSource { source_id: Int? = none }
+pub OfSource is http.Query
 
 // Returns the row that a field of the body refers to, or fails with 400.
 pub fn known<T>(field: Str, take row: T?) -> T { error.check_field(field, row, "wasn't found") }

@@ -12,7 +12,9 @@ import server/db { Db }
 import server/http
 import ./access { Role }
 import ./accounts
+import ./calendar
 import ./database
+import ./seed
 import ./sites
 import ./sources
 import ./species
@@ -22,6 +24,7 @@ fn add_routes(edit router: http.Router<Text>) {
   species.add_routes(edit router)
   sources.add_routes(edit router)
   sites.add_routes(edit router)
+  seed.add_routes(edit router)
   router.health("/healthz", () => true)
 }
 
@@ -35,6 +38,7 @@ fn main() {
     fail config.invalid("ADMIN_TOKEN", "it's under 16 bytes, so it could be guessed")
   }
 
+  time_zone = calendar.zone_from_settings()
   http_config = http.Config { max_body: 65_536, staff_role: Int(Role.forester) }
 
   // Check the settings first, since a migration can't be undone.
@@ -48,7 +52,7 @@ fn main() {
   // Up to four cores serve requests. They share what's created above, and the database's
   // connections. Each has its own copy of anything that's created inside this call.
   cores.each(config.core_count(port), _ => {
-    with Db = opened {
+    with Db = opened, settings.Given = settings.give(time_zone) {
       http.serve(
         host,
         port,

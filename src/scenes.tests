@@ -66,3 +66,8 @@ pub fn add_site(name: Str, elevation_m: Int) -> Int {
   body = json.object().put("name", name).put("elevation_m", elevation_m).finish()
   created(forester().post("/sites", body))
 }
+
+pub fn collect(by: TestClient, source_id: Int, seeds: Int, on: Str = "2026-10-01") -> Reply {
+  body = json.object().put("source_id", source_id).put("collected_on", on).put("seeds", seeds)
+  by.post("/collections", body.finish())
+}
