@@ -87,3 +87,9 @@ Collections is tables.Shared { name = "collection" }
 
 pub fn collections() -> sql.Rows<Collections> { Collections.rows().read_only() }
 pub fn collections_for(_: Worker) -> sql.Writable<Collections, sql.Everyone> { Collections.rows() }
+
+pub type Batches {}
+Batches is tables.Shared { name = "batch" }
+
+pub fn batches() -> sql.Rows<Batches> { Batches.rows().read_only() }
+pub fn batches_for(_: Worker) -> sql.Writable<Batches, sql.Everyone> { Batches.rows() }

@@ -77,5 +77,26 @@ pub Migrations is db.Schema {
       "(select coalesce(sum(seeds), 0) from collection where source_id = source.id) <= 1000000000",
       message: "a source can't have more than a billion seeds",
     ),
+    db.step(
+      "create_batch",
+      """
+        create table batch (
+          id bigserial primary key,
+          source_id bigint not null references source,
+          sown_on date not null,
+          trays integer not null check (trays > 0),
+          seeds integer not null check (seeds > 0));
+        create index batch_by_source on batch (source_id, id)
+        """,
+    ),
+    db_rules.always(
+      "sown_seed_was_collected",
+      "source",
+      """
+        (select coalesce(sum(seeds), 0) from batch where source_id = source.id)
+          <= (select coalesce(sum(seeds), 0) from collection where source_id = source.id)
+        """,
+      message: "more seed would be sown than was collected from that source",
+    ),
   ]
 }

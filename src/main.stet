@@ -12,6 +12,7 @@ import server/db { Db }
 import server/http
 import ./access { Role }
 import ./accounts
+import ./batches
 import ./calendar
 import ./database
 import ./seed
@@ -25,6 +26,7 @@ fn add_routes(edit router: http.Router<Text>) {
   sources.add_routes(edit router)
   sites.add_routes(edit router)
   seed.add_routes(edit router)
+  batches.add_routes(edit router)
   router.health("/healthz", () => true)
 }
 

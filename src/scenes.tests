@@ -71,3 +71,15 @@ pub fn collect(by: TestClient, source_id: Int, seeds: Int, on: Str = "2026-10-01
   body = json.object().put("source_id", source_id).put("collected_on", on).put("seeds", seeds)
   by.post("/collections", body.finish())
 }
+
+// Adds pine, and a source of it for 2,000 to 2,400 m that has this many seeds.
+pub fn stocked_source(seeds: Int) -> Int {
+  source = add_source(add_species("pine"), "La Cumbre", 2000, 2400)
+  _ = created(collect(forester(), source, seeds))
+  source
+}
+
+pub fn sow(by: TestClient, source_id: Int, seeds: Int, on: Str = "2026-11-01") -> Reply {
+  body = json.object().put("source_id", source_id).put("sown_on", on)
+  by.post("/batches", body.put("trays", seeds.ceil_div(100)).put("seeds", seeds).finish())
+}

@@ -38,19 +38,23 @@ fn create_collection(by: Worker, edit tx: Tx, new: NewCollection) -> Created<Col
     """)))
 }
 
+// The database refuses this if the seed has been sown.
 fn delete_collection(by: Worker, edit tx: Tx, id: Int) {
   tx.must_change("delete from {access.collections_for(by)} where id = {id}")
 }
 
-pub data Stock is Json, Row { source_id: Int, collected: Count }
+pub data Stock is Json, Row { source_id: Int, collected: Count, sown: Count, left: Count }
 
 // Has a row for each source.
 pub fn stock() -> sql.Rows<Stock> {
   """
-    select source.id as source_id,
-      (select coalesce(sum(seeds), 0)::bigint from {access.collections()}
-        where collection.source_id = source.id) as collected
-    from {access.sources()}
+    select source_id, collected, sown, collected - sown as "left" from (
+      select source.id as source_id,
+        (select coalesce(sum(seeds), 0)::bigint from {access.collections()}
+          where collection.source_id = source.id) as collected,
+        (select coalesce(sum(seeds), 0)::bigint from {access.batches()}
+          where batch.source_id = source.id) as sown
+      from {access.sources()}) totals
     """
 }
 
