@@ -93,3 +93,20 @@ Batches is tables.Shared { name = "batch" }
 
 pub fn batches() -> sql.Rows<Batches> { Batches.rows().read_only() }
 pub fn batches_for(_: Worker) -> sql.Writable<Batches, sql.Everyone> { Batches.rows() }
+
+pub type Seasons {}
+Seasons is tables.Shared { name = "season" }
+
+pub Seasons is row_ids.Table {
+  Key = Int
+  fn column() -> row_ids.Column { Seasons.whole().ids_in("id") }
+}
+
+pub fn seasons() -> sql.Rows<Seasons> { Seasons.rows().read_only() }
+pub fn seasons_for(_: Forester) -> sql.Writable<Seasons, sql.Everyone> { Seasons.rows() }
+
+pub type Needs {}
+Needs is tables.Shared { name = "need" }
+
+pub fn needs() -> sql.Rows<Needs> { Needs.rows().read_only() }
+pub fn needs_for(_: Forester) -> sql.Writable<Needs, sql.Everyone> { Needs.rows() }

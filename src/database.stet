@@ -98,5 +98,22 @@ pub Migrations is db.Schema {
         """,
       message: "more seed would be sown than was collected from that source",
     ),
+    db.step(
+      "create_season_and_need",
+      """
+        create table season (
+          id bigserial primary key,
+          name text not null unique,
+          planting_starts date not null,
+          planting_ends date not null check (planting_ends >= planting_starts));
+        create table need (
+          season_id bigint not null references season,
+          site_id bigint not null references site,
+          species_id bigint not null references species,
+          plants integer not null check (plants > 0),
+          priority integer not null,
+          primary key (season_id, site_id, species_id))
+        """,
+    ),
   ]
 }

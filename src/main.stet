@@ -15,6 +15,7 @@ import ./accounts
 import ./batches
 import ./calendar
 import ./database
+import ./seasons
 import ./seed
 import ./sites
 import ./sources
@@ -27,6 +28,7 @@ fn add_routes(edit router: http.Router<Text>) {
   sites.add_routes(edit router)
   seed.add_routes(edit router)
   batches.add_routes(edit router)
+  seasons.add_routes(edit router)
   router.health("/healthz", () => true)
 }
 

@@ -83,3 +83,14 @@ pub fn sow(by: TestClient, source_id: Int, seeds: Int, on: Str = "2026-11-01") -
   body = json.object().put("source_id", source_id).put("sown_on", on)
   by.post("/batches", body.put("trays", seeds.ceil_div(100)).put("seeds", seeds).finish())
 }
+
+pub fn add_season(starts: Str, ends: Str) -> Int {
+  planting = json.object().put("starts", starts).put("ends", ends)
+  body = json.object().put("name", "Rains of {starts}").object("planting", planting).finish()
+  created(forester().post("/seasons", body))
+}
+
+pub fn need(season_id: Int, site_id: Int, species_id: Int, plants: Int) -> Reply {
+  path = "/seasons/{season_id}/sites/{site_id}/needs/{species_id}"
+  forester().put(path, json.object().put("plants", plants).finish())
+}
