@@ -110,3 +110,9 @@ Needs is tables.Shared { name = "need" }
 
 pub fn needs() -> sql.Rows<Needs> { Needs.rows().read_only() }
 pub fn needs_for(_: Forester) -> sql.Writable<Needs, sql.Everyone> { Needs.rows() }
+
+pub type Entries {}
+Entries is tables.Shared { name = "entry" }
+
+pub fn entries() -> sql.Rows<Entries> { Entries.rows().read_only() }
+pub fn entries_for(_: Worker) -> sql.Writable<Entries, sql.Everyone> { Entries.rows() }

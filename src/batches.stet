@@ -11,7 +11,9 @@ import server/verbs { Verbs }
 import ./access { Worker }
 import ./calendar
 import ./core/counts { Several }
+import ./core/ledger { Entry, History, Tally }
 import ./fields { Paging }
+import ./histories
 import ./sources { Source }
 
 pub fn add_routes(edit router: http.Router<Text>) {
@@ -27,13 +29,35 @@ pub data Batch is Json, Row { id: Int, source_id: Int, details: Flat<Details> }
 
 pub fn find(edit tx: Tx, id: Int) -> Batch { error.found(tx.find<Batch>(access.batches(), id)) }
 
-fn list_batches(_: Worker, edit tx: Tx, filter: fields.OfSource, paging: Paging) -> Page<Batch> {
-  var rows = access.batches()
-  if filter.source_id is some(source_id) { rows = rows.where("source_id = {source_id}") }
-  tx.page<Batch>(rows, "id", paging.page())
+// `entries` comes from `histories.entries_of`, and has to include this batch.
+pub fn Batch.history(self, entries: Map<Int, List<Entry>>) -> History {
+  Details { sown_on, seeds, .. } = @details.value
+  History { sown_on, seeds, entries: entries.get(@id) else panic("the batch's entries were read") }
 }
 
-fn show_batch(_: Worker, edit tx: Tx, id: Int) -> Batch { find(edit tx, id) }
+// Every change to a batch or its entries ends with this, which fails if they no longer add up.
+pub fn balance(edit tx: Tx, batch: Batch) -> Tally {
+  histories.balance(batch.history(histories.entries_of(edit tx, [batch.id])))
+}
+
+data Tallied is Json { batch: Flat<Batch>, tally: Tally }
+
+fn list_batches(_: Worker, edit tx: Tx, filter: fields.OfSource, paging: Paging) -> Page<Tallied> {
+  var rows = access.batches()
+  if filter.source_id is some(source_id) { rows = rows.where("source_id = {source_id}") }
+  page = tx.page<Batch>(rows, "id", paging.page())
+  entries = histories.entries_of(edit tx, page.items.map(batch => batch.id))
+  items = page.items.map(batch => {
+    Tallied { batch: Flat(batch), tally: histories.balance(batch.history(entries)) }
+  })
+
+  Page { items, next: page.next }
+}
+
+fn show_batch(_: Worker, edit tx: Tx, id: Int) -> Tallied {
+  batch = find(edit tx, id)
+  Tallied { batch: Flat(batch), tally: balance(edit tx, batch) }
+}
 
 data NewBatch is Json { source_id: Int, details: Flat<Details> }
 
@@ -54,9 +78,14 @@ fn change_batch(by: Worker, edit tx: Tx, id: Int, patch: Patch<Details>) -> Batc
   after = Batch { ..before, details: Flat(patch.applied_to(before.details.value)) }
   calendar.check_not_future("sown_on", after.details.value.sown_on)
   tx.save(access.batches_for(by), before, after)
+  _ = balance(edit tx, after)
   after
 }
 
 fn delete_batch(by: Worker, edit tx: Tx, id: Int) {
+  if tx.one<Int>("select id from {access.entries()} where batch_id = {id} limit 1") is not none {
+    fail error.conflict("a batch that has entries can't be deleted", code: "has_entries")
+  }
+
   tx.must_change("delete from {access.batches_for(by)} where id = {id}")
 }

@@ -115,5 +115,51 @@ pub Migrations is db.Schema {
           primary key (season_id, site_id, species_id))
         """,
     ),
+    db.step(
+      "create_entry",
+      """
+        create table entry (
+          id bigserial primary key,
+          batch_id bigint not null references batch,
+          date date not null,
+          kind text not null check (kind in ('sprouted', 'died', 'bagged', 'sampled', 'dispatched')),
+          count integer not null check (count > 0 or (count = 0 and kind = 'sprouted')),
+          place text check (place in ('trays', 'bags')),
+          alive integer check (alive between 0 and count),
+          site_id bigint references site,
+          season_id bigint references season,
+          check ((place is not null) = (kind in ('died', 'sampled'))),
+          check ((alive is not null) = (kind = 'sampled')),
+          check ((site_id is not null) = (kind = 'dispatched')),
+          check ((season_id is not null) = (kind = 'dispatched')));
+        create index entry_by_batch on entry (batch_id, date, id)
+        """,
+    ),
+    db_rules.on_insert(
+      "dispatch_suits_site",
+      "entry",
+      """
+        new.site_id is null or exists (
+          select 1 from batch, source, site
+          where batch.id = new.batch_id and source.id = batch.source_id and site.id = new.site_id
+            and site.elevation_m between source.min_elevation_m and source.max_elevation_m)
+        """,
+      message: "that site is outside the elevation range of the batch's seed source",
+    ),
+
+    // A range may have changed since a dispatch, so a correction that sends no more is let through.
+    db_rules.on_update(
+      "corrected_dispatch_suits_site",
+      "entry",
+      """
+        new.site_id is null
+          or (new.site_id is not distinct from old.site_id and new.count <= old.count)
+          or exists (
+            select 1 from batch, source, site
+            where batch.id = new.batch_id and source.id = batch.source_id and site.id = new.site_id
+              and site.elevation_m between source.min_elevation_m and source.max_elevation_m)
+        """,
+      message: "that site is outside the elevation range of the batch's seed source",
+    ),
   ]
 }

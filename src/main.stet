@@ -15,6 +15,7 @@ import ./accounts
 import ./batches
 import ./calendar
 import ./database
+import ./entries
 import ./seasons
 import ./seed
 import ./sites
@@ -29,6 +30,7 @@ fn add_routes(edit router: http.Router<Text>) {
   seed.add_routes(edit router)
   batches.add_routes(edit router)
   seasons.add_routes(edit router)
+  entries.add_routes(edit router)
   router.health("/healthz", () => true)
 }
 

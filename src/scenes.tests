@@ -5,6 +5,7 @@ import keys { FakeKeys }
 import server/db { Schema }
 import server/scenarios { Reply, TestClient, as_user }
 import server/test_db
+import ./core/ledger { Entry }
 import ./database
 import ./main
 
@@ -93,4 +94,8 @@ pub fn add_season(starts: Str, ends: Str) -> Int {
 pub fn need(season_id: Int, site_id: Int, species_id: Int, plants: Int) -> Reply {
   path = "/seasons/{season_id}/sites/{site_id}/needs/{species_id}"
   forester().put(path, json.object().put("plants", plants).finish())
+}
+
+pub fn record(by: TestClient, batch_id: Int, entry: Entry) -> Reply {
+  by.post("/batches/{batch_id}/entries", json.encode(entry))
 }

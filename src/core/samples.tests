@@ -21,8 +21,8 @@ pub fn sampled(on: Int, place: Place, alive: Count, count: Several) -> Entry {
   entry(on, :sampled(Sample { place, count, alive }))
 }
 
-pub fn dispatched(on: Int, count: Several) -> Entry {
-  entry(on, :dispatched(Dispatch { count, site_id: 1, season_id: 1 }))
+pub fn dispatched(on: Int, count: Several, site_id: Int = 1, season_id: Int = 1) -> Entry {
+  entry(on, :dispatched(Dispatch { count, site_id, season_id }))
 }
 
 // A batch that's sown on day 0.
