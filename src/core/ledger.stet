@@ -44,6 +44,8 @@ pub type Tally {
 
 pub Tally is Json
 
+pub fn Tally.new() -> Tally { Tally {} }
+
 pub fn Tally.plants_in(self, place: Place) -> Count {
   match place {
     :trays => @in_trays

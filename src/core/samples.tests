@@ -29,3 +29,34 @@ pub fn dispatched(on: Int, count: Several, site_id: Int = 1, season_id: Int = 1)
 pub fn sown(seeds: Several, take entries: List<Entry>) -> History {
   History { sown_on: day(0), seeds, entries }
 }
+
+pub type Tenths = Int where 0 <= it <= 10
+pub type Action = sprout | die(Place) | bag | sample(Place, Tenths) | dispatch
+
+// Does something to a share of the seeds or plants that are there, so that it always fits.
+pub data Step { days_later: Tenths, action: Action, share: Tenths }
+
+pub fn history_of(seeds: Several, steps: [Step]) -> History {
+  var history = sown(seeds, []), on = 0
+  for step in steps {
+    tally = history.tally()
+    there = match step.action {
+      :sprout => seeds - tally.sprouted
+      :die(place) | :sample(place, _) => tally.plants_in(place)
+      :bag => tally.in_trays
+      :dispatch => tally.in_bags
+    }
+
+    count = Several.of(there * step.share / 10) else continue
+    on += step.days_later
+    history.entries.push(match step.action {
+      :sprout => sprouted(on, count)
+      :die(place) => died(on, place, count)
+      :bag => bagged(on, count)
+      :sample(place, alive) => sampled(on, place, count * alive / 10, count)
+      :dispatch => dispatched(on, count)
+    })
+  }
+
+  history
+}

@@ -1,0 +1,118 @@
+// How far a batch has come, and how many of its plants will be ready by a given day. Days are
+// counted as `Date.day_number` counts them.
+import ./counts { Count }
+import ./growth { Days }
+import ./ledger { Entry, History, Place, Tally }
+import ./survival { Observation, Rates, Share, share_of, whole }
+
+// Plants that began a stage on the same day.
+data Cohort { starts: Int, count: Count }
+
+pub type Progress {
+  days: Days,
+  baggings: List<Cohort>,
+  pub readonly tally: Tally,
+  pub readonly bagging_due: Int,
+  pub readonly germination: Observation,
+  pub readonly trays: Observation,
+  pub readonly bags: Observation,
+}
+
+// What the checks of one place have shown.
+type Checks {
+  last_day: Int? = none,
+  unrecorded_deaths: Count = 0,  // They're still on the books, but a sample says that they're dead.
+}
+
+// `on_record` is how many plants the place has after the entry.
+fn Checks.note(edit self, place: Place, entry: Entry, on_record: Count) {
+  match entry.event.value {
+    :sampled(sample) if sample.place == place => {
+      @last_day = entry.date.day_number()
+      @unrecorded_deaths = on_record - on_record * sample.alive / sample.count
+    }
+
+    // These are taken to be the dead that a sample had already found, so they aren't lost twice.
+    :died(deaths) if deaths.place == place => {
+      @last_day = entry.date.day_number()
+      @unrecorded_deaths = max(@unrecorded_deaths - deaths.count, 0)
+    }
+
+    // If more were moved on than the sample left alive, then it was too gloomy.
+    else => @unrecorded_deaths = min(@unrecorded_deaths, on_record)
+  }
+}
+
+fn Checks.observation(
+  self,
+  cohorts: [Cohort],
+  days: Int,
+  died: Count,
+  on_record: Count,
+) -> Observation {
+  entered = cohorts.sum(cohort => cohort.count)
+  watched = if on_record == @unrecorded_deaths {
+    whole  // No living plant is left here, so the outcome is known.
+  } else if @last_day is some(last_day) {
+    plant_days = cohorts.sum(cohort => cohort.count * (last_day - cohort.starts).clamp(0, days))
+    plant_days * whole / (entered * days)
+  } else {
+    0
+  }
+
+  Observation { entered, alive: entered - died - @unrecorded_deaths, watched }
+}
+
+pub fn Progress.of(history: History, days: Days) -> Progress {
+  germination_ends = history.sown_on.day_number() + days.germination
+  bagging_due = germination_ends + days.trays
+  var tally = Tally(), in_trays = Checks {}, in_bags = Checks {}
+  var baggings = List<Cohort>(), has_germinated = false
+
+  for entry in history.entries {
+    tally.record(entry, history.seeds)
+    in_trays.note(:trays, entry, tally.in_trays)
+    in_bags.note(:bags, entry, tally.in_bags)
+
+    day = entry.date.day_number()
+    if entry.event.value is :sprouted(_) and day >= germination_ends { has_germinated = true }
+    if entry.event.value is :bagged(bagging) {
+      has_germinated = true
+
+      // Bagging early doesn't make a plant mature any sooner.
+      baggings.push(Cohort { starts: max(day, bagging_due), count: bagging.count })
+    }
+  }
+
+  sprouts = [Cohort { starts: germination_ends, count: tally.sprouted }]
+  watched: Share = if has_germinated { whole } else { 0 }
+  germination = Observation { entered: history.seeds, alive: tally.sprouted, watched }
+  trays = in_trays.observation(sprouts, days.trays, tally.died_in_trays, tally.in_trays)
+  bags = in_bags.observation(baggings, days.bags, tally.died_in_bags, tally.in_bags)
+  Progress { days, baggings, tally, bagging_due, germination, trays, bags }
+}
+
+fn Progress.is_germinating(self) -> Bool { @germination.watched < whole }
+
+pub fn Progress.is_on_benches(self) -> Bool { @is_germinating() or @tally.in_trays > 0 }
+
+// Seedlings that are overdue are expected to be bagged today.
+pub fn Progress.bagging_day(self, today: Int) -> Int { max(@bagging_due, today) }
+
+fn Progress.still_to_bag(self, rates: Rates) -> Count {
+  expected_sprouts = share_of(@germination.entered, rates.germination)
+  still_to_sprout = if @is_germinating() { max(expected_sprouts - @tally.sprouted, 0) } else { 0 }
+  max(@trays.survivors(rates.trays) - @bags.entered, 0) + share_of(still_to_sprout, rates.trays)
+}
+
+// Returns how many plants will be alive, mature and still in the nursery on `day`.
+pub fn Progress.ready_by(self, day: Int, rates: Rates, today: Int) -> Count {
+  // The books don't say which bags died or left, so they're taken to be the oldest.
+  too_young =
+    @baggings.filter(cohort => cohort.starts + @days.bags > day).sum(cohort => cohort.count)
+  from_bags = @bags.survivors(rates.bags) - @tally.dispatched - share_of(too_young, rates.bags)
+
+  are_trays_in_time = @bagging_day(today) + @days.bags <= day
+  from_trays = if are_trays_in_time { share_of(@still_to_bag(rates), rates.bags) } else { 0 }
+  max(from_bags, 0) + from_trays
+}

@@ -1,0 +1,67 @@
+import ./samples { Step, bagged, day, died, dispatched, sampled, sown, sprouted }
+
+const days = Days { germination: 10, trays: 20, bags: 60 }
+const rates = Rates { germination: 5000, trays: 8000, bags: 9000 }
+
+fn of_2000_seeds(take entries: List<Entry>) -> Progress { Progress.of(sown(2000, entries), days) }
+
+fn ready(take entries: List<Entry>, by: Int = 200, today: Int = 0) -> Count {
+  of_2000_seeds(entries).ready_by(day(by).day_number(), rates, day(today).day_number())
+}
+
+test "a new sowing takes every stage's losses, and all of their days" {
+  expect ready([], by: 90) == 720 and ready([], by: 89) == 0
+}
+
+test "an early count of sprouts isn't taken for the last" {
+  expect ready([sprouted(9, 100)]) == 720
+  expect ready([sprouted(9, 1500)]) == 1080
+  expect ready([sprouted(9, 100), sprouted(10, 0)]) == 72
+}
+
+test "a sowing that failed leaves the benches" {
+  expect of_2000_seeds([sprouted(9, 0)]).is_on_benches()
+  expect not of_2000_seeds([sprouted(10, 0)]).is_on_benches()
+}
+
+test "seedlings that are overdue still need all of their days in bags" {
+  expect ready([sprouted(10, 1000)], by: 159, today: 100) == 0
+  expect ready([sprouted(10, 1000)], by: 160, today: 100) == 720
+}
+
+test "a late bagging doesn't hold back the rest, and an early one gains nothing" {
+  entries: List<Entry> = [sprouted(10, 1000), bagged(20, 900), bagged(50, 100)]
+  expect [89, 90, 109, 110].map(by => ready(entries, by, today: 50)) == [0, 810, 810, 900]
+}
+
+fn after_bagging(more: [Entry]) -> Count { ready([sprouted(10, 1000), bagged(30, 1000)] + more) }
+
+test "a sample takes the place of the losses that were expected up to its day" {
+  expect after_bagging([]) == 900
+  expect after_bagging([sampled(60, :bags, 35, 50)]) == 665
+  expect after_bagging([sampled(90, :bags, 35, 50)]) == 700
+  expect after_bagging([sampled(60, :bags, 0, 50), sampled(90, :bags, 50, 50)]) == 1000
+}
+
+test "the dead that a sample found aren't lost again when they're counted" {
+  expect after_bagging([sampled(90, :bags, 35, 50), died(91, :bags, 300)]) == 700
+  expect after_bagging([sampled(90, :bags, 35, 50), died(91, :bags, 340)]) == 660
+}
+
+test "a dispatch takes living plants" {
+  expect after_bagging([sampled(90, :bags, 35, 50), dispatched(91, 600)]) == 100
+  expect after_bagging([sampled(90, :bags, 35, 50), dispatched(91, 800)]) == 0
+  expect after_bagging([dispatched(91, 900)]) == 0
+}
+
+test "no more are projected than are on record or could still sprout" (
+  steps: List<Step>,
+  any_rates: Rates,
+  by: u8,
+) {
+  progress = Progress.of(samples.history_of(2000, steps), days)
+  tally = progress.tally
+  unsprouted = if progress.is_germinating() { 2000 - tally.sprouted } else { 0 }
+  ready_by = [Int(by), Int(by) + 1].map(n => progress.ready_by(day(n).day_number(), any_rates, 0))
+  expect ready_by[0] <= ready_by[1] <= tally.in_trays + tally.in_bags + unsprouted
+}
