@@ -16,6 +16,7 @@ import ./batches
 import ./calendar
 import ./database
 import ./entries
+import ./forecasts
 import ./seasons
 import ./seed
 import ./sites
@@ -31,6 +32,7 @@ fn add_routes(edit router: http.Router<Text>) {
   batches.add_routes(edit router)
   seasons.add_routes(edit router)
   entries.add_routes(edit router)
+  forecasts.add_routes(edit router)
   router.health("/healthz", () => true)
 }
 

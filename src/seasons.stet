@@ -3,6 +3,7 @@ import error
 import format { Flat }
 import json { Json }
 import sql { Row }
+import time { Date }
 import server/db { Page, Tx }
 import server/http { Created, Patch }
 import server/row
@@ -29,6 +30,13 @@ pub data Details is Json, Row { name: Name, planting: Window }
 pub data Season is Json, Row { id: Id<Seasons>, details: Flat<Details> }
 
 pub fn find(edit tx: Tx, id: Int) -> Season { error.found(tx.find<Season>(access.seasons(), id)) }
+
+// The nursery's present stock says nothing of a season that's past.
+pub fn check_not_over(planting: Window, today: Date) {
+  if planting.ends < today {
+    fail error.conflict("its planting has ended", code: "season_over")
+  }
+}
 
 fn list_seasons(_: Worker, paging: Paging) -> Page<Season> {
   db.page<Season>(access.seasons(), "id", paging.page())

@@ -11,3 +11,9 @@ pub Window is Row {
   starts as "planting_starts"
   ends as "planting_ends"
 }
+
+// A plant has to mature before planting ends, so the last day itself is too late.
+pub fn Window.last_ready_day(self) -> Int { @ends.day_number() - 1 }
+
+// The last day on which a plant can mature and be there from the start.
+pub fn Window.ready_for_start(self) -> Int { min(@starts.day_number(), @last_ready_day()) }

@@ -1,0 +1,58 @@
+import keys { Keys }
+import server/scenarios
+import ./core/samples { bagged, died, sampled, sprouted }
+import ./scenes {
+  add_season, add_source, add_species, created, forester, record, sow, stocked_source, with_server,
+}
+
+with scenarios, Keys, KeyChecks = scenes.test_keys()
+
+test "losses start at the forester's estimates, and are learned from each stage's records" {
+  with_server(() => {
+    source = stocked_source(9900)
+    expect forester().get("/losses").json_at("sources.0.trays")
+      == `{"loss_percent":20.00,"observed":0}`
+
+    batch = created(sow(forester(), source, 9900))
+    entries = [
+      sprouted(-110, 2970),
+      died(-95, :trays, 70),
+      bagged(-90, 2900),
+      sampled(-30, :bags, 60, 100),
+    ]
+    for entry in entries { _ = created(record(forester(), batch, entry)) }
+
+    _ = add_source(1, "new origin", 2000, 2400)
+    _ = add_source(add_species("oak"), "La Cumbre", 2000, 2400)
+    losses = forester().get("/losses")
+    expect losses.json_at("sources.0.germination") == `{"loss_percent":69.80,"observed":9900}`
+    expect losses.json_at("sources.0.trays") == `{"loss_percent":2.94,"observed":2970}`
+    expect losses.json_at("sources.0.bags") == `{"loss_percent":39.00,"observed":2900}`
+
+    // Another origin of pine borrows from that, but oak doesn't.
+    expect losses.json_at("sources.1.bags") == `{"loss_percent":39.00,"observed":0}`
+    expect losses.json_at("sources.2.bags") == `{"loss_percent":10.00,"observed":0}`
+  })
+}
+
+test "a projection counts what's ready when planting starts, and before its last day" {
+  with_server(() => {
+    source = stocked_source(9000)
+
+    // These are ready on May 1, 2, 29 and 30.
+    for on in ["2027-01-31", "2027-02-01", "2027-02-28", "2027-03-01"] {
+      _ = created(sow(forester(), source, 1000, on))
+    }
+
+    // The first two are due for bagging on March 2 and 3.
+    projection = forester().get("/seasons/{add_season("2027-05-01", "2027-05-30")}/projection")
+    expect projection.text_at("sources.0.species") == "pine"
+    expect projection.text_at("sources.0.origin") == "La Cumbre"
+    expect projection.int_at("sources.0.ready_at_start") == 360
+    expect projection.int_at("sources.0.ready_before_end") == 1080
+
+    past = add_season("2027-02-01", "2027-02-28")
+    expect forester().get("/seasons/{past}/projection").text_at("code") == "season_over"
+    expect forester().get("/seasons/9/projection").status() == 404
+  })
+}
