@@ -12,6 +12,7 @@ import server/verbs { Verbs }
 import ./access { Forester, Seasons, Worker }
 import ./calendar
 import ./core/counts { Several }
+import ./core/matching { Priority }
 import ./core/window { Window }
 import ./fields { Name, Paging }
 import ./sites { Site }
@@ -70,9 +71,6 @@ fn change_season(by: Forester, edit tx: Tx, id: Int, patch: Patch<Details>) -> S
   tx.save(access.seasons_for(by), before, after)
   after
 }
-
-// When plants are short, 1 is served first.
-pub type Priority = Int where 1 <= it <= 5
 
 data Need is Json, Row { site_id: Int, species_id: Int, plants: Several, priority: Priority }
 

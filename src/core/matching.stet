@@ -1,0 +1,127 @@
+// Matches plants to the sites that they suit. It's solved as a flow of least cost, because giving
+// each site the first source that fits can use up the only one that suits another.
+import graph
+import ./counts { Count, Several }
+import ./elevation { Meters }
+import ./survival { Share }
+
+// When plants are short, 1 is served first.
+pub type Priority = Int where 1 <= it <= 5
+
+// The plants of one species that a site needs in a season, and how many it has been sent.
+pub data Need {
+  site_id: Int,
+  species_id: Int,
+  elevation: Meters,
+  priority: Priority,
+  plants: Several,
+  dispatched: Size,
+}
+
+pub fn Need.outstanding(self) -> Count { max(@plants - @dispatched, 0) }
+
+// Plants are growing already, or come from a sowing that has its bench space, or could be raised
+// from seed, of which this share would get through.
+pub type Basis = stock | sowing | seed(Share)
+
+// The cheapest is used first.
+fn Basis.cost(self) -> u32 {
+  match self {
+    :stock => 0
+    :sowing => 1
+    :seed(share) => u32(2 + survival.whole - share)
+  }
+}
+
+pub data Supply {
+  source_id: Int,
+  species_id: Int,
+  range: elevation.Range,
+  basis: Basis,
+  plants: Count,
+}
+
+// Only this module can make one, so every plan is made of these.
+pub type Allocation {
+  pub readonly supply: Supply,
+  pub readonly need: Need,
+  pub readonly plants: Several,
+}
+  // Seedlings go only to a site that wants their species, and is within their source's range.
+  claim @supply.species_id == @need.species_id
+  claim @supply.range.min <= @need.elevation <= @supply.range.max
+
+fn Supply.suits(self, need: Need) -> Bool {
+  @species_id == need.species_id and @range.includes(need.elevation)
+}
+
+// Fills as much of the needs as can be filled. Where there's a choice, it uses the cheaper supply,
+// and serves the need with the better priority, and then the site that was added first.
+pub fn allocate(supplies: [Supply], needs: [Need]) -> List<Allocation> {
+  var allocations = List<Allocation>()
+  for same_species in needs
+      .sorted_by(need => (need.species_id, need.priority, need.site_id))
+      .chunks_by(need => need.species_id) {
+    usable = supplies.filter(
+      supply => supply.species_id == same_species[0].species_id and supply.plants > 0
+    )
+    allocations.append(allocate_in_order(usable, same_species))
+  }
+
+  allocations
+}
+
+fn allocate_in_order(supplies: [Supply], needs: [Need]) -> List<Allocation> {
+  var pairs = List<(Size, Size)>()
+  for from, supply in supplies {
+    for to, need in needs {
+      if supply.suits(need) { pairs.push((from, to)) }
+    }
+  }
+
+  // What's left is a Count, so a flow that gave out too much would stop here.
+  var unused: List<Count> = supplies.map(supply => supply.plants)
+  var unfilled: List<Count> = needs.map(need => need.outstanding())
+  var allocations = List<Allocation>()
+  for at, flow in flows_between(supplies, needs, pairs) {
+    plants = Several.of(flow) else continue
+    (from, to) = pairs[at]
+    unused[from] -= plants
+    unfilled[to] -= plants
+    allocations.push(Allocation { supply: supplies[from], need: needs[to], plants })
+  }
+
+  allocations
+}
+
+// Returns how many plants go from the supply to the need of each pair.
+fn flows_between(supplies: [Supply], needs: [Need], pairs: [(Size, Size)]) -> List<u32> {
+  // The nodes are the supplies, the needs, the nursery and the forest, in that order.
+  nursery = supplies.size + needs.size
+  forest = nursery + 1
+  var edges = List<Edge>()
+  for (from, to) in pairs {
+    edges.push(Edge { from, to: supplies.size + to, capacity: needs[to].outstanding(), cost: 0 })
+  }
+
+  for at, supply in supplies {
+    edges.push(Edge { from: nursery, to: at, capacity: supply.plants, cost: supply.basis.cost() })
+  }
+
+  for rank, need in needs {
+    edges.push(Edge {
+      from: supplies.size + rank,
+      to: forest,
+      capacity: need.outstanding(),
+      cost: u32(rank),
+    })
+  }
+
+  network = graph.Network.from_edges(forest + 1, edges.map(edge => (edge.from, edge.to)))
+    else panic("each edge joins two nodes")
+  (capacities, costs) = (edges.map(edge => u32(edge.capacity)), edges.map(edge => edge.cost))
+  flow = network.min_cost_flow(nursery, forest, capacities, costs, Int.max_value())
+  copy flow.edge_flows[..pairs.size]
+}
+
+data Edge { from: Int, to: Int, capacity: Count, cost: u32 }
