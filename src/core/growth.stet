@@ -14,6 +14,10 @@ pub Days is Row {
   bags as "bag_days"
 }
 
+// From sowing to bagging.
+pub fn Days.on_benches(self) -> Size { @germination + @trays }
+pub fn Days.to_mature(self) -> Size { @germination + @trays + @bags }
+
 pub type Percent = Int where 1 <= it <= 100
 
 // The forester's estimate of how many get through each stage, until the records say better.

@@ -1,5 +1,5 @@
 // Learns what share of the plants get through a stage.
-import ./counts { Count }
+import ./counts { Count, Several }
 import ./growth { Percent }
 
 // A share, in hundredths of a percent.
@@ -58,3 +58,10 @@ pub fn Rates.plants_from(self, seeds: Count) -> Count {
 
   share_of(share_of(share_of(seeds, @germination), @trays), @bags)
 }
+
+// Returns the fewest seeds that give this many plants, which have to be within reach.
+pub fn Rates.seeds_for(self, plants: Several) -> Int {
+  needed_for(needed_for(needed_for(plants, @bags), @trays), @germination)
+}
+
+fn needed_for(count: Int, share: Share) -> Int { (count * whole).ceil_div(share) }

@@ -31,3 +31,10 @@ test "more deaths never raise the rate" (
 }
 
 expect Rates { germination: 5000, trays: 8000, bags: 9000 }.plants_from(1000) == 360
+
+test "seeds_for gives just enough" (rates: Rates, available: Count, wanted: Several) {
+  plants = Several.of(min(wanted, rates.plants_from(available))) else return
+  seeds = rates.seeds_for(plants)
+  expect seeds <= available and rates.plants_from(seeds) == plants
+  expect rates.plants_from(seeds - 1) < plants
+}

@@ -1,0 +1,189 @@
+// Fits sowings onto the benches. Days are counted as `Date.day_number` counts them.
+import time { DayNumber }
+import ./counts { Count, Several }
+import ./growth { Days, SeedsPerTray }
+import ./matching { Priority }
+import ./survival { Rates }
+import ./window { Window }
+
+// Plants that are wanted from one source's seed.
+pub data Request {
+  source_id: Int,
+  days: Days,
+  seeds_per_tray: SeedsPerTray,
+  rates: Rates,
+  priority: Priority,
+  plants: Count,
+}
+
+// Its trays are on the benches from the day of sowing through the day of bagging.
+pub data Sowing {
+  source_id: Int,
+  days: Days,
+  sow_on: Int,
+  trays: Several,
+  seeds: Several,
+  plants: Several,
+}
+
+// What there is to sow with, and the sowings that have been given some of it.
+pub type Bookings {
+  pub readonly today: DayNumber,
+  // The trays that were free each day, from today on, at the start.
+  pub readonly room: List<Count>,
+  free: List<Count>,       // Those that still are.
+  seeds: Map<Int, Count>,  // What's left, by source.
+  pub readonly sowings: List<Sowing>,
+}
+  claim @free.size == @room.size
+
+  // On no day do the sowings take more trays than were free.
+  claim every at in 0..@room.size {
+    @sowings.sum(sowing => trays_on(@today + at, sowing)) + @free[at] == @room[at]
+  }
+
+pub spec fn trays_on(day: Int, sowing: Sowing) -> Int {
+  bag_on = sowing.sow_on + sowing.days.germination + sowing.days.trays
+  if sowing.sow_on <= day <= bag_on { sowing.trays } else { 0 }
+}
+
+pub spec fn is_in_time(sowing: Sowing, today: Int, planting: Window) -> Bool {
+  ready_on = sowing.sow_on + sowing.days.germination + sowing.days.trays + sowing.days.bags
+  today <= sowing.sow_on and ready_on < planting.ends.day_number()
+}
+
+// `room` has to reach to the end of each season that's scheduled.
+pub fn Bookings.new(today: DayNumber, room: [Count], take seeds: Map<Int, Count>) -> Bookings {
+  Bookings { today, room: copy room, free: copy room, seeds, sowings: [] }
+}
+
+pub fn Bookings.seeds_left(self, source_id: Int) -> Count {
+  @seeds.get(source_id) else panic("each source has a stock of seed")
+}
+
+// Returns the last day on which a species can be sown for a season.
+pub fn last_sowing_day(days: Days, planting: Window) -> Int {
+  planting.last_ready_day() - days.to_mature()
+}
+
+// Sows as much of a request as fits, from `start` on, each part as early as there's room for it.
+fn Bookings.place(edit self, request: Request, start: Int, planting: Window) -> List<Sowing> {
+  claim @is_extension_of(old self, result, planting)
+
+  Request { source_id, days, seeds_per_tray, rates, .. } = request
+  var placed = List<Sowing>(), wanted: Count = request.plants, day = max(start, @today)
+  while wanted > 0 and day <= last_sowing_day(days, planting) {
+    invariant day >= @today and @is_extension_of(old self, placed, planting)
+
+    (free_trays, days_to_fullest) = fullest(@free[day - @today..][..days.on_benches() + 1])
+    most_seeds = min(@seeds_left(source_id), free_trays * seeds_per_tray)
+    if Several.of(min(wanted, rates.plants_from(most_seeds))) is some(plants) {
+      seeds: Several = rates.seeds_for(plants)
+      trays = seeds.ceil_div(seeds_per_tray)
+      sowing = Sowing { source_id, days, sow_on: day, trays, seeds, plants }
+      @book(sowing)
+      placed.push(sowing)
+      wanted -= plants
+    }
+
+    day += days_to_fullest + 1  // An earlier start would meet that day again.
+  }
+
+  placed
+}
+
+// Returns the fewest trays that are free on one of these days, and the last day with that few.
+fn fullest(free: [Count]) -> (Count, Size) {
+  var at = 0
+  for day, trays in free {
+    if trays <= free[at] { at = day }
+  }
+
+  (free[at], at)
+}
+
+fn Bookings.book(edit self, sowing: Sowing) {
+  claim @today == old @today and @room == old @room and @sowings == old @sowings + [sowing]
+
+  @seeds[sowing.source_id] = @seeds_left(sowing.source_id) - sowing.seeds
+  first = sowing.sow_on - @today
+  for at in first..first + sowing.days.on_benches() + 1 { @free[at] -= sowing.trays }
+  @sowings.push(sowing)
+}
+
+// How well a schedule does. Lists compare by their first difference, so a better priority counts
+// above any number of a worse one, and being ready when planting starts only settles a tie.
+data Score { by_priority: List<Int> = [0, 0, 0, 0, 0], ready_at_start: Int = 0 }
+Score is Ordered
+
+// Places each request in turn, aiming to have it ready `lead` days before planting starts.
+fn Bookings.place_all(
+  edit self,
+  requests: [Request],
+  lead: Int,
+  planting: Window,
+) -> (List<Sowing>, Score) {
+  claim @is_extension_of(old self, result.0, planting)
+
+  var placed = List<Sowing>(), score = Score {}
+  for request in requests {
+    invariant @is_extension_of(old self, placed, planting)
+
+    start = planting.ready_for_start() - request.days.to_mature()
+    parts = @place(request, start - lead, planting)
+    score.by_priority[request.priority - 1] += parts.sum(part => part.plants)
+    score.ready_at_start += parts.filter(part => part.sow_on <= start).sum(part => part.plants)
+    placed.append(parts)
+  }
+
+  (placed, score)
+}
+
+// Plants that mature just as the rains start wait least in their bags, so that's tried first. If
+// the benches need several turns, an earlier start does better.
+const leads: List<Int> = [0, 7, 14, 30, 60, 90, 120, 180, 270, 365, 730, 1460, 3653]
+
+// Books and returns sowings for as much of the requests as it can fit. It tries a few ways and
+// keeps the best, which isn't always the best that there is.
+pub fn Bookings.schedule(edit self, requests: [Request], planting: Window) -> List<Sowing> {
+  claim @is_extension_of(old self, result, planting)
+
+  orders = [
+    requests.sorted_by(request => (request.priority, -request.days.to_mature())),
+    requests.sorted_by(request => (-request.days.to_mature(), request.priority)),
+  ]
+
+  before = copy self
+  var chosen = List<Sowing>(), best_score = Score {}
+  for lead in leads {
+    invariant @is_extension_of(before, chosen, planting)
+
+    for order in orders {
+      invariant @is_extension_of(before, chosen, planting)
+
+      var attempt = copy before
+      (placed, score) = attempt.place_all(order, lead, planting)
+      if score > best_score {
+        self = attempt
+        chosen = placed
+        best_score = score
+      }
+    }
+  }
+
+  chosen
+}
+
+// These bookings are `earlier` with the sowings in `added`, each of which is in time for the
+// season.
+pub spec fn Bookings.is_extension_of(
+  self,
+  earlier: Bookings,
+  added: [Sowing],
+  planting: Window,
+) -> Bool {
+  @today == earlier.today
+    and @room == earlier.room
+    and @sowings == earlier.sowings + added
+    and every sowing in added { is_in_time(sowing, @today, planting) }
+}
