@@ -1,0 +1,214 @@
+// Makes a season's plan: which plants go to each site, and what to sow for the rest.
+import time { Date, DayNumber }
+import ./counts { Count }
+import ./matching { Allocation, Basis, Need, Priority, Supply }
+import ./outlook { Outlook }
+import ./schedule { Bookings, Request, Sowing, is_in_time, trays_on }
+import ./window { Window }
+import ./survival
+
+// It has one need at most for each site and species.
+pub data Season { planting: Window, needs: List<Need> }
+
+// Why sowing can't make up the rest of a need.
+pub type Obstacle = no_source_for_elevation | too_late_to_sow | not_enough_seed | no_bench_space
+
+// How one need is met. `obstacle` is none if nothing is left uncovered.
+pub data Outcome {
+  need: Need,
+  allocations: List<Allocation>,
+  uncovered: Count,
+  obstacle: Obstacle?,
+}
+
+pub data Plan { outcomes: List<Outcome>, sowings: List<Sowing> }
+
+// Seasons share the plants, the seed and the benches, so `earlier` has those that are still open
+// and come first, in the order in which they end. Each takes what it needs before the next.
+pub fn plan(
+  outlooks: [Outlook],
+  bench_trays: Count,
+  earlier: [Season],
+  season: Season,
+  date: Date,
+) -> Plan {
+  // No sowing is offered that's in the past, or that can't mature before planting ends.
+  claim every sowing in result.sowings { is_in_time(sowing, date.day_number(), season.planting) }
+
+  // On no day do the sowings take more trays than the recorded batches leave free.
+  claim every at, free in free_trays(
+    outlooks,
+    bench_trays,
+    date.day_number(),
+    season.planting.ends.day_number(),
+  ) {
+    result.sowings.sum(sowing => trays_on(date.day_number() + at, sowing)) <= free
+  }
+
+  today = date.day_number()
+  room = free_trays(outlooks, bench_trays, today, season.planting.ends.day_number())
+  seeds = Map.of(outlooks, source => (source.source_id, source.seeds_left))
+  var bookings = Bookings(today, room, seeds), promised = Map<Int, Int>()
+
+  for other in earlier {
+    invariant bookings.today == today and bookings.room == room
+
+    stock = unpromised_stock(outlooks, promised, other.planting, today)
+    sowings = sow_for_shortfalls(edit bookings, outlooks, stock, other)
+    for allocation in matching.allocate(stock + sown_supplies(outlooks, sowings), other.needs) {
+      if allocation.supply.basis is :stock {
+        promised.get_or_insert(allocation.supply.source_id, 0) += allocation.plants
+      }
+    }
+  }
+
+  stock = unpromised_stock(outlooks, promised, season.planting, today)
+  sowings = sow_for_shortfalls(edit bookings, outlooks, stock, season)
+  allocations = matching.allocate(stock + sown_supplies(outlooks, sowings), season.needs)
+  Plan { outcomes: outcomes(outlooks, bookings, season, allocations), sowings }
+}
+
+// Returns the trays that the recorded batches leave free on each day, from today to `last_day`.
+fn free_trays(
+  outlooks: [Outlook],
+  bench_trays: Count,
+  today: DayNumber,
+  last_day: DayNumber,
+) -> List<Count> {
+  held = outlooks.flat_map(source => {
+    source.batches
+      .filter(batch => batch.progress.is_on_benches())
+      .map(batch => (batch.progress.bagging_day(today), batch.trays))
+  })
+
+  // The benches may be over their capacity already.
+  List.filled_by(last_day - today + 1, at => {
+    max(bench_trays - held.sum(((until, trays)) => if today + at <= until { trays } else { 0 }), 0)
+  })
+}
+
+fn supply(source: Outlook, basis: Basis, plants: Count) -> Supply {
+  Outlook { source_id, species_id, range, .. } = source
+  Supply { source_id, species_id, range, basis, plants }
+}
+
+fn unpromised_stock(
+  outlooks: [Outlook],
+  promised: Map<Int, Int>,
+  planting: Window,
+  today: Int,
+) -> List<Supply> {
+  outlooks.map(source => {
+    ready = source.ready_by(planting.last_ready_day(), today)
+    supply(source, :stock, ready - (promised.get(source.source_id) else 0))
+  })
+}
+
+fn sown_supplies(outlooks: [Outlook], sowings: [Sowing]) -> List<Supply> {
+  var plants = Map<Int, Int>()
+  for sowing in sowings { plants.get_or_insert(sowing.source_id, 0) += sowing.plants }
+  outlooks.map(source => supply(source, :sowing, plants.get(source.source_id) else 0))
+}
+
+fn can_mature(source: Outlook, planting: Window, today: Int) -> Bool {
+  today <= schedule.last_sowing_day(source.days, planting)
+}
+
+fn plants_from_seed(source: Outlook, bookings: Bookings) -> Count {
+  source.rates().plants_from(bookings.seeds_left(source.source_id))
+}
+
+// Matches the needs as if all of the seed could be sown, and asks for the part that gets used. So
+// the stock goes to the sites that no seed could serve.
+fn requests(
+  outlooks: [Outlook],
+  bookings: Bookings,
+  supplies: [Supply],
+  season: Season,
+) -> List<Request> {
+  seed = outlooks.filter_map(source => {
+    if not can_mature(source, season.planting, bookings.today) { return none }
+    share = source.rates().plants_from(survival.whole)
+    supply(source, :seed(share), plants_from_seed(source, bookings))
+  })
+
+  var wanted = Map<(Int, Priority), Int>()
+  for allocation in matching.allocate(supplies + seed, season.needs) {
+    if allocation.supply.basis is :seed(_) {
+      wanted.get_or_insert(
+        (allocation.supply.source_id, allocation.need.priority),
+        0,
+      ) += allocation.plants
+    }
+  }
+
+  wanted.map(((source_id, priority), plants) => {
+    source =
+      outlooks.first_where(it => it.source_id == source_id) else panic("it supplied the seed")
+    Request {
+      source_id,
+      days: source.days,
+      seeds_per_tray: source.seeds_per_tray,
+      rates: source.rates(),
+      priority,
+      plants,
+    }
+  })
+}
+
+fn sow_for_shortfalls(
+  edit bookings: Bookings,
+  outlooks: [Outlook],
+  stock: [Supply],
+  season: Season,
+) -> List<Sowing> {
+  claim bookings.is_extension_of(old bookings, result, season.planting)
+
+  // Each sowing's plants are rounded down, so a source's seed can run out a little short. Another
+  // round then makes that up from the next source.
+  var sowings = List<Sowing>()
+  loop {
+    invariant bookings.is_extension_of(old bookings, sowings, season.planting)
+
+    wanted = requests(outlooks, bookings, stock + sown_supplies(outlooks, sowings), season)
+    added = bookings.schedule(wanted, season.planting)
+    sowings.extend(added)
+    is_all_sown = added.sum(sowing => sowing.plants) == wanted.sum(request => request.plants)
+    if is_all_sown or added.is_empty() { return sowings }
+  }
+}
+
+fn outcomes(
+  outlooks: [Outlook],
+  bookings: Bookings,
+  season: Season,
+  allocations: [Allocation],
+) -> List<Outcome> {
+  by_need = allocations.group_by(it => (it.need.site_id, it.need.species_id))
+  season.needs.map(need => {
+    given = by_need.get((need.site_id, need.species_id)) else []
+    uncovered = need.outstanding() - given.sum(it => it.plants)
+    obstacle = if uncovered > 0 {
+      some(obstacle_to(need, outlooks, bookings, season.planting))
+    } else {
+      none
+    }
+
+    Outcome { need, allocations: given, uncovered, obstacle }
+  })
+}
+
+fn obstacle_to(need: Need, outlooks: [Outlook], bookings: Bookings, planting: Window) -> Obstacle {
+  var obstacle = Obstacle.no_source_for_elevation
+  for source in outlooks {
+    if source.species_id != need.species_id or not source.range.includes(need.elevation) {
+      continue
+    }
+
+    if not can_mature(source, planting, bookings.today) { return :too_late_to_sow }
+    if plants_from_seed(source, bookings) > 0 { return :no_bench_space }
+    obstacle = :not_enough_seed
+  }
+
+  obstacle
+}

@@ -1,0 +1,98 @@
+import ./counts { Several }
+import ./elevation { Meters }
+import ./growth { Days, Estimates }
+import ./outlook { BatchRecords, SourceRecords, SpeciesRecords }
+import ./samples { day }
+
+fn source(
+  id: Int,
+  min: Meters,
+  max: Meters,
+  seeds_left: Count,
+  take batches: List<BatchRecords> = [],
+) -> SourceRecords {
+  SourceRecords { id, range: elevation.Range { min, max }, seeds_left, batches }
+}
+
+// Sown on day 0, and on the benches through day 30.
+fn growing(seeds: Several) -> BatchRecords {
+  BatchRecords { id: 1, trays: seeds.ceil_div(100), history: samples.sown(seeds, []) }
+}
+
+// A tray of 100 seeds gives 36 plants, after 90 days.
+fn pine(take sources: List<SourceRecords>) -> List<Outlook> {
+  days = Days { germination: 10, trays: 20, bags: 60 }
+  estimates = Estimates { germination: 50, trays: 80, bags: 90 }
+  outlook.assess(SpeciesRecords { id: 1, days, seeds_per_tray: 100, estimates, sources })
+}
+
+// Each need is an elevation and a number of plants.
+fn season(starts: Int, ends: Int, needs: [(Meters, Several)]) -> Season {
+  Season {
+    planting: Window { starts: day(starts), ends: day(ends) },
+    needs: needs.map(((elevation, plants)) => {
+      Need { site_id: elevation, species_id: 1, elevation, priority: 3, plants, dispatched: 0 }
+    }),
+  }
+}
+
+// The source, the day and the plants of each.
+fn Plan.sown(self) -> List<(Int, Int, Int)> {
+  @sowings.map(it => (it.source_id, it.sow_on - day(0).day_number(), Int(it.plants)))
+}
+
+fn Plan.gaps(self) -> List<(Int, Obstacle?)> {
+  @outcomes.map(it => (Int(it.uncovered), it.obstacle))
+}
+
+test "the stock goes where no seed could, and the other site is sown for" {
+  outlooks = pine([source(1, 2000, 3000, 0, [growing(1000)]), source(2, 2000, 2400, 5000)])
+  made = plan(outlooks, 99, [], season(200, 260, [(2200, 360), (2800, 360)]), day(0))
+  expect made.sown() == [(2, 110, 360)] and made.gaps() == [(0, none), (0, none)]
+}
+
+fn gap(
+  seeds: Count = 1000,
+  trays: Count = 10,
+  ends: Int = 91,
+  at: Meters = 2400,
+) -> (Int, Obstacle?) {
+  plan(pine([source(1, 2000, 2400, seeds)]), trays, [], season(50, ends, [(at, 360)]), day(0))
+    .gaps()[0]
+}
+
+test "what can't be covered says why" {
+  expect gap() == (0, none)
+  expect gap(at: 2401) == (360, :no_source_for_elevation)
+  expect gap(ends: 90) == (360, :too_late_to_sow)
+  expect gap(seeds: 500) == (180, :not_enough_seed)
+  expect gap(trays: 9) == (36, :no_bench_space)
+}
+
+test "a sowing waits for the trays on the benches, even if those are over capacity or overdue" {
+  outlooks = pine([source(1, 2000, 2400, 5000, [growing(2000)])])
+  wanted = season(50, 200, [(2200, 1080)])
+  expect plan(outlooks, 10, [], wanted, day(0)).sown() == [(1, 31, 360)]
+  expect plan(outlooks, 10, [], wanted, day(45)).sown() == [(1, 46, 360)]
+}
+
+test "an earlier season has first call on the plants, the seed and the benches" {
+  outlooks = pine([source(1, 2000, 2400, 1500, [growing(1000)])])
+  (first, second) = (season(100, 130, [(2200, 720)]), season(110, 200, [(2200, 360)]))
+  expect plan(outlooks, 20, [], second, day(0)).sown() == []
+  expect plan(outlooks, 20, [], first, day(0)).sown() == [(1, 10, 360)]
+
+  made = plan(outlooks, 20, [first], second, day(0))
+  expect made.sown() == [(1, 31, 180)] and made.gaps() == [(180, :not_enough_seed)]
+}
+
+test "on the last day of planting, mature plants are still allocated" {
+  history = samples.sown(100, [
+    samples.sprouted(10, 50),
+    samples.bagged(30, 50),
+    samples.sampled(90, :bags, 9, 9),
+  ])
+  outlooks = pine([source(1, 2000, 2400, 1000, [BatchRecords { id: 1, trays: 1, history }])])
+  expect plan(outlooks, 9, [], season(100, 100, [(2200, 60)]), day(100)).gaps()
+    == [(10, :too_late_to_sow)]
+}
