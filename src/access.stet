@@ -116,3 +116,9 @@ Entries is tables.Shared { name = "entry" }
 
 pub fn entries() -> sql.Rows<Entries> { Entries.rows().read_only() }
 pub fn entries_for(_: Worker) -> sql.Writable<Entries, sql.Everyone> { Entries.rows() }
+
+pub type BenchSpace {}
+BenchSpace is tables.Shared { name = "bench_space" }
+
+pub fn bench_space() -> sql.Rows<BenchSpace> { BenchSpace.rows().read_only() }
+pub fn bench_space_for(_: Forester) -> sql.Writable<BenchSpace, sql.Everyone> { BenchSpace.rows() }

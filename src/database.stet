@@ -161,5 +161,18 @@ pub Migrations is db.Schema {
         """,
       message: "that site is outside the elevation range of the batch's seed source",
     ),
+    db.step(
+      "create_bench_space",
+      """
+        create table bench_space (
+          is_only_row boolean primary key default true check (is_only_row),
+          trays integer not null check (trays >= 0));
+        insert into bench_space (trays) values (0)
+        """,
+    ),
+    db.step(
+      "index_dispatches",
+      "create index entry_by_season on entry (season_id) where season_id is not null",
+    ),
   ]
 }

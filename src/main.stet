@@ -13,10 +13,12 @@ import server/http
 import ./access { Role }
 import ./accounts
 import ./batches
+import ./benches
 import ./calendar
 import ./database
 import ./entries
 import ./forecasts
+import ./plans
 import ./seasons
 import ./seed
 import ./sites
@@ -33,6 +35,8 @@ fn add_routes(edit router: http.Router<Text>) {
   seasons.add_routes(edit router)
   entries.add_routes(edit router)
   forecasts.add_routes(edit router)
+  benches.add_routes(edit router)
+  plans.add_routes(edit router)
   router.health("/healthz", () => true)
 }
 

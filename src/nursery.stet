@@ -11,17 +11,22 @@ import ./species { Species }
 // What a report calls a source.
 pub data Label { species: Text, origin: Text }
 
-pub type Nursery { species: List<SpeciesRecords>, labels: Map<Int, Label> }
+pub type Nursery {
+  species: List<SpeciesRecords>,
+  species_names: Map<Int, Text>,
+  labels: Map<Int, Label>,
+}
 
 pub fn load(edit tx: Tx) -> Nursery {
   all_species = tx.all<Species>("select * from {access.species()} order by id")
   all_sources = tx.all<Source>("select * from {access.sources()} order by id")
   stocks = Map.of(tx.all<Stock>("select * from {seed.stock()}"), row => (row.source_id, row.left))
   var batches_of = load_batches(edit tx)
-  var nursery = Nursery { species: [], labels: Map() }
+  var nursery = Nursery { species: [], species_names: Map(), labels: Map() }
 
   for kind in all_species {
     species.Details { name, seeds_per_tray, days, survival_percent } = kind.details.value
+    nursery.species_names[kind.id.value] = name
     var records = List<SourceRecords>()
     for source in all_sources.filter(source => source.species_id == kind.id.value) {
       id = source.id.value
@@ -76,4 +81,8 @@ pub fn Nursery.outlooks(self) -> List<Outlook> {
 
 pub fn Nursery.label(self, source_id: Int) -> Label {
   @labels.get(source_id) else panic("each source has a label")
+}
+
+pub fn Nursery.species_name(self, species_id: Int) -> Text {
+  @species_names.get(species_id) else panic("each species has a name")
 }

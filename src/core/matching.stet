@@ -1,6 +1,7 @@
 // Matches plants to the sites that they suit. It's solved as a flow of least cost, because giving
 // each site the first source that fits can use up the only one that suits another.
 import graph
+import sql { Row }
 import ./counts { Count, Several }
 import ./elevation { Meters }
 import ./survival { Share }
@@ -9,7 +10,7 @@ import ./survival { Share }
 pub type Priority = Int where 1 <= it <= 5
 
 // The plants of one species that a site needs in a season, and how many it has been sent.
-pub data Need {
+pub data Need is Row {
   site_id: Int,
   species_id: Int,
   elevation: Meters,

@@ -1,0 +1,187 @@
+// A season's plan. It's worked out afresh from the records each time, and reserves nothing.
+import format { Flat }
+import json { Json }
+import time { Date }
+import server/db { Tx }
+import server/http { Request }
+import server/verbs { Verbs }
+import ./access { Worker }
+import ./benches
+import ./calendar
+import ./core/counts { Count }
+import ./core/matching { Need, Priority }
+import ./core/outlook { Outlook }
+import ./core/planning { Obstacle, Outcome }
+import ./core/schedule { Sowing }
+import ./core/window { Window }
+import ./nursery { Label, Nursery }
+import ./seasons { Season }
+import ./sites { Site }
+
+pub fn add_routes(edit router: http.Router<Text>) {
+  router.read("GET /seasons/:id/plan", show_plan)
+}
+
+// ## Reading the records
+
+type Inputs {
+  nursery: Nursery,
+  bench_trays: Count,
+  sites: List<Site>,
+  earlier: List<planning.Season>,
+  season: planning.Season,
+}
+
+fn load(edit tx: Tx, id: Int, today: Date) -> Inputs {
+  season = seasons.find(edit tx, id)
+  planting = season.details.value.planting
+  seasons.check_not_over(planting, today)
+
+  var earlier = List<planning.Season>()
+  for other in tx.all<Season>("""
+    select * from {access.seasons()}
+    where planting_ends >= {today} and (planting_ends, id) < ({planting.ends}, {id})
+    order by planting_ends, id
+    """) {
+    earlier.push(with_needs(edit tx, other))
+  }
+
+  Inputs {
+    nursery: nursery.load(edit tx),
+    bench_trays: benches.trays(edit tx),
+    sites: tx.all<Site>("select * from {access.sites()} order by id"),
+    earlier,
+    season: with_needs(edit tx, season),
+  }
+}
+
+fn with_needs(edit tx: Tx, season: Season) -> planning.Season {
+  needs = tx.all<Need>("""
+    select need.site_id, need.species_id, site.elevation_m as elevation, need.priority, need.plants,
+      coalesce(sent.plants, 0) as dispatched
+    from {access.needs()}
+      join {access.sites()} on site.id = need.site_id
+      left join (
+        select entry.site_id, source.species_id, sum(entry.count) as plants
+        from {access.entries()}
+          join {access.batches()} on batch.id = entry.batch_id
+          join {access.sources()} on source.id = batch.source_id
+        where entry.season_id = {season.id}
+        group by entry.site_id, source.species_id
+      ) sent on sent.site_id = need.site_id and sent.species_id = need.species_id
+    where need.season_id = {season.id}
+    order by need.site_id, need.species_id
+    """)
+  planning.Season { planting: season.details.value.planting, needs }
+}
+
+// ## The reply
+
+data SourceShare { source_id: Int, origin: Text, from_stock: Int, from_sowings: Int }
+
+data NeedPlan {
+  species_id: Int,
+  species: Text,
+  priority: Priority,
+  plants: Int,
+  dispatched: Int,
+  from_stock: Int,
+  from_sowings: Int,
+  uncovered: Int,
+  obstacle: Obstacle?,
+  allocations: List<SourceShare>,
+}
+
+data SitePlan { site: Flat<Site>, needs: List<NeedPlan> }
+
+data PlannedSowing {
+  source_id: Int,
+  label: Flat<Label>,
+  sow_on: Date,
+  bag_on: Date,
+  ready_on: Date,
+  trays: Int,
+  seeds: Int,
+  plants: Int,
+}
+
+data Plan is Json {
+  as_of: Date,
+  planting: Window,
+  bench_trays: Int,
+  sites: List<SitePlan>,
+  sowings: List<PlannedSowing>,
+  overdue_batch_ids: List<Int>,
+}
+
+fn show_plan(_: Worker, request: Request, id: Int) -> Plan {
+  today = calendar.today()
+  inputs = db.snapshot(tx => load(edit tx, id, today))
+  request.compute(() => inputs.plan(today))
+}
+
+fn Inputs.plan(self, today: Date) -> Plan {
+  outlooks = @nursery.outlooks()
+  made = planning.plan(outlooks, @bench_trays, @earlier, @season, today)
+  by_site = made.outcomes.group_by(outcome => outcome.need.site_id)
+  Plan {
+    as_of: today,
+    planting: @season.planting,
+    bench_trays: @bench_trays,
+    sites: @sites.filter_map(site => {
+      outcomes = try by_site.get(site.id.value)
+      SitePlan { site: Flat(site), needs: outcomes.map(outcome => NeedPlan.of(outcome, @nursery)) }
+    }),
+    sowings: made.sowings
+      .sorted_by(sowing => (sowing.sow_on, sowing.source_id))
+      .map(sowing => PlannedSowing.of(sowing, @nursery)),
+    overdue_batch_ids: overdue(outlooks, today).sorted(),
+  }
+}
+
+// The plan counts on these being bagged today.
+fn overdue(outlooks: [Outlook], today: Date) -> List<Int> {
+  outlooks.flat_map(source => source.batches.filter_map(batch => {
+    is_overdue = batch.progress.is_on_benches() and batch.progress.bagging_due < today.day_number()
+    if is_overdue { some(batch.id) } else { none }
+  }))
+}
+
+fn NeedPlan.of(outcome: Outcome, names: Nursery) -> NeedPlan {
+  allocations = outcome.allocations.group_by(it => it.supply.source_id).map((source_id, parts) => {
+    SourceShare {
+      source_id,
+      origin: names.label(source_id).origin,
+      from_stock: parts.filter(it => it.supply.basis is :stock).sum(it => it.plants),
+      from_sowings: parts.filter(it => it.supply.basis is :sowing).sum(it => it.plants),
+    }
+  })
+
+  Need { species_id, priority, plants, dispatched, .. } = outcome.need
+  NeedPlan {
+    species_id,
+    species: names.species_name(species_id),
+    priority,
+    plants,
+    dispatched,
+    from_stock: allocations.sum(share => share.from_stock),
+    from_sowings: allocations.sum(share => share.from_sowings),
+    uncovered: outcome.uncovered,
+    obstacle: outcome.obstacle,
+    allocations,
+  }
+}
+
+fn PlannedSowing.of(sowing: Sowing, names: Nursery) -> PlannedSowing {
+  Sowing { source_id, days, sow_on, trays, seeds, plants } = sowing
+  PlannedSowing {
+    source_id,
+    label: Flat(names.label(source_id)),
+    sow_on: Date.from_day_number(sow_on),
+    bag_on: Date.from_day_number(sow_on + days.on_benches()),
+    ready_on: Date.from_day_number(sow_on + days.to_mature()),
+    trays,
+    seeds,
+    plants,
+  }
+}

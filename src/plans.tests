@@ -1,0 +1,86 @@
+import keys { Keys }
+import server/scenarios { Reply }
+import ./core/samples { bagged, dispatched, sampled, sprouted }
+import ./scenes {
+  add_season, add_site, created, forester, need, record, sow, stocked_source, with_server,
+}
+
+with scenarios, Keys, KeyChecks = scenes.test_keys()
+
+fn plan_of(season_id: Int) -> Reply { forester().get("/seasons/{season_id}/plan") }
+
+// What was dispatched, is in stock, is to be sown and is uncovered, for a site's first need.
+fn split(plan: Reply, site: Int = 0) -> List<Int> {
+  ["dispatched", "from_stock", "from_sowings", "uncovered"].map(
+    name => plan.int_at("sites.{site}.needs.0.{name}")
+  )
+}
+
+// Batch 1 has 360 mature pines, and bears out the forester's estimates. 4,000 seeds are left.
+fn start_nursery() {
+  batch = created(sow(forester(), stocked_source(5000), 1000))
+  entries = [
+    sprouted(-110, 500),
+    samples.died(-90, :trays, 100),
+    bagged(-90, 400),
+    sampled(-1, :bags, 90, 100),
+  ]
+  for entry in entries { _ = created(record(forester(), batch, entry)) }
+  expect forester().put("/benches", `{"trays":50}`).status() == 200
+}
+
+test "the plan allocates by site, and sowing what it offers closes the shortfall" {
+  with_server(() => {
+    start_nursery()
+    season = add_season("2027-05-15", "2027-07-15")
+    _ = need(season, add_site("Llano", 2100), 1, 900)
+    _ = need(season, add_site("Cima", 3100), 1, 50)
+    _ = add_site("Unplanted", 2200)
+
+    plan = plan_of(season)
+    expect plan.int_at("sites.size") == 2 and plan.text_at("sites.0.name") == "Llano"
+    expect split(plan) == [0, 360, 540, 0] and split(plan, 1) == [0, 0, 0, 50]
+    expect plan.text_at("sites.1.needs.0.obstacle") == "no_source_for_elevation"
+    expect plan.json_at("sites.0.needs.0.allocations")
+      == `[{"source_id":1,"origin":"La Cumbre","from_stock":360,"from_sowings":540}]`
+    expect plan.json_at("sowings")
+      == `[{"source_id":1,"species":"pine","origin":"La Cumbre","sow_on":"2027-03-01",`
+        + `"bag_on":"2027-03-31","ready_on":"2027-05-30","trays":15,"seeds":1500,"plants":540}]`
+
+    _ = created(sow(forester(), 1, 1500, "2027-03-01"))
+    expect split(plan_of(season)) == [0, 900, 0, 0] and plan_of(season).int_at("sowings.size") == 0
+  })
+}
+
+test "a dispatch counts toward its own site and season, and an open season comes before the next" {
+  with_server(() => {
+    start_nursery()
+    (next, rains) = (add_season("2028-06-15", "2028-08-15"), add_season("2027-06-15", "2027-08-15"))
+    past = add_season("2027-01-01", "2027-02-28")
+    site = add_site("Llano", 2100)
+    for season in [past, rains, next] { _ = need(season, site, 1, 300) }
+    _ = created(record(forester(), 1, dispatched(0, 100, site, rains)))
+    _ = created(record(forester(), 1, dispatched(0, 10, add_site("Other", 2100), rains)))
+
+    expect split(plan_of(rains)) == [100, 200, 0, 0]
+    expect split(plan_of(next)) == [0, 50, 250, 0]
+    expect plan_of(next).text_at("sowings.0.ready_on") == "2028-06-15"
+    expect plan_of(past).status() == 409 and plan_of(9).status() == 404
+  })
+}
+
+test "the plan keeps to the bench space, and names the batches that should have left it" {
+  with_server(() => {
+    late = created(sow(forester(), stocked_source(5000), 100))
+    season = add_season("2027-05-15", "2027-06-15")
+    _ = need(season, add_site("Llano", 2100), 1, 900)
+    expect forester().get("/benches").int_at("trays") == 0
+    expect plan_of(season).text_at("sites.0.needs.0.obstacle") == "no_bench_space"
+
+    _ = forester().put("/benches", `{"trays":10}`)
+    plan = plan_of(season)
+    expect plan.json_at("overdue_batch_ids") == "[{late}]"
+    expect [plan.int_at("sowings.0.trays"), plan.int_at("sowings.1.trays")] == [9, 1]
+    expect split(plan) == [0, 36, 360, 504]
+  })
+}
