@@ -96,3 +96,12 @@ test "on the last day of planting, mature plants are still allocated" {
   expect plan(outlooks, 9, [], season(100, 100, [(2200, 60)]), day(100)).gaps()
     == [(10, :too_late_to_sow)]
 }
+
+test "what rounding costs one source is made up from another" {
+  outlooks = pine([source(1, 2000, 2400, 1000), source(2, 2000, 2400, 1000)])
+  var wanted = season(200, 260, [(2100, 1), (2200, 359)])
+  wanted.needs[0].priority = 1
+  made = plan(outlooks, 99, [], wanted, day(0))
+  expect made.sown() == [(1, 110, 1), (1, 110, 357), (2, 110, 2)]
+  expect made.gaps() == [(0, none), (0, none)]
+}

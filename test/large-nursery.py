@@ -1,0 +1,152 @@
+#!/usr/bin/env python3
+"""Fills the built server with a large nursery from several clients at once, and checks its plan.
+
+SCALE multiplies the sites and the batches.
+"""
+import collections
+import datetime
+import http.client
+import json
+import os
+import random
+import subprocess
+import threading
+import time
+from concurrent.futures import ThreadPoolExecutor
+
+SCALE = int(os.environ.get("SCALE", "1"))
+SPECIES, SOURCES_EACH, SITES, BATCHES, BENCH_TRAYS = 20, 8, 200 * SCALE, 400 * SCALE, 4000 * SCALE
+TOKEN = "a token that is only for this test"
+TODAY = datetime.datetime.now(datetime.timezone.utc).date()
+rng = random.Random(1)
+local = threading.local()
+
+
+def day(offset):
+    return str(TODAY + datetime.timedelta(days=offset))
+
+
+def call(method, path, body=None):
+    if not hasattr(local, "connection"):
+        local.connection = http.client.HTTPConnection("127.0.0.1", int(os.environ["PORT"]), timeout=60)
+    headers = {"authorization": f"Bearer {TOKEN}", "content-type": "application/json"}
+    local.connection.request(method, path, body and json.dumps(body), headers)
+    reply = local.connection.getresponse()
+    text = reply.read()
+    assert reply.status < 300, (method, path, reply.status, text)
+    return text
+
+
+def add(path, **body):
+    return json.loads(call("POST", path, body))
+
+
+def timed_get(path):
+    start = time.monotonic()
+    text = call("GET", path)
+    print(f"{path}: {len(text)} bytes in {time.monotonic() - start:.2f} s")
+    return json.loads(text)
+
+
+def wait_for_server():
+    for _ in range(300):
+        try:
+            return call("GET", "/healthz")
+        except (OSError, AssertionError):
+            del local.connection
+            time.sleep(0.2)
+    raise SystemExit("the server didn't start")
+
+
+def add_sources():
+    sources = {}
+    for n in range(SPECIES):
+        species = add(
+            "/species", name=f"species {n}", seeds_per_tray=200,
+            days={"germination": 20, "trays": 40, "bags": rng.randrange(90, 300)},
+            survival_percent={"germination": 70, "trays": 90, "bags": 85})
+        for origin in range(SOURCES_EACH):
+            low = rng.randrange(1600, 2900)
+            source = add(
+                "/sources", species_id=species["id"], origin=f"origin {origin}",
+                elevation_m={"min": low, "max": low + 600})
+            add("/collections", source_id=source["id"], collected_on=day(-3000), seeds=40_000 * SCALE)
+            sources[source["id"]] = source
+    return sources
+
+
+def raise_batch(source_id, age):
+    batch = add("/batches", source_id=source_id, sown_on=day(-age), trays=10, seeds=2000)
+    entries = [
+        (20, {"kind": "sprouted", "count": 1400}),
+        (59, {"kind": "died", "place": "trays", "count": 100}),
+        (60, {"kind": "bagged", "count": 1300}),
+    ] + [(70 + 30 * n, {"kind": "sampled", "place": "bags", "count": 100, "alive": 98 - n}) for n in range(8)]
+    for after, entry in entries:
+        if after <= age:
+            add(f"/batches/{batch['id']}/entries", date=day(after - age), **entry)
+
+
+def check_plan(plan, sources):
+    for site in plan["sites"]:
+        for need in site["needs"]:
+            assert need["from_stock"] + need["from_sowings"] + need["uncovered"] == need["plants"]
+            for allocation in need["allocations"]:
+                source = sources[allocation["source_id"]]
+                assert source["species_id"] == need["species_id"]
+                assert source["elevation_m"]["min"] <= site["elevation_m"] <= source["elevation_m"]["max"]
+    assert plan["sowings"]
+    for sowing in plan["sowings"]:
+        assert plan["as_of"] <= sowing["sow_on"] and sowing["ready_on"] < plan["planting"]["ends"]
+
+
+def check_benches(sowings):
+    used = collections.Counter()
+    for sowing in sowings:
+        first, last = (datetime.date.fromisoformat(sowing[key]).toordinal() for key in ("sow_on", "bag_on"))
+        used.update({on: sowing["trays"] for on in range(first, last + 1)})
+    assert max(used.values()) <= BENCH_TRAYS
+
+
+def main():
+    wait_for_server()
+    call("PUT", "/benches", {"trays": BENCH_TRAYS})
+    sources = add_sources()
+    sites = [add("/sites", name=f"site {n}", elevation_m=rng.randrange(1600, 3500)) for n in range(SITES)]
+
+    # The last is as far ahead as a season can be.
+    seasons = [
+        add("/seasons", name=f"rains {ends}", planting={"starts": day(ends - 60), "ends": day(ends)})
+        for ends in (260, 625, 3652)
+    ]
+    needs = [
+        (f"/seasons/{season['id']}/sites/{site['id']}/needs/{species}",
+         {"plants": rng.randrange(200, 2000), "priority": rng.randrange(1, 6)})
+        for season in seasons for site in sites for species in rng.sample(range(1, SPECIES + 1), 4)
+    ]
+    batches = [(rng.choice(list(sources)), rng.randrange(1, 400)) for _ in range(BATCHES)]
+    with ThreadPoolExecutor(4) as pool:
+        list(pool.map(lambda need: call("PUT", *need), needs))
+        list(pool.map(lambda batch: raise_batch(*batch), batches))
+
+    del local.connection  # It may have been closed while it was idle.
+    for batch in timed_get("/batches")["items"]:
+        tally = batch["tally"]
+        assert tally.pop("sprouted") == sum(tally.values())
+    assert len(timed_get("/losses")["sources"]) == len(sources)
+    assert len(timed_get(f"/seasons/{seasons[0]['id']}/projection")["sources"]) == len(sources)
+
+    plans = [timed_get(f"/seasons/{season['id']}/plan") for season in seasons]
+    for plan in plans:
+        check_plan(plan, sources)
+    check_benches(sowing for plan in plans for sowing in plan["sowings"])
+
+
+with open("server.log", "w") as log:
+    settings = dict(os.environ, ADMIN_TOKEN=TOKEN, TIME_ZONE="UTC")
+    server = subprocess.Popen([os.environ["PROGRAM"]], env=settings, stdout=log, stderr=log)
+    try:
+        main()
+    finally:
+        server.terminate()
+        server.wait(30)
