@@ -19,3 +19,40 @@
 4. The sowings that are offered fit on the benches every day, beside the trays already there.
 5. No plant is promised twice, and no seed is sown twice, even across seasons.
 6. Only a forester changes species, seed sources, sites, seasons, bench space or accounts.
+
+## Other rules that a user would notice
+Records
+- Nothing can be recorded for a future date. An entry can be backdated, corrected or deleted, if the
+  batch still adds up on every day. Entries of one day count in the order they were made.
+- Seed is counted in seeds, and pooled by source. Only the totals are compared, and not the dates.
+- A batch can't be deleted while it has entries, nor a collection once its seed is needed for what
+  was sown. Species, sources, sites and seasons can be corrected, but not deleted.
+- Full benches don't stop a sowing from being recorded. Nor is a dispatch refused for being young,
+  out of season or more than the site needs. Only bagged plants can be dispatched.
+- If a site is no longer in a source's range, a past dispatch to it can be lowered but not raised.
+- A source has at most a billion seeds, a stage lasts at most 1,095 days, and a season has to end
+  within ten years.
+- `ADMIN_TOKEN` can't be revoked through the API. Change the setting.
+
+Losses and projections
+- Germination is over at the first count of sprouts on or after its last day, or at the first
+  bagging. Until then more sprouts are expected. To close a failed sowing, record 0 sprouts.
+- A sample or a count of deaths is a check of that place. A batch only teaches about the part of a
+  stage up to its last check, and is expected to take the usual losses for the rest.
+- A sample replaces the one before it, so add up one day's samples of a place into one entry. Deaths
+  that are counted later are taken to be those that the sample found.
+- A source's rate starts from its species' other sources, which start from the forester's estimate.
+  Each starting point counts as 100 plants. All years count equally.
+- A plant is ready after all of its days in bags, counted from bagging or from the day bagging was
+  due, whichever is later. No losses are expected after that, until a check finds some.
+- A projection doesn't subtract what other seasons will take. A plan does.
+
+Plans
+- A plan reserves nothing, and is worked out again on each request. A season that has ended has none.
+- Seasons that are still open are served in the order in which they end, each without regard to
+  the later ones.
+- Stock is used before seed, and the seed with the best yield first. When plants are short, the
+  better priority is filled first, and then the site that was added first.
+- Sowings aim to be ready as planting starts. They move earlier or later if the benches require it.
+- A batch holds all of its trays through the day its bagging is due, unless they're emptied sooner.
+  An overdue batch is expected to be bagged today, and is listed in `overdue_batch_ids`.
