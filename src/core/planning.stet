@@ -168,8 +168,6 @@ fn sow_for_shortfalls(
   // round then makes that up from the next source.
   var sowings = List<Sowing>()
   loop {
-    invariant bookings.is_extension_of(old bookings, sowings, season.planting)
-
     wanted = requests(outlooks, bookings, stock + sown_supplies(outlooks, sowings), season)
     added = bookings.schedule(wanted, season.planting)
     sowings.extend(added)

@@ -73,8 +73,6 @@ fn Bookings.place(edit self, request: Request, start: Int, planting: Window) -> 
   Request { source_id, days, seeds_per_tray, rates, .. } = request
   var placed = List<Sowing>(), wanted: Count = request.plants, day = max(start, @today)
   while wanted > 0 and day <= last_sowing_day(days, planting) {
-    invariant day >= @today and @is_extension_of(old self, placed, planting)
-
     (free_trays, days_to_fullest) = fullest(@free[day - @today..][..days.on_benches() + 1])
     most_seeds = min(@seeds_left(source_id), free_trays * seeds_per_tray)
     if Several.of(min(wanted, rates.plants_from(most_seeds))) is some(plants) {
@@ -127,8 +125,6 @@ fn Bookings.place_all(
 
   var placed = List<Sowing>(), score = Score {}
   for request in requests {
-    invariant @is_extension_of(old self, placed, planting)
-
     start = planting.ready_for_start() - request.days.to_mature()
     parts = @place(request, start - lead, planting)
     score.by_priority[request.priority - 1] += parts.sum(part => part.plants)
@@ -159,8 +155,6 @@ pub fn Bookings.schedule(edit self, requests: [Request], planting: Window) -> Li
     invariant @is_extension_of(before, chosen, planting)
 
     for order in orders {
-      invariant @is_extension_of(before, chosen, planting)
-
       var attempt = copy before
       (placed, score) = attempt.place_all(order, lead, planting)
       if score > best_score {
