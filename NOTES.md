@@ -1,14 +1,7 @@
 # Notes
 
 ## Open questions about the spec
-- **Do bags use bench space?** Taken as no. Benches hold trays, from sowing until bagging, and bags
-  stand in beds on the ground, which aren't counted.
-- **Is a plant that matures on the last day of planting in time?** Taken as no. It has to be ready
-  at least a day earlier.
-- **Does a sample change a batch's recorded plants?** Taken as no. A sample is an estimate, so it
-  only changes the losses and the projection. The books change when the dead are counted.
-- **What if an elevation is changed after a dispatch?** The change is allowed, and applies from then
-  on. The dispatch stays on record, since those seedlings have already gone.
+None.
 
 ## Rules that must always hold
 1. A batch's recorded plants, deaths and dispatches add up to the number that sprouted, and none of
@@ -29,7 +22,9 @@ Records
   was sown. Species, sources, sites and seasons can be corrected, but not deleted.
 - Full benches don't stop a sowing from being recorded. Nor is a dispatch refused for being young,
   out of season or more than the site needs. Only bagged plants can be dispatched.
-- If a site is no longer in a source's range, a past dispatch to it can be lowered but not raised.
+- An elevation can be changed after a dispatch, and applies from then on. The dispatch stays on
+  record. If a site is no longer in a source's range, a past dispatch to it can be lowered but
+  not raised.
 - A source has at most a billion seeds, a stage lasts at most 1,095 days, and a season has to end
   within ten years.
 - `ADMIN_TOKEN` can't be revoked through the API. Change the setting.
@@ -39,6 +34,8 @@ Losses and projections
   bagging. Until then more sprouts are expected. To close a failed sowing, record 0 sprouts.
 - A sample or a count of deaths is a check of that place. A batch only teaches about the part of a
   stage up to its last check, and is expected to take the usual losses for the rest.
+- A sample is an estimate, so it changes the losses and the projection, but not a batch's books.
+  Those change when the dead are counted.
 - A sample replaces the one before it, so add up one day's samples of a place into one entry. Deaths
   that are counted later are taken to be those that the sample found.
 - A source's rate starts from its species' other sources, which start from the forester's estimate.
@@ -53,6 +50,8 @@ Plans
   the later ones.
 - Stock is used before seed, and the seed with the best yield first. When plants are short, the
   better priority is filled first, and then the site that was added first.
+- A plant that matures on the last day of planting is too late. It has to be ready a day earlier.
+- Bags use no bench space. Benches hold trays, from sowing until bagging.
 - Sowings aim to be ready as planting starts. They move earlier or later if the benches require it.
 - A batch holds all of its trays through the day its bagging is due, unless they're emptied sooner.
   An overdue batch is expected to be bagged today, and is listed in `overdue_batch_ids`.
