@@ -105,3 +105,77 @@ test "what rounding costs one source is made up from another" {
   expect made.sown() == [(1, 110, 1), (1, 110, 357), (2, 110, 2)]
   expect made.gaps() == [(0, none), (0, none)]
 }
+
+// ## Priorities on tight benches
+
+// On day 200, 1,000 pines for 2,000 to 3,000 m are mature. There's seed of a pine for up to 2,400
+// m, and of an oak. A tray gives 100 plants. It's on the benches for 61 days, and they take 180.
+fn pine_and_oak() -> List<Outlook> {
+  days = Days { germination: 20, trays: 40, bags: 120 }
+  estimates = Estimates { germination: 100, trays: 100, bags: 100 }
+  history = samples.sown(1000, [samples.sprouted(20, 1000), samples.bagged(60, 1000)])
+  mature = source(1, 2000, 3000, 0, [BatchRecords { id: 1, trays: 10, history }])
+  pines = SpeciesRecords {
+    id: 1,
+    days,
+    seeds_per_tray: 100,
+    estimates,
+    sources: [mature, source(2, 2000, 2400, 5000)],
+  }
+
+  oaks = SpeciesRecords { ..pines, id: 2, sources: [source(3, 2000, 3000, 5000)] }
+  outlook.assess(pines) + outlook.assess(oaks)
+}
+
+// Llano can have either pine, and Cima only the mature one. Loma wants oaks. Days count from today.
+// Returns what each of Llano, Loma and Cima has from stock, has from sowings and is left short of.
+fn splits(
+  trays: Count,
+  starts: Int = 150,
+  ends: Int = 200,
+  loma: Priority = 2,
+  cima: Priority? = 5,
+) -> List<(Int, Int, Int)> {
+  llano = Need {
+    site_id: 1,
+    species_id: 1,
+    elevation: 2200,
+    priority: 1,
+    plants: 1000,
+    dispatched: 0,
+  }
+
+  var needs: List<Need> = [
+    llano,
+    Need { ..llano, site_id: 2, species_id: 2, elevation: 2500, priority: loma },
+  ]
+  if cima is some(priority) {
+    needs.push(Need { ..llano, site_id: 3, elevation: 2800, priority })
+  }
+
+  planting = Window { starts: day(200 + starts), ends: day(200 + ends) }
+  plan(pine_and_oak(), trays, [], Season { planting, needs }, day(200)).outcomes.map(outcome => {
+    from_stock = outcome.allocations.filter(it => it.supply.basis is :stock).sum(it => it.plants)
+    from_sowings = outcome.allocations.filter(it => it.supply.basis is :sowing).sum(it => it.plants)
+    (from_stock, from_sowings, Int(outcome.uncovered))
+  })
+}
+
+test "a sowing that only frees stock for a site that can wait doesn't take an urgent one's trays" {
+  expect splits(10, ends: each(200, 241)) == [(1000, 0, 0), (0, 1000, 0), (0, 0, 1000)]
+}
+
+test "the site that can wait gets the trays that are left" {
+  expect splits(15) == [(500, 500, 0), (0, 1000, 0), (500, 0, 500)]
+}
+
+test "with more trays, a second turn or a better priority, the stock goes where no seed could" {
+  expect splits(20) == [(0, 1000, 0), (0, 1000, 0), (1000, 0, 0)]
+  expect splits(10, ends: 242) == [(0, 1000, 0), (0, 1000, 0), (1000, 0, 0)]
+  expect splits(10, loma: 5, cima: 2) == [(0, 1000, 0), (0, 0, 1000), (1000, 0, 0)]
+}
+
+test "the urgent site keeps the stock if nobody else wants it, or nothing can be sown" {
+  expect splits(10, cima: none) == [(1000, 0, 0), (0, 1000, 0)]
+  expect splits(0) == [(1000, 0, 0), (0, 0, 1000), (0, 0, 1000)]
+}
