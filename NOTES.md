@@ -12,6 +12,10 @@ None.
 4. The sowings that are offered fit on the benches every day, beside the trays already there.
 5. No plant is promised twice, and no seed is sown twice, even across seasons.
 6. Only a forester changes species, seed sources, sites, seasons, bench space or accounts.
+7. Listing less urgent needs never makes a season's plan worse for the more urgent ones. A plan is
+   at least as good as the one with all of its needs of priority 5 deleted, or of 4 and 5, 3 to 5 or
+   2 to 5. Plans are compared by the plants that they cover at priority 1, then at 2 and so on,
+   across all species, and the first difference decides.
 
 ## Other rules that a user would notice
 Records
