@@ -54,7 +54,7 @@ pub fn plan(
     invariant bookings.today == today and bookings.room == room
 
     stock = unpromised_stock(outlooks, promised, other.planting, today)
-    sowings = sow_for_shortfalls(edit bookings, outlooks, stock, other)
+    sowings = sow_by_priority(edit bookings, outlooks, stock, other)
     for allocation in matching.allocate(stock + sown_supplies(outlooks, sowings), other.needs) {
       if allocation.supply.basis is :stock {
         promised.get_or_insert(allocation.supply.source_id, 0) += allocation.plants
@@ -63,7 +63,7 @@ pub fn plan(
   }
 
   stock = unpromised_stock(outlooks, promised, season.planting, today)
-  sowings = sow_for_shortfalls(edit bookings, outlooks, stock, season)
+  sowings = sow_by_priority(edit bookings, outlooks, stock, season)
   allocations = matching.allocate(stock + sown_supplies(outlooks, sowings), season.needs)
   Plan { outcomes: outcomes(outlooks, bookings, season, allocations), sowings }
 }
@@ -142,21 +142,29 @@ fn requests(
     }
   }
 
-  wanted.map(((source_id, priority), plants) => {
-    source =
-      outlooks.first_where(it => it.source_id == source_id) else panic("it supplied the seed")
-    Request {
-      source_id,
-      days: source.days,
-      seeds_per_tray: source.seeds_per_tray,
-      rates: source.rates(),
-      priority,
-      plants,
-    }
-  })
+  wanted.map(((source_id, priority), plants) => { request(outlooks, source_id, priority, plants) })
 }
 
-fn sow_for_shortfalls(
+fn request(outlooks: [Outlook], source_id: Int, priority: Priority, plants: Count) -> Request {
+  source = outlooks.first_where(it => it.source_id == source_id) else panic("it supplied the seed")
+  Request {
+    source_id,
+    days: source.days,
+    seeds_per_tray: source.seeds_per_tray,
+    rates: source.rates(),
+    priority,
+    plants,
+  }
+}
+
+// One way to sow for a season. Its bookings include its sowings.
+data Draft { bookings: Bookings, sowings: List<Sowing> }
+
+// A sowing for an urgent site may only serve to free stock for one that can wait, so a request's
+// priority doesn't say who gains by it. Whole drafts are compared instead, as the needs are added a
+// priority at a time. A step mustn't look at the later needs, since it has to make the same plan
+// as if they weren't listed.
+fn sow_by_priority(
   edit bookings: Bookings,
   outlooks: [Outlook],
   stock: [Supply],
@@ -164,16 +172,69 @@ fn sow_for_shortfalls(
 ) -> List<Sowing> {
   claim bookings.is_extension_of(old bookings, result, season.planting)
 
+  blank = Draft { bookings, sowings: [] }
+  var best = copy blank
+  for priority in 1..=5 {
+    if not season.needs.any(need => need.priority == priority) { continue }
+    so_far = Season { ..season, needs: season.needs.filter(need => need.priority <= priority) }
+
+    // Start afresh, or move the sowings to make room, or leave them where they are. The last can
+    // only add plants, so no step is worse than the one before it.
+    moved = best.rescheduled(blank.bookings, outlooks, stock, so_far, priority)
+    drafts = [
+      blank.completed(outlooks, stock, so_far),
+      moved.completed(outlooks, stock, so_far),
+      best.completed(outlooks, stock, so_far),
+    ]
+
+    best = drafts.max_by(it => it.coverage(outlooks, stock, so_far)) else panic("there are three")
+  }
+
+  bookings = best.bookings
+  best.sowings
+}
+
+// Schedules the draft's plants again on `unbooked`, ahead of what else the season wants, which is
+// all counted as being for `priority`.
+fn Draft.rescheduled(
+  self,
+  unbooked: Bookings,
+  outlooks: [Outlook],
+  stock: [Supply],
+  season: Season,
+  priority: Priority,
+) -> Draft {
+  sown = sown_supplies(outlooks, @sowings).filter(supply => supply.plants > 0)
+  kept = sown.map(supply => request(outlooks, supply.source_id, 1, supply.plants))
+  added = requests(outlooks, @bookings, stock + sown, season).map(it => Request { ..it, priority })
+  var bookings = copy unbooked
+  sowings = bookings.schedule(kept + added, season.planting)
+  Draft { bookings, sowings }
+}
+
+// Adds sowings for the shortfalls, as far as they fit.
+fn Draft.completed(self, outlooks: [Outlook], stock: [Supply], season: Season) -> Draft {
   // Each sowing's plants are rounded down, so a source's seed can run out a little short. Another
   // round then makes that up from the next source.
-  var sowings = List<Sowing>()
+  var bookings = copy @bookings, sowings = copy @sowings
   loop {
     wanted = requests(outlooks, bookings, stock + sown_supplies(outlooks, sowings), season)
     added = bookings.schedule(wanted, season.planting)
     sowings.extend(added)
     is_all_sown = added.sum(sowing => sowing.plants) == wanted.sum(request => request.plants)
-    if is_all_sown or added.is_empty() { return sowings }
+    if is_all_sown or added.is_empty() { return Draft { bookings, sowings } }
   }
+}
+
+// Returns the plants that would be covered at each priority. Lists compare by their first
+// difference.
+fn Draft.coverage(self, outlooks: [Outlook], stock: [Supply], season: Season) -> List<Int> {
+  var by_priority = List.filled(5, 0)
+  for allocation in matching.allocate(stock + sown_supplies(outlooks, @sowings), season.needs) {
+    by_priority[allocation.need.priority - 1] += allocation.plants
+  }
+
+  by_priority
 }
 
 fn outcomes(

@@ -135,6 +135,7 @@ fn splits(
   ends: Int = 200,
   loma: Priority = 2,
   cima: Priority? = 5,
+  oaks: Several = 1000,
 ) -> List<(Int, Int, Int)> {
   llano = Need {
     site_id: 1,
@@ -147,7 +148,7 @@ fn splits(
 
   var needs: List<Need> = [
     llano,
-    Need { ..llano, site_id: 2, species_id: 2, elevation: 2500, priority: loma },
+    Need { ..llano, site_id: 2, species_id: 2, elevation: 2500, priority: loma, plants: oaks },
   ]
   if cima is some(priority) {
     needs.push(Need { ..llano, site_id: 3, elevation: 2800, priority })
@@ -167,6 +168,11 @@ test "a sowing that only frees stock for a site that can wait doesn't take an ur
 
 test "the site that can wait gets the trays that are left" {
   expect splits(15) == [(500, 500, 0), (0, 1000, 0), (500, 0, 500)]
+}
+
+test "an urgent sowing moves earlier if that leaves a turn for the site that can wait" {
+  // Sown to be ready as planting starts, the oaks would straddle both turns.
+  expect splits(6, starts: 210, ends: 242, oaks: 600) == [(400, 600, 0), (0, 600, 0), (600, 0, 400)]
 }
 
 test "with more trays, a second turn or a better priority, the stock goes where no seed could" {
