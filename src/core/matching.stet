@@ -72,6 +72,24 @@ pub fn allocate(supplies: [Supply], needs: [Need]) -> List<Allocation> {
   allocations
 }
 
+// Adds together the needs that have the same priority and suit the same supplies, each under its
+// first site. They can be filled just as far, and thousands of sites are much quicker to match.
+pub fn pool(supplies: [Supply], needs: [Need]) -> List<Need> {
+  var pools = List<Need>(), latest = Map<(Priority, List<Bool>), Size>()
+  for need in needs {
+    plants = Several.of(need.outstanding()) else continue
+    kind = (need.priority, supplies.map(supply => supply.suits(need)))
+    if latest.get(kind) is some(at) and Several.of(pools[at].plants + plants) is some(total) {
+      pools[at].plants = total
+    } else {
+      latest[kind] = pools.size
+      pools.push(Need { ..need, plants, dispatched: 0 })
+    }
+  }
+
+  pools
+}
+
 fn allocate_in_order(supplies: [Supply], needs: [Need]) -> List<Allocation> {
   var pairs = List<(Size, Size)>()
   for from, supply in supplies {

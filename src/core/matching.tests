@@ -1,3 +1,5 @@
+import ./counts
+
 fn supply(
   source_id: Int,
   min: Meters,
@@ -45,6 +47,19 @@ expect matches([supply(1, 0, 9, 9)], [Need { ..need(1, 5, 9), species_id: 2 }]) 
 expect matches([supply(1, 0, 9, 9)], [Need { ..need(1, 5, 9), dispatched: 7 }]) == [(1, 1, 2)]
 expect matches([supply(1, 0, 9, 9)], [Need { ..need(1, 5, 9), dispatched: 12 }]) == []
 
+test "needs are pooled if they're alike, and as far as a need can hold them" {
+  supplies = [supply(1, 0, 9, 0), supply(2, 0, 4, 0)]
+  unlike: List<Need> = [
+    need(2, 5, 9),
+    need(3, 4, 9, priority: 1),
+    Need { ..need(4, 4, 9), species_id: 2 },
+  ]
+  alike = [Need { ..need(5, 0, 9), dispatched: 7 }, Need { ..need(6, 0, 9), dispatched: 12 }]
+  expect pool(supplies, [need(1, 4, 9)] + unlike + alike) == [need(1, 4, 11)] + unlike
+
+  expect pool(supplies, [need(1, 4, 1), need(2, 4, counts.most)]).size == 2
+}
+
 type Small = Int where 0 <= it <= 5
 
 // The most that can be planted, by a slower way: each plant goes to the lowest site that's waiting,
@@ -73,7 +88,7 @@ test "no other matching plants more, uses more stock or serves a priority better
   })
 
   needs = List.filled_by(sites.size, at => need(at, sites[at].0 * 2, sites[at].1 + 1, sites[at].2))
-  allocations = allocate(supplies, needs)
+  allocations = allocate(supplies, each(needs, pool(supplies, needs)))
 
   expect allocations.filter(it => it.supply.basis is :stock).sum(it => it.plants)
     == most_possible(supplies.filter(it => it.basis is :stock), needs)

@@ -172,11 +172,12 @@ fn sow_by_priority(
 ) -> List<Sowing> {
   claim bookings.is_extension_of(old bookings, result, season.planting)
 
+  needs = matching.pool(stock, season.needs)  // The stock lists every source, even if it has none.
   blank = Draft { bookings, sowings: [] }
   var best = copy blank
   for priority in 1..=5 {
-    if not season.needs.any(need => need.priority == priority) { continue }
-    so_far = Season { ..season, needs: season.needs.filter(need => need.priority <= priority) }
+    if not needs.any(need => need.priority == priority) { continue }
+    so_far = Season { ..season, needs: needs.filter(need => need.priority <= priority) }
 
     // Start afresh, or move the sowings to make room, or leave them where they are. The last can
     // only add plants, so no step is worse than the one before it.
