@@ -142,7 +142,7 @@ fn requests(
     }
   }
 
-  wanted.map(((source_id, priority), plants) => { request(outlooks, source_id, priority, plants) })
+  wanted.map(((source_id, priority), plants) => request(outlooks, source_id, priority, plants))
 }
 
 fn request(outlooks: [Outlook], source_id: Int, priority: Priority, plants: Count) -> Request {
@@ -160,6 +160,10 @@ fn request(outlooks: [Outlook], source_id: Int, priority: Priority, plants: Coun
 // One way to sow for a season. Its bookings include its sowings.
 data Draft { bookings: Bookings, sowings: List<Sowing> }
 
+spec fn Draft.is_built_on(self, unbooked: Bookings, planting: Window) -> Bool {
+  @bookings.is_extension_of(unbooked, @sowings, planting)
+}
+
 // A sowing for an urgent site may only serve to free stock for one that can wait, so a request's
 // priority doesn't say who gains by it. Whole drafts are compared instead, as the needs are added a
 // priority at a time. A step mustn't look at the later needs, since it has to make the same plan
@@ -175,7 +179,9 @@ fn sow_by_priority(
   needs = matching.pool(stock, season.needs)  // The stock lists every source, even if it has none.
   blank = Draft { bookings, sowings: [] }
   var best = copy blank
-  for priority in 1..=5 {
+  for priority in 1..6 {
+    invariant best.is_built_on(bookings, season.planting)
+
     if not needs.any(need => need.priority == priority) { continue }
     so_far = Season { ..season, needs: needs.filter(need => need.priority <= priority) }
 
@@ -205,6 +211,8 @@ fn Draft.rescheduled(
   season: Season,
   priority: Priority,
 ) -> Draft {
+  claim result.is_built_on(unbooked, season.planting)
+
   sown = sown_supplies(outlooks, @sowings).filter(supply => supply.plants > 0)
   kept = sown.map(supply => request(outlooks, supply.source_id, 1, supply.plants))
   added = requests(outlooks, @bookings, stock + sown, season).map(it => Request { ..it, priority })
@@ -215,6 +223,10 @@ fn Draft.rescheduled(
 
 // Adds sowings for the shortfalls, as far as they fit.
 fn Draft.completed(self, outlooks: [Outlook], stock: [Supply], season: Season) -> Draft {
+  claim every unbooked: Bookings {
+    if @is_built_on(unbooked, season.planting) { result.is_built_on(unbooked, season.planting) }
+  }
+
   // Each sowing's plants are rounded down, so a source's seed can run out a little short. Another
   // round then makes that up from the next source.
   var bookings = copy @bookings, sowings = copy @sowings
