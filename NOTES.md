@@ -1,7 +1,11 @@
 # Notes
 
 ## Open questions about the spec
-None.
+- **Does rule 7 also cover deleting just some of a priority's needs?** Taken as no, since the owner's
+  comparison deletes all of them. While it fits in the less urgent needs, the search can come on a
+  better schedule for the urgent ones, and keeps it. One more need can take that gain away again, in
+  about 1 of 100 crowded nurseries, but the plan is never worse than with the whole priority
+  deleted. Ruling this out would mean turning down schedules that are better for the urgent sites.
 
 ## Rules that must always hold
 1. A batch's recorded plants, deaths and dispatches add up to the number that sprouted, and none of
@@ -51,9 +55,13 @@ Losses and projections
 Plans
 - A plan reserves nothing, and is worked out again on each request. A season that has ended has none.
 - Seasons that are still open are served in the order in which they end, each without regard to
-  the later ones.
+  the later ones. So priorities only compare the needs of one season.
 - Stock is used before seed, and the seed with the best yield first. When plants are short, the
   better priority is filled first, and then the site that was added first.
+- Worse priorities get the stock, seed and benches that the better ones can do without. Stock goes
+  to a site that no seed could serve, as far as there's room to sow for the site that gives it up.
+- An obstacle is about the seed that suits that site. It's `not_enough_seed` if there's none, even
+  where more trays would let another site give up its stock.
 - A plant that matures on the last day of planting is too late. It has to be ready a day earlier.
 - Bags use no bench space. Benches hold trays, from sowing until bagging.
 - Sowings aim to be ready as planting starts. They move earlier or later if the benches require it.

@@ -42,6 +42,8 @@ The plan splits each site's need into `dispatched`, `from_stock`, `from_sowings`
 its `allocations` say which origins to send. What's uncovered has an `obstacle`, which is
 `no_source_for_elevation`, `too_late_to_sow`, `not_enough_seed` or `no_bench_space`. Each of the
 `sowings` has its trays, seeds and expected plants, and the days to sow, to bag and to expect them.
+List every need, with its priority: a plan is never worse than it would be with the least urgent
+priorities left out.
 
 ## Routes
 Every route but `/healthz` needs a bearer token. Anyone who has one can read all but the accounts.
@@ -95,7 +97,9 @@ growing days, and writing the answers as JSON are only tested.
 - The learned losses and the projection, which are estimates.
 - That the matching fills as much as can be filled from its supplies, against a slow model.
 - That two seasons' plans don't share plants, seed or bench space, on generated nurseries.
+- That leaving out the least urgent priorities never gives a better plan, and that no seed and tray
+  stand idle that could cover another plant, on generated nurseries.
 - Who may call each route, and workers who write at the same time.
 
 The schedule is the best of a few attempts, so on tight benches a better one may exist. A plan for
-5,000 sites, 10,000 batches and three seasons takes under a second.
+5,000 sites, 10,000 batches and three seasons takes one to three seconds.
