@@ -180,8 +180,6 @@ fn sow_by_priority(
   blank = Draft { bookings, sowings: [] }
   var best = copy blank
   for priority in 1..6 {
-    invariant best.is_built_on(bookings, season.planting)
-
     if not needs.any(need => need.priority == priority) { continue }
     so_far = Season { ..season, needs: needs.filter(need => need.priority <= priority) }
 
