@@ -35,7 +35,8 @@ pub fn Batch.history(self, entries: Map<Int, List<Entry>>) -> History {
   History { sown_on, seeds, entries: entries.get(@id) else panic("the batch's entries were read") }
 }
 
-// Every change to a batch or its entries ends with this, which fails if they no longer add up.
+// Every change to a batch or its entries ends with this, which fails if they no longer add up. The
+// database would refuse that change too, but couldn't tell the worker why.
 pub fn balance(edit tx: Tx, batch: Batch) -> Tally {
   histories.balance(batch.history(histories.entries_of(edit tx, [batch.id])))
 }

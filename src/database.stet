@@ -174,5 +174,32 @@ pub Migrations is db.Schema {
       "index_dispatches",
       "create index entry_by_season on entry (season_id) where season_id is not null",
     ),
+
+    // The routes check this too, and say what's wrong. So it has no message: a change that gets
+    // this far has skipped that check, and fails with 500.
+    db_rules.always(
+      "books_add_up",
+      "batch",
+      """
+        not exists (
+          select 1 from (
+            select date, kind, place, count,
+              sum(case when kind = 'sprouted' then count else 0 end)
+                over (order by date, id) as sprouted,
+              sum(case when kind = 'sprouted' then count
+                  when kind = 'bagged' or (kind = 'died' and place = 'trays') then -count
+                  else 0 end)
+                over (order by date, id) as in_trays,
+              sum(case when kind = 'bagged' then count
+                  when kind = 'dispatched' or (kind = 'died' and place = 'bags') then -count
+                  else 0 end)
+                over (order by date, id) as in_bags
+            from entry where batch_id = batch.id) books
+          where books.date < batch.sown_on or books.sprouted > batch.seeds
+            or books.in_trays < 0 or books.in_bags < 0
+            or (books.kind = 'sampled' and books.count
+              > case when books.place = 'trays' then books.in_trays else books.in_bags end))
+        """,
+    ),
   ]
 }

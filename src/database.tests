@@ -1,0 +1,95 @@
+// Writes straight to the tables, as a route would if it left out its checks.
+import keys { Keys }
+import sql
+import server/db { Db, Pool }
+import server/scenarios
+import server/test_db
+import ./core/counts { Several }
+import ./core/ledger { Entry, Place }
+import ./core/samples { bagged, died, dispatched, sampled, sprouted }
+import ./histories { Columns }
+import ./scenes {
+  add_season, add_site, created, forester, record, sow, stocked_source, with_server,
+}
+
+with scenarios, Keys, KeyChecks = scenes.test_keys()
+
+// Sends the statements in one transaction.
+fn is_saved(statements: [sql.Statement]) -> Bool {
+  with Pool = db.new_pool(), Db = test_db.of_scene() {
+    db.transaction(tx => for statement in statements { tx.execute(statement) }) catch e {
+      expect "{e}".contains("rule")
+      return false
+    }
+  }
+
+  true
+}
+
+fn insert(entry: Entry) -> sql.Statement {
+  Columns { date, kind, count, place, alive, site_id, season_id } = Columns.of(entry)
+  """
+    insert into entry (batch_id, date, kind, count, place, alive, site_id, season_id)
+    values (1, {date}, {kind}, {count}, {place}, {alive}, {site_id}, {season_id})
+    """
+}
+
+// Batch 1 is ten seeds, sown on day -120. Entries 1 to 3 leave 2 in trays and 4 in bags.
+fn start_batch() -> List<Entry> {
+  _ = created(sow(forester(), stocked_source(1000), 10))
+  _ = (add_site("Llano", 2200), add_season("2027-06-15", "2027-08-15"))
+  entries: List<Entry> = [sprouted(-110, 8), bagged(-90, 6), dispatched(-10, 2)]
+  for entry in entries { _ = created(record(forester(), 1, entry)) }
+  entries
+}
+
+test "the database refuses a correction after which the books wouldn't add up" {
+  with_server(() => {
+    _ = start_batch()
+    expect not is_saved(["update entry set count = 5 where id = 1"])
+    expect not is_saved(["update entry set date = '2026-12-02' where id = 1"])
+    expect not is_saved(["delete from entry where id = 2"])
+    expect not is_saved(["update batch set seeds = 7"])
+    expect not is_saved(["update batch set sown_on = '2026-11-12'"])
+    expect forester().get("/batches/1").int_at("tally.in_trays") == 2
+
+    expect is_saved(["update batch set seeds = 8, sown_on = '2026-11-11'"])
+    expect is_saved(["update entry set count = 6 where id = 1"])
+    expect is_saved(["delete from entry where id = 2", "delete from entry where id = 3"])
+    expect forester().get("/batches/1").int_at("tally.in_trays") == 6
+  })
+}
+
+test "the database takes just the entries that the ledger does" {
+  set_time_limit(120s)
+  with_server(() => {
+    saved = start_batch()
+
+    // The day before the sowing, its own day, and the day of each saved entry.
+    for on in [-121, -120, -110, -90, -10] {
+      for count in 1..=9 {
+        for entry in [
+          sprouted(on, count),
+          died(on, :trays, count),
+          died(on, :bags, count),
+          bagged(on, count),
+          sampled(on, :trays, 0, count),
+          sampled(on, :bags, 0, count),
+          dispatched(on, count),
+        ] {
+          entries = (saved + [entry]).sorted_by(it => it.date)
+          history = ledger.History { sown_on: samples.day(-120), seeds: 10, entries }
+          adds_up = {
+            _ = history.tally()
+            true
+          } catch _ {
+            false
+          }
+
+          expect is_saved([insert(entry)]) == adds_up
+          if adds_up { expect is_saved(["delete from entry where id > 3"]) }
+        }
+      }
+    }
+  })
+}
