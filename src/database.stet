@@ -201,5 +201,30 @@ pub Migrations is db.Schema {
               > case when books.place = 'trays' then books.in_trays else books.in_bags end))
         """,
     ),
+
+    // No route moves an entry to another batch, or a batch to another source. These are for one
+    // that's added, since either would change the range that a dispatch has to suit.
+    db_rules.on_update(
+      "moved_dispatch_suits_site",
+      "entry",
+      """
+        new.site_id is null or new.batch_id = old.batch_id or exists (
+          select 1 from batch, source, site
+          where batch.id = new.batch_id and source.id = batch.source_id and site.id = new.site_id
+            and site.elevation_m between source.min_elevation_m and source.max_elevation_m)
+        """,
+      message: "that site is outside the elevation range of the batch's seed source",
+    ),
+    db_rules.on_update(
+      "moved_batch_suits_sites",
+      "batch",
+      """
+        new.source_id = old.source_id or not exists (
+          select 1 from entry, source, site
+          where entry.batch_id = new.id and source.id = new.source_id and site.id = entry.site_id
+            and site.elevation_m not between source.min_elevation_m and source.max_elevation_m)
+        """,
+      message: "the batch has gone to a site outside the elevation range of that seed source",
+    ),
   ]
 }

@@ -9,16 +9,17 @@ import ./core/ledger { Entry, Place }
 import ./core/samples { bagged, died, dispatched, sampled, sprouted }
 import ./histories { Columns }
 import ./scenes {
-  add_season, add_site, created, forester, record, sow, stocked_source, with_server,
+  add_season, add_site, add_source, collect, created, forester, record, sow, stocked_source,
+  with_server,
 }
 
 with scenarios, Keys, KeyChecks = scenes.test_keys()
 
-// Sends the statements in one transaction.
+// Sends the statements in one transaction, which only a rule may refuse.
 fn is_saved(statements: [sql.Statement]) -> Bool {
   with Pool = db.new_pool(), Db = test_db.of_scene() {
     db.transaction(tx => for statement in statements { tx.execute(statement) }) catch e {
-      expect "{e}".contains("rule")
+      expect ["books_add_up", "elevation range"].any(rule => "{e}".contains(rule))
       return false
     }
   }
@@ -91,5 +92,26 @@ test "the database takes just the entries that the ledger does" {
         }
       }
     }
+  })
+}
+
+test "a dispatch can't be passed to a source or a site that doesn't suit it" {
+  with_server(() => {
+    _ = start_batch()
+    (high, peak) = (add_source(1, "high", 3000, 3400), add_site("Cima", 3200))
+    _ = created(collect(forester(), high, 100))
+    other = created(sow(forester(), high, 10))
+    for entry in [sprouted(-110, 8), bagged(-90, 6)] {
+      _ = created(record(forester(), other, entry))
+    }
+
+    expect not is_saved([insert(dispatched(0, 1, peak))])
+    expect not is_saved(["update entry set site_id = {peak} where id = 3"])
+    expect not is_saved(["update entry set batch_id = {other} where id = 3"])
+    expect not is_saved(["update batch set source_id = {high} where id = 1"])
+    expect is_saved(["update entry set batch_id = {other}, site_id = {peak} where id = 3"])
+
+    // Now nothing has left batch 1.
+    expect is_saved(["update batch set source_id = {high} where id = 1"])
   })
 }
