@@ -84,3 +84,47 @@ test "the plan keeps to the bench space, and names the batches that should have 
     expect split(plan) == [0, 36, 360, 504]
   })
 }
+
+test "seasons share the plants, the seed and the benches, even if they end on the same day" {
+  with_server(() => {
+    start_nursery()
+    expect forester().put("/benches", `{"trays":12}`).status() == 200
+    site = add_site("Llano", 2100)
+
+    // They're served in the order 2, 3, 1 and 4. A tray gives 36 plants.
+    seasons = [
+      add_season("2027-06-01", "2027-07-05"),
+      add_season("2027-05-30", "2027-05-31"),
+      add_season("2027-05-29", "2027-05-31"),
+      add_season("2027-09-01", "2027-12-31"),
+    ]
+    for season in seasons { _ = need(season, site, 1, 600) }
+
+    plans = seasons.map(season => plan_of(season))
+    expect plans.map(plan => split(plan))
+      == [[0, 0, 432, 168], [0, 360, 240, 0], [0, 0, 180, 420], [0, 0, 586, 14]]
+    expect plans.map(plan => plan.text_at("sowings.0.sow_on"))
+      == ["2027-04-01", "2027-03-01", "2027-03-01", "2027-05-02"]
+    expect plans[3].text_at("sites.0.needs.0.obstacle") == "not_enough_seed"
+  })
+}
+
+test "a plan follows a corrected range, elevation and growing time" {
+  with_server(() => {
+    start_nursery()
+    (season, site) = (add_season("2027-05-15", "2027-07-15"), add_site("Llano", 2401))
+    _ = need(season, site, 1, 900)
+    expect split(plan_of(season)) == [0, 0, 0, 900]
+
+    _ = forester().patch("/sources/1", `{"elevation_m":{"min":2401,"max":2401}}`)
+    expect split(plan_of(season)) == [0, 360, 540, 0]
+
+    _ = forester().patch("/species/1", `{"days":{"bags":105}}`)
+    expect plan_of(season).text_at("sowings.0.ready_on") == "2027-07-14"
+    _ = forester().patch("/species/1", `{"days":{"bags":106}}`)
+    expect plan_of(season).text_at("sites.0.needs.0.obstacle") == "too_late_to_sow"
+
+    _ = forester().patch("/sites/{site}", `{"elevation_m":2400}`)
+    expect split(plan_of(season)) == [0, 0, 0, 900]
+  })
+}

@@ -26,7 +26,7 @@ data DrawnSpecies {
 }
 
 data DrawnSeason { starts: Tenths, length: Tenths, needs: [(Tenths, Priority, Level); 6] }
-data Drawn { species: [DrawnSpecies; 2], seasons: [DrawnSeason; 2], benches: Tenths, today: Tenths }
+data Drawn { species: [DrawnSpecies; 2], seasons: [DrawnSeason; 4], benches: Tenths, today: Tenths }
 
 // Sources 0 to 2 are of species 0, and 3 to 5 of species 1. A batch has 200 seeds, in 4 trays.
 fn Drawn.records(self) -> List<SpeciesRecords> {
@@ -147,12 +147,12 @@ fn check_benches(
   }
 }
 
-test "two seasons' plans can both be carried out" (drawn: Drawn) {
+test "four seasons' plans can all be carried out" (drawn: Drawn) {
   (records, trays, date) = (drawn.records(), drawn.benches * 3, day(drawn.today * 4))
   today = date.day_number()
   outlooks = records.flat_map(species => outlook.assess(species))
   seasons = drawn.seasons.map(it => it.season(drawn.today * 4)).sorted_by(it => it.planting.ends)
-  plans = List.filled_by(2, at => planning.plan(outlooks, trays, seasons[..at], seasons[at], date))
+  plans = List.filled_by(4, at => planning.plan(outlooks, trays, seasons[..at], seasons[at], date))
   sowings = plans.flat_map(made => made.sowings)
 
   check_benches(sowings, outlooks, records, trays, today)
