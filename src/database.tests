@@ -4,7 +4,6 @@ import sql
 import server/db { Db, Pool }
 import server/scenarios
 import server/test_db
-import ./core/counts { Several }
 import ./core/ledger { Entry, Place }
 import ./core/samples { bagged, died, dispatched, sampled, sprouted }
 import ./histories { Columns }

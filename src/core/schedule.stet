@@ -31,8 +31,8 @@ pub type Bookings {
   pub readonly today: DayNumber,
   // The trays that were free each day, from today on, at the start.
   pub readonly room: List<Count>,
-  free: List<Count>,       // Those that still are.
-  seeds: Map<Int, Count>,  // What's left, by source.
+  free: List<Count>,                    // Those that still are.
+  pub readonly seeds: Map<Int, Count>,  // What's left, by source.
   pub readonly sowings: List<Sowing>,
 }
   claim @free.size == @room.size
@@ -52,6 +52,18 @@ pub spec fn is_in_time(sowing: Sowing, today: Int, planting: Window) -> Bool {
   today <= sowing.sow_on and ready_on < planting.ends.day_number()
 }
 
+pub spec fn seeds_sown(sowings: [Sowing], source_id: Int) -> Int {
+  sowings.sum(sowing => if sowing.source_id == source_id { sowing.seeds } else { 0 })
+}
+
+// The sowing takes the request's days, has trays for its seeds, and has seeds for its plants.
+pub spec fn Sowing.answers(self, request: Request) -> Bool {
+  @source_id == request.source_id
+    and @days == request.days
+    and @seeds <= @trays * request.seeds_per_tray
+    and @plants <= request.rates.plants_from(@seeds)
+}
+
 // `room` has to reach to the end of each season that's scheduled.
 pub fn Bookings.new(today: DayNumber, room: [Count], take seeds: Map<Int, Count>) -> Bookings {
   Bookings { today, room: copy room, free: copy room, seeds, sowings: [] }
@@ -69,6 +81,7 @@ pub fn last_sowing_day(days: Days, planting: Window) -> Int {
 // Sows as much of a request as fits, from `start` on, each part as early as there's room for it.
 fn Bookings.place(edit self, request: Request, start: Int, planting: Window) -> List<Sowing> {
   claim @is_extension_of(old self, result, planting)
+  claim every sowing in result { sowing.answers(request) }
 
   Request { source_id, days, seeds_per_tray, rates, .. } = request
   var placed = List<Sowing>(), wanted: Count = request.plants, day = max(start, @today)
@@ -92,6 +105,8 @@ fn Bookings.place(edit self, request: Request, start: Int, planting: Window) -> 
 
 // Returns the fewest trays that are free on one of these days, and the last day with that few.
 fn fullest(free: [Count]) -> (Count, Size) {
+  claim every trays in free { result.0 <= trays }
+
   var at = 0
   for day, trays in free {
     if trays <= free[at] { at = day }
@@ -101,7 +116,12 @@ fn fullest(free: [Count]) -> (Count, Size) {
 }
 
 fn Bookings.book(edit self, sowing: Sowing) {
+  // So the subtractions below never have to stop a sowing that takes too much.
+  proved require sowing.seeds <= (@seeds.get(sowing.source_id) else 0)
+  proved require every at, trays in @free { trays_on(@today + at, sowing) <= trays }
+
   claim @today == old @today and @room == old @room and @sowings == old @sowings + [sowing]
+  claim @has_spent(old self, [sowing])
 
   @seeds[sowing.source_id] = @seeds_left(sowing.source_id) - sowing.seeds
   first = sowing.sow_on - @today
@@ -122,6 +142,9 @@ fn Bookings.place_all(
   planting: Window,
 ) -> (List<Sowing>, Score) {
   claim @is_extension_of(old self, result.0, planting)
+  claim every sowing in result.0 {
+    any request in requests { sowing.answers(request) }
+  }
 
   var placed = List<Sowing>(), score = Score {}
   for request in requests {
@@ -143,6 +166,9 @@ const leads: List<Int> = [0, 7, 14, 30, 60, 90, 120, 180, 270, 365, 730, 1460, 3
 // keeps the best, which isn't always the best that there is.
 pub fn Bookings.schedule(edit self, requests: [Request], planting: Window) -> List<Sowing> {
   claim @is_extension_of(old self, result, planting)
+  claim every sowing in result {
+    any request in requests { sowing.answers(request) }
+  }
 
   orders = [
     requests.sorted_by(request => (request.priority, -request.days.to_mature())),
@@ -179,5 +205,13 @@ pub spec fn Bookings.is_extension_of(
   @today == earlier.today
     and @room == earlier.room
     and @sowings == earlier.sowings + added
+    and @has_spent(earlier, added)
     and every sowing in added { is_in_time(sowing, @today, planting) }
+}
+
+spec fn Bookings.has_spent(self, earlier: Bookings, added: [Sowing]) -> Bool {
+  every source_id: Int {
+    (@seeds.get(source_id) else 0) + seeds_sown(added, source_id)
+      == (earlier.seeds.get(source_id) else 0)
+  }
 }

@@ -61,7 +61,13 @@ pub fn Rates.plants_from(self, seeds: Count) -> Count {
 
 // Returns the fewest seeds that give this many plants, which have to be within reach.
 pub fn Rates.seeds_for(self, plants: Several) -> Int {
+  claim every seeds: Count { (@plants_from(seeds) >= plants) == (seeds >= result) }
+
   needed_for(needed_for(needed_for(plants, @bags), @trays), @germination)
 }
 
-fn needed_for(count: Int, share: Share) -> Int { (count * whole).ceil_div(share) }
+fn needed_for(count: Int, share: Share) -> Int {
+  claim every entered: Count { (share_of(entered, share) >= count) == (entered >= result) }
+
+  (count * whole).ceil_div(share)
+}
