@@ -46,6 +46,16 @@ pub fn Outlook.ready_by(self, day: Int, today: Int) -> Count {
   @batches.sum(batch => batch.progress.ready_by(day, @rates(), today))
 }
 
+// The trays that the recorded batches will hold on a day that's today or later.
+pub spec fn trays_held(outlooks: [Outlook], day: Int, today: Int) -> Int {
+  outlooks.sum(source => source.batches.sum(batch => batch.trays_on(day, today)))
+}
+
+pub spec fn Growing.trays_on(self, day: Int, today: Int) -> Int {
+  is_emptied = @progress.germination.watched == survival.whole and @progress.tally.in_trays == 0
+  if not is_emptied and (day <= @progress.bagging_due or day <= today) { @trays } else { 0 }
+}
+
 // Each source starts from what the species' other sources have shown, which in turn starts from the
 // forester's estimate. So a new origin borrows from the rest until it has records of its own.
 fn learn_stage(

@@ -1,9 +1,11 @@
 // Makes a season's plan: which plants go to each site, and what to sow for the rest.
+part seasons_together
+
 import time { Date, DayNumber }
-import ./counts { Count }
+import ./counts { Count, Several }
 import ./matching { Allocation, Basis, Need, Priority, Supply }
 import ./outlook { Outlook }
-import ./schedule { Bookings, Request, Sowing, is_in_time, trays_on }
+import ./schedule { Bookings, Request, Sowing, is_in_time, trays_taken }
 import ./window { Window }
 import ./survival
 
@@ -36,54 +38,136 @@ pub fn plan(
   claim every sowing in result.sowings { is_in_time(sowing, date.day_number(), season.planting) }
 
   // On no day do the sowings take more trays than the recorded batches leave free.
-  claim every at, free in free_trays(
-    outlooks,
-    bench_trays,
-    date.day_number(),
-    season.planting.ends.day_number(),
-  ) {
-    result.sowings.sum(sowing => trays_on(date.day_number() + at, sowing)) <= free
-  }
+  claim fits_benches(result.sowings, outlooks, bench_trays, date.day_number())
 
   today = date.day_number()
-  room = free_trays(outlooks, bench_trays, today, season.planting.ends.day_number())
-  seeds = Map.of(outlooks, source => (source.source_id, source.seeds_left))
-  var bookings = Bookings(today, room, seeds), promised = Map<Int, Int>()
+  plan_after(
+    outlooks,
+    bench_trays,
+    plan_in_turn(outlooks, bench_trays, earlier, today),
+    season,
+    today,
+  )
+}
 
-  for other in earlier {
-    invariant bookings.today == today and bookings.room == room
+fn plan_in_turn(
+  outlooks: [Outlook],
+  bench_trays: Count,
+  seasons: [Season],
+  today: DayNumber,
+) -> List<Plan> {
+  claim are_made_in_turn(result, outlooks, bench_trays, seasons, today)
 
-    stock = unpromised_stock(outlooks, promised, other.planting, today)
-    sowings = sow_by_priority(edit bookings, outlooks, stock, other)
-    for allocation in matching.allocate(stock + sown_supplies(outlooks, sowings), other.needs) {
-      if allocation.supply.basis is :stock {
-        promised.get_or_insert(allocation.supply.source_id, 0) += allocation.plants
-      }
+  var plans = List<Plan>()
+  for season in seasons {
+    plans.push(plan_after(outlooks, bench_trays, plans, season, today))
+  }
+
+  plans
+}
+
+// Plans a season with what the `earlier` plans have left.
+fn plan_after(
+  outlooks: [Outlook],
+  bench_trays: Count,
+  earlier: [Plan],
+  season: Season,
+  today: DayNumber,
+) -> Plan {
+  claim every sowing in result.sowings { is_in_time(sowing, today, season.planting) }
+  claim every day: Int {
+    if trays_taken(result.sowings, day) > 0 {
+      trays_taken(sowings_of(earlier) + result.sowings, day)
+          + outlook.trays_held(outlooks, day, today)
+        <= bench_trays
     }
   }
 
-  stock = unpromised_stock(outlooks, promised, season.planting, today)
+  booked = earlier.flat_map(made => made.sowings)
+  room = free_trays(outlooks, bench_trays, booked, today, season.planting.ends.day_number())
+  var bookings = Bookings(today, room, unsown_seed(outlooks, booked))
+  stock = unpromised_stock(outlooks, earlier, season.planting, today)
+
   sowings = sow_by_priority(edit bookings, outlooks, stock, season)
   allocations = matching.allocate(stock + sown_supplies(outlooks, sowings), season.needs)
   Plan { outcomes: outcomes(outlooks, bookings, season, allocations), sowings }
 }
 
-// Returns the trays that the recorded batches leave free on each day, from today to `last_day`.
+pub spec fn sowings_of(plans: [Plan]) -> [Sowing] { plans.flat_map(made => made.sowings) }
+
+// The benches may be over their capacity already, so this is only about the days that they add to.
+pub spec fn fits_benches(
+  sowings: [Sowing],
+  outlooks: [Outlook],
+  bench_trays: Int,
+  today: Int,
+) -> Bool {
+  every day: Int {
+    if trays_taken(sowings, day) > 0 {
+      trays_taken(sowings, day) + outlook.trays_held(outlooks, day, today) <= bench_trays
+    }
+  }
+}
+
+// Returns the trays that the recorded batches and the `booked` sowings leave free on each day, from
+// today to `last_day`.
 fn free_trays(
   outlooks: [Outlook],
   bench_trays: Count,
+  booked: [Sowing],
   today: DayNumber,
   last_day: DayNumber,
 ) -> List<Count> {
-  held = outlooks.flat_map(source => {
-    source.batches
-      .filter(batch => batch.progress.is_on_benches())
-      .map(batch => (batch.progress.bagging_day(today), batch.trays))
-  })
+  claim result.size == last_day - today + 1
+  claim every at, free in result {
+    free == max(
+      bench_trays
+        - outlook.trays_held(outlooks, today + at, today)
+        - trays_taken(booked, today + at),
+      0,
+    )
+  }
 
-  // The benches may be over their capacity already.
+  held = batches_on_benches(outlooks, today)
   List.filled_by(last_day - today + 1, at => {
-    max(bench_trays - held.sum(((until, trays)) => if today + at <= until { trays } else { 0 }), 0)
+    day = today + at
+    by_batches = held.sum(((until, trays)) => if day <= until { trays } else { 0 })
+    by_sowings = booked.sum(it => if it.sow_on <= day <= it.sow_on + it.days.on_benches() {
+      it.trays
+    } else {
+      0
+    })
+
+    // The benches may be over their capacity already.
+    max(bench_trays - by_batches - by_sowings, 0)
+  })
+}
+
+// Returns the last day and the trays of each.
+fn batches_on_benches(outlooks: [Outlook], today: Int) -> List<(Int, Several)> {
+  claim every day: Int {
+    if day >= today {
+      result.sum(((until, trays)) => if day <= until { trays } else { 0 })
+        == outlook.trays_held(outlooks, day, today)
+    }
+  }
+
+  var held = List<(Int, Several)>()
+  for source in outlooks {
+    for batch in source.batches {
+      if batch.progress.is_on_benches() {
+        held.push((batch.progress.bagging_day(today), batch.trays))
+      }
+    }
+  }
+
+  held
+}
+
+fn unsown_seed(outlooks: [Outlook], booked: [Sowing]) -> Map<Int, Count> {
+  Map.of(outlooks, source => {
+    sown = booked.sum(sowing => if sowing.source_id == source.source_id { sowing.seeds } else { 0 })
+    (source.source_id, Count(source.seeds_left - sown))
   })
 }
 
@@ -94,10 +178,21 @@ fn supply(source: Outlook, basis: Basis, plants: Count) -> Supply {
 
 fn unpromised_stock(
   outlooks: [Outlook],
-  promised: Map<Int, Int>,
+  earlier: [Plan],
   planting: Window,
   today: Int,
 ) -> List<Supply> {
+  var promised = Map<Int, Int>()
+  for made in earlier {
+    for outcome in made.outcomes {
+      for allocation in outcome.allocations {
+        if allocation.supply.basis is :stock {
+          promised.get_or_insert(allocation.supply.source_id, 0) += allocation.plants
+        }
+      }
+    }
+  }
+
   outlooks.map(source => {
     ready = source.ready_by(planting.last_ready_day(), today)
     supply(source, :stock, ready - (promised.get(source.source_id) else 0))

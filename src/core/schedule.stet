@@ -38,9 +38,11 @@ pub type Bookings {
   claim @free.size == @room.size
 
   // On no day do the sowings take more trays than were free.
-  claim every at in 0..@room.size {
-    @sowings.sum(sowing => trays_on(@today + at, sowing)) + @free[at] == @room[at]
-  }
+  claim every at in 0..@room.size { trays_taken(@sowings, @today + at) + @free[at] == @room[at] }
+
+pub spec fn trays_taken(sowings: [Sowing], day: Int) -> Int {
+  sowings.sum(sowing => trays_on(day, sowing))
+}
 
 pub spec fn trays_on(day: Int, sowing: Sowing) -> Int {
   bag_on = sowing.sow_on + sowing.days.germination + sowing.days.trays
@@ -64,7 +66,7 @@ pub spec fn Sowing.answers(self, request: Request) -> Bool {
     and @plants <= request.rates.plants_from(@seeds)
 }
 
-// `room` has to reach to the end of each season that's scheduled.
+// `room` has to reach to the end of the season that's scheduled.
 pub fn Bookings.new(today: DayNumber, room: [Count], take seeds: Map<Int, Count>) -> Bookings {
   Bookings { today, room: copy room, free: copy room, seeds, sowings: [] }
 }
