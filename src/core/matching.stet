@@ -59,6 +59,8 @@ fn Supply.suits(self, need: Need) -> Bool {
 // Fills as much of the needs as can be filled. Where there's a choice, it uses the cheaper supply,
 // and serves the need with the better priority, and then the site that was added first.
 pub fn allocate(supplies: [Supply], needs: [Need]) -> List<Allocation> {
+  claim every allocation in result { supplies.has(allocation.supply) }
+
   var allocations = List<Allocation>()
   for same_species in needs
       .sorted_by(need => (need.species_id, need.priority, need.site_id))
@@ -91,6 +93,8 @@ pub fn pool(supplies: [Supply], needs: [Need]) -> List<Need> {
 }
 
 fn allocate_in_order(supplies: [Supply], needs: [Need]) -> List<Allocation> {
+  claim every allocation in result { supplies.has(allocation.supply) }
+
   var pairs = List<(Size, Size)>()
   for from, supply in supplies {
     for to, need in needs {

@@ -37,6 +37,12 @@ pub fn plan(
   // No sowing is offered that's in the past, or that can't mature before planting ends.
   claim every sowing in result.sowings { is_in_time(sowing, date.day_number(), season.planting) }
 
+  // Each sowing takes its source's days, and has enough trays and seeds for what it promises.
+  claim are_from(result.sowings, outlooks)
+
+  // A site only gets plants of the species that it needs, from sources whose range it's in.
+  claim meets(result.outcomes, season.needs, outlooks)
+
   // On no day do the sowings take more trays than the recorded batches leave free.
   claim fits_benches(result.sowings, outlooks, bench_trays, date.day_number())
 
@@ -75,6 +81,8 @@ fn plan_after(
   today: DayNumber,
 ) -> Plan {
   claim every sowing in result.sowings { is_in_time(sowing, today, season.planting) }
+  claim are_from(result.sowings, outlooks)
+  claim meets(result.outcomes, season.needs, outlooks)
   claim every day: Int {
     if trays_taken(result.sowings, day) > 0 {
       trays_taken(sowings_of(earlier) + result.sowings, day)
@@ -91,6 +99,35 @@ fn plan_after(
   sowings = sow_by_priority(edit bookings, outlooks, stock, season)
   allocations = matching.allocate(stock + sown_supplies(outlooks, sowings), season.needs)
   Plan { outcomes: outcomes(outlooks, bookings, season, allocations), sowings }
+}
+
+pub spec fn are_from(sowings: [Sowing], outlooks: [Outlook]) -> Bool {
+  every sowing in sowings {
+    any source in outlooks {
+      sowing.source_id == source.source_id
+        and sowing.days == source.days
+        and sowing.seeds <= sowing.trays * source.seeds_per_tray
+        and sowing.plants <= source.rates().plants_from(sowing.seeds)
+    }
+  }
+}
+
+// Each need has its outcome, which accounts for every plant that hasn't been sent yet.
+pub spec fn meets(outcomes: [Outcome], needs: [Need], outlooks: [Outlook]) -> Bool {
+  outcomes.size == needs.size
+    and every at, outcome in outcomes { outcome.need == needs[at] and outcome.is_sound(outlooks) }
+}
+
+pub spec fn Outcome.is_sound(self, outlooks: [Outlook]) -> Bool {
+  @allocations.sum(it => it.plants) + @uncovered == max(@need.plants - @need.dispatched, 0)
+    and (@obstacle is none) == (@uncovered == 0)
+    and every allocation in @allocations {
+      allocation.supply.basis is not :seed(_) and any source in outlooks {
+        source.source_id == allocation.supply.source_id
+          and source.species_id == @need.species_id
+          and source.range.min <= @need.elevation <= source.range.max
+      }
+    }
 }
 
 pub spec fn sowings_of(plans: [Plan]) -> [Sowing] { plans.flat_map(made => made.sowings) }
@@ -176,12 +213,20 @@ fn supply(source: Outlook, basis: Basis, plants: Count) -> Supply {
   Supply { source_id, species_id, range, basis, plants }
 }
 
+// There's a supply for each source, which carries that source's species and range.
+spec fn lists(supplies: [Supply], basis: Basis, outlooks: [Outlook]) -> Bool {
+  supplies.size == outlooks.size
+    and every at, it in supplies { it == supply(outlooks[at], basis, it.plants) }
+}
+
 fn unpromised_stock(
   outlooks: [Outlook],
   earlier: [Plan],
   planting: Window,
   today: Int,
 ) -> List<Supply> {
+  claim lists(result, :stock, outlooks)
+
   var promised = Map<Int, Int>()
   for made in earlier {
     for outcome in made.outcomes {
@@ -200,6 +245,8 @@ fn unpromised_stock(
 }
 
 fn sown_supplies(outlooks: [Outlook], sowings: [Sowing]) -> List<Supply> {
+  claim lists(result, :sowing, outlooks)
+
   var plants = Map<Int, Int>()
   for sowing in sowings { plants.get_or_insert(sowing.source_id, 0) += sowing.plants }
   outlooks.map(source => supply(source, :sowing, plants.get(source.source_id) else 0))
@@ -221,6 +268,8 @@ fn requests(
   supplies: [Supply],
   season: Season,
 ) -> List<Request> {
+  claim every it in result { is_for_one_of(it, outlooks) }
+
   seed = outlooks.filter_map(source => {
     if not can_mature(source, season.planting, bookings.today) { return none }
     share = source.rates().plants_from(survival.whole)
@@ -241,6 +290,8 @@ fn requests(
 }
 
 fn request(outlooks: [Outlook], source_id: Int, priority: Priority, plants: Count) -> Request {
+  claim is_for_one_of(result, outlooks)
+
   source = outlooks.first_where(it => it.source_id == source_id) else panic("it supplied the seed")
   Request {
     source_id,
@@ -249,6 +300,15 @@ fn request(outlooks: [Outlook], source_id: Int, priority: Priority, plants: Coun
     rates: source.rates(),
     priority,
     plants,
+  }
+}
+
+spec fn is_for_one_of(request: Request, outlooks: [Outlook]) -> Bool {
+  any source in outlooks {
+    request.source_id == source.source_id
+      and request.days == source.days
+      and request.seeds_per_tray == source.seeds_per_tray
+      and request.rates == source.rates()
   }
 }
 
@@ -270,6 +330,7 @@ fn sow_by_priority(
   season: Season,
 ) -> List<Sowing> {
   claim bookings.is_extension_of(old bookings, result, season.planting)
+  claim are_from(result, outlooks)
 
   needs = matching.pool(stock, season.needs)  // The stock lists every source, even if it has none.
   blank = Draft { bookings, sowings: [] }
@@ -305,6 +366,7 @@ fn Draft.rescheduled(
   priority: Priority,
 ) -> Draft {
   claim result.is_built_on(unbooked, season.planting)
+  claim are_from(result.sowings, outlooks)
 
   sown = sown_supplies(outlooks, @sowings).filter(supply => supply.plants > 0)
   kept = sown.map(supply => request(outlooks, supply.source_id, 1, supply.plants))
@@ -319,6 +381,8 @@ fn Draft.completed(self, outlooks: [Outlook], stock: [Supply], season: Season) -
   claim every unbooked: Bookings {
     if @is_built_on(unbooked, season.planting) { result.is_built_on(unbooked, season.planting) }
   }
+
+  claim if are_from(@sowings, outlooks) { are_from(result.sowings, outlooks) }
 
   // Each sowing's plants are rounded down, so a source's seed can run out a little short. Another
   // round then makes that up from the next source.
@@ -349,9 +413,17 @@ fn outcomes(
   season: Season,
   allocations: [Allocation],
 ) -> List<Outcome> {
-  by_need = allocations.group_by(it => (it.need.site_id, it.need.species_id))
+  claim result.size == season.needs.size
+  claim every at, outcome in result {
+    outcome.need == season.needs[at]
+      and outcome.allocations == allocations.filter(it => it.need == season.needs[at])
+      and outcome.allocations.sum(it => it.plants) + outcome.uncovered == outcome.need.outstanding()
+      and (outcome.obstacle is none) == (outcome.uncovered == 0)
+  }
+
+  by_need = allocations.group_by(it => it.need)
   season.needs.map(need => {
-    given = by_need.get((need.site_id, need.species_id)) else []
+    given = by_need.get(need) else []
     uncovered = need.outstanding() - given.sum(it => it.plants)
     obstacle = if uncovered > 0 {
       some(obstacle_to(need, outlooks, bookings, season.planting))
