@@ -5,7 +5,7 @@ import time { Date, DayNumber }
 import ./counts { Count, Several }
 import ./matching { Allocation, Basis, Need, Priority, Supply }
 import ./outlook { Outlook }
-import ./schedule { Bookings, Request, Sowing, is_in_time, trays_taken }
+import ./schedule { Bookings, Request, Sowing, is_in_time, seeds_sown, trays_taken }
 import ./window { Window }
 import ./survival
 
@@ -91,6 +91,10 @@ fn plan_after(
     }
   }
 
+  claim if has_each_source_once(outlooks) {
+    has_seed_for(sowings_of(earlier) + result.sowings, outlooks)
+  }
+
   booked = earlier.flat_map(made => made.sowings)
   room = free_trays(outlooks, bench_trays, booked, today, season.planting.ends.day_number())
   var bookings = Bookings(today, room, unsown_seed(outlooks, booked))
@@ -128,6 +132,15 @@ pub spec fn Outcome.is_sound(self, outlooks: [Outlook]) -> Bool {
           and source.range.min <= @need.elevation <= source.range.max
       }
     }
+}
+
+// A source's id is its table's primary key.
+pub spec fn has_each_source_once(outlooks: [Outlook]) -> Bool {
+  outlooks.all_distinct(source => source.source_id)
+}
+
+pub spec fn has_seed_for(sowings: [Sowing], outlooks: [Outlook]) -> Bool {
+  every source in outlooks { seeds_sown(sowings, source.source_id) <= source.seeds_left }
 }
 
 pub spec fn sowings_of(plans: [Plan]) -> [Sowing] { plans.flat_map(made => made.sowings) }
@@ -202,6 +215,13 @@ fn batches_on_benches(outlooks: [Outlook], today: Int) -> List<(Int, Several)> {
 }
 
 fn unsown_seed(outlooks: [Outlook], booked: [Sowing]) -> Map<Int, Count> {
+  claim if has_each_source_once(outlooks) {
+    every source in outlooks {
+      result.get(source.source_id) is some(left)
+        and left + seeds_sown(booked, source.source_id) == source.seeds_left
+    }
+  }
+
   Map.of(outlooks, source => {
     sown = booked.sum(sowing => if sowing.source_id == source.source_id { sowing.seeds } else { 0 })
     (source.source_id, Count(source.seeds_left - sown))

@@ -9,7 +9,7 @@ pub proof fn all_can_be_carried_out(
   seasons: [Season],
   date: Date,
 ) {
-  require plans.size == seasons.size
+  require has_each_source_once(outlooks) and plans.size == seasons.size
   require every at in 0..plans.size {
     plan(outlooks, bench_trays, seasons[..at], seasons[at], date) returns _
       and plan(outlooks, bench_trays, seasons[..at], seasons[at], date) == plans[at]
@@ -17,6 +17,9 @@ pub proof fn all_can_be_carried_out(
 
   // All of their sowings fit on the benches every day, beside the recorded batches.
   claim fits_benches(sowings_of(plans), outlooks, bench_trays, date.day_number())
+
+  // No seed is sown twice.
+  claim has_seed_for(sowings_of(plans), outlooks)
 
   answers_are_made_in_turn(plans, outlooks, bench_trays, seasons, date)
   turns_fit_together(plans, outlooks, bench_trays, seasons, date.day_number())
@@ -86,6 +89,7 @@ proof fn turns_fit_together(
 ) {
   require are_made_in_turn(plans, outlooks, bench_trays, seasons, today)
   claim fits_benches(sowings_of(plans), outlooks, bench_trays, today)
+  claim if has_each_source_once(outlooks) { has_seed_for(sowings_of(plans), outlooks) }
 
   if plans.is_empty() { return }
   last = plans.size - 1
