@@ -59,19 +59,48 @@ fn Supply.suits(self, need: Need) -> Bool {
 // Fills as much of the needs as can be filled. Where there's a choice, it uses the cheaper supply,
 // and serves the need with the better priority, and then the site that was added first.
 pub fn allocate(supplies: [Supply], needs: [Need]) -> List<Allocation> {
-  claim every allocation in result { supplies.has(allocation.supply) }
+  claim is_within(result, supplies)
 
-  var allocations = List<Allocation>()
+  var allocations = List<Allocation>(), unused = copy supplies
   for same_species in needs
       .sorted_by(need => (need.species_id, need.priority, need.site_id))
       .chunks_by(need => need.species_id) {
-    usable = supplies.filter(
-      supply => supply.species_id == same_species[0].species_id and supply.plants > 0
-    )
+    invariant every supply in unused { supplies.has(supply) }
+    invariant every source_id: Int {
+      every basis: Basis {
+        given(allocations, source_id, basis) + offered(unused, source_id, basis)
+          <= offered(supplies, source_id, basis)
+      }
+    }
+
+    species_id = same_species[0].species_id
+    usable = unused.filter(supply => supply.species_id == species_id and supply.plants > 0)
+    unused.retain(supply => supply.species_id != species_id)
     allocations.append(allocate_in_order(usable, same_species))
   }
 
   allocations
+}
+
+// The allocations are of these supplies, and give out no more than those have.
+pub spec fn is_within(allocations: [Allocation], supplies: [Supply]) -> Bool {
+  (every allocation in allocations { supplies.has(allocation.supply) }) and every source_id: Int {
+    every basis: Basis {
+      given(allocations, source_id, basis) <= offered(supplies, source_id, basis)
+    }
+  }
+}
+
+pub spec fn given(allocations: [Allocation], source_id: Int, basis: Basis) -> Int {
+  allocations.sum(it => if it.supply.source_id == source_id and it.supply.basis == basis {
+    it.plants
+  } else {
+    0
+  })
+}
+
+pub spec fn offered(supplies: [Supply], source_id: Int, basis: Basis) -> Int {
+  supplies.sum(it => if it.source_id == source_id and it.basis == basis { it.plants } else { 0 })
 }
 
 // Adds together the needs that have the same priority and suit the same supplies, each under its
@@ -93,7 +122,7 @@ pub fn pool(supplies: [Supply], needs: [Need]) -> List<Need> {
 }
 
 fn allocate_in_order(supplies: [Supply], needs: [Need]) -> List<Allocation> {
-  claim every allocation in result { supplies.has(allocation.supply) }
+  claim is_within(result, supplies)
 
   var pairs = List<(Size, Size)>()
   for from, supply in supplies {
@@ -103,13 +132,24 @@ fn allocate_in_order(supplies: [Supply], needs: [Need]) -> List<Allocation> {
   }
 
   // What's left is a Count, so a flow that gave out too much would stop here.
-  var unused: List<Count> = supplies.map(supply => supply.plants)
+  var unused = copy supplies
   var unfilled: List<Count> = needs.map(need => need.outstanding())
   var allocations = List<Allocation>()
   for at, flow in flows_between(supplies, needs, pairs) {
+    invariant unused.size == supplies.size and every i, it in unused {
+      it.source_id == supplies[i].source_id and it.basis == supplies[i].basis
+    }
+
+    invariant every source_id: Int {
+      every basis: Basis {
+        given(allocations, source_id, basis) + offered(unused, source_id, basis)
+          == offered(supplies, source_id, basis)
+      }
+    }
+
     plants = Several.of(flow) else continue
     (from, to) = pairs[at]
-    unused[from] -= plants
+    unused[from].plants -= plants
     unfilled[to] -= plants
     allocations.push(Allocation { supply: supplies[from], need: needs[to], plants })
   }

@@ -95,13 +95,26 @@ fn plan_after(
     has_seed_for(sowings_of(earlier) + result.sowings, outlooks)
   }
 
+  claim if has_each_source_once(outlooks) {
+    every source in outlooks {
+      result.has_plants(
+        earlier,
+        source,
+        source.ready_by(season.planting.ends.day_number() - 1, today),
+      )
+    }
+  }
+
   booked = earlier.flat_map(made => made.sowings)
   room = free_trays(outlooks, bench_trays, booked, today, season.planting.ends.day_number())
   var bookings = Bookings(today, room, unsown_seed(outlooks, booked))
   stock = unpromised_stock(outlooks, earlier, season.planting, today)
 
   sowings = sow_by_priority(edit bookings, outlooks, stock, season)
-  allocations = matching.allocate(stock + sown_supplies(outlooks, sowings), season.needs)
+  sown = sown_supplies(outlooks, sowings)
+  proof offers_are_as_listed(stock, :stock, outlooks)
+  proof offers_are_as_listed(sown, :sowing, outlooks)
+  allocations = matching.allocate(stock + sown, season.needs)
   Plan { outcomes: outcomes(outlooks, bookings, season, allocations), sowings }
 }
 
@@ -141,6 +154,25 @@ pub spec fn has_each_source_once(outlooks: [Outlook]) -> Bool {
 
 pub spec fn has_seed_for(sowings: [Sowing], outlooks: [Outlook]) -> Bool {
   every source in outlooks { seeds_sown(sowings, source.source_id) <= source.seeds_left }
+}
+
+// The plan, with the `earlier` ones, promises no more of a source's plants than will be ready
+// before its planting ends. The rest of what it promises comes from its own sowings.
+pub spec fn Plan.has_plants(self, earlier: [Plan], source: Outlook, ready: Int) -> Bool {
+  stock_promised(earlier, source.source_id) + given(@outcomes, source.source_id, :stock) <= ready
+    and given(@outcomes, source.source_id, :sowing) <= plants_sown(@sowings, source.source_id)
+}
+
+pub spec fn stock_promised(plans: [Plan], source_id: Int) -> Int {
+  plans.sum(made => given(made.outcomes, source_id, :stock))
+}
+
+pub spec fn given(outcomes: [Outcome], source_id: Int, basis: Basis) -> Int {
+  outcomes.sum(outcome => matching.given(outcome.allocations, source_id, basis))
+}
+
+pub spec fn plants_sown(sowings: [Sowing], source_id: Int) -> Int {
+  sowings.sum(sowing => if sowing.source_id == source_id { sowing.plants } else { 0 })
 }
 
 pub spec fn sowings_of(plans: [Plan]) -> [Sowing] { plans.flat_map(made => made.sowings) }
@@ -239,6 +271,27 @@ spec fn lists(supplies: [Supply], basis: Basis, outlooks: [Outlook]) -> Bool {
     and every at, it in supplies { it == supply(outlooks[at], basis, it.plants) }
 }
 
+proof fn offers_are_as_listed(supplies: [Supply], basis: Basis, outlooks: [Outlook]) {
+  require lists(supplies, basis, outlooks)
+  claim every id: Int {
+    every other: Basis { other == basis or matching.offered(supplies, id, other) == 0 }
+  }
+
+  claim if has_each_source_once(outlooks) {
+    every at, source in outlooks {
+      matching.offered(supplies, source.source_id, basis) == supplies[at].plants
+    }
+  }
+
+  if not has_each_source_once(outlooks) { return }
+  prove every at, source in outlooks {
+    matching.offered(supplies, source.source_id, basis) == supplies[at].plants
+  } by {
+    prove matching.offered(supplies[..at], source.source_id, basis) == 0
+    prove matching.offered(supplies[at + 1..], source.source_id, basis) == 0
+  }
+}
+
 fn unpromised_stock(
   outlooks: [Outlook],
   earlier: [Plan],
@@ -246,9 +299,26 @@ fn unpromised_stock(
   today: Int,
 ) -> List<Supply> {
   claim lists(result, :stock, outlooks)
+  claim every at, source in outlooks {
+    result[at].plants + stock_promised(earlier, source.source_id)
+      == source.ready_by(planting.ends.day_number() - 1, today)
+  }
+
+  promised = promised_stock(earlier)
+  outlooks.map(source => {
+    ready = source.ready_by(planting.last_ready_day(), today)
+    supply(source, :stock, ready - (promised.get(source.source_id) else 0))
+  })
+}
+
+// Returns the plants by source.
+fn promised_stock(plans: [Plan]) -> Map<Int, Int> {
+  claim every source_id: Int {
+    (result.get(source_id) else 0) == stock_promised(plans, source_id)
+  }
 
   var promised = Map<Int, Int>()
-  for made in earlier {
+  for made in plans {
     for outcome in made.outcomes {
       for allocation in outcome.allocations {
         if allocation.supply.basis is :stock {
@@ -258,17 +328,20 @@ fn unpromised_stock(
     }
   }
 
-  outlooks.map(source => {
-    ready = source.ready_by(planting.last_ready_day(), today)
-    supply(source, :stock, ready - (promised.get(source.source_id) else 0))
-  })
+  promised
 }
 
 fn sown_supplies(outlooks: [Outlook], sowings: [Sowing]) -> List<Supply> {
   claim lists(result, :sowing, outlooks)
+  claim every at, source in outlooks { result[at].plants == plants_sown(sowings, source.source_id) }
 
   var plants = Map<Int, Int>()
-  for sowing in sowings { plants.get_or_insert(sowing.source_id, 0) += sowing.plants }
+  for at, sowing in sowings {
+    invariant every id: Int { (plants.get(id) else 0) == plants_sown(sowings[..at], id) }
+
+    plants.get_or_insert(sowing.source_id, 0) += sowing.plants
+  }
+
   outlooks.map(source => supply(source, :sowing, plants.get(source.source_id) else 0))
 }
 
@@ -436,23 +509,65 @@ fn outcomes(
   claim result.size == season.needs.size
   claim every at, outcome in result {
     outcome.need == season.needs[at]
-      and outcome.allocations == allocations.filter(it => it.need == season.needs[at])
+      and (every it in outcome.allocations { allocations.has(it) and it.need == outcome.need })
       and outcome.allocations.sum(it => it.plants) + outcome.uncovered == outcome.need.outstanding()
       and (outcome.obstacle is none) == (outcome.uncovered == 0)
   }
 
-  by_need = allocations.group_by(it => it.need)
-  season.needs.map(need => {
-    given = by_need.get(need) else []
-    uncovered = need.outstanding() - given.sum(it => it.plants)
+  claim every source_id: Int {
+    every basis: Basis {
+      given(result, source_id, basis) <= matching.given(allocations, source_id, basis)
+    }
+  }
+
+  var by_need = allocations.group_by(it => it.need), made = List<Outcome>()
+  proof groups_add_up(allocations, by_need)
+  for need in season.needs {
+    invariant every source_id: Int {
+      every basis: Basis {
+        given(made, source_id, basis)
+            + by_need.entry_list().sum(entry => matching.given(entry.value, source_id, basis))
+          == matching.given(allocations, source_id, basis)
+      }
+    }
+
+    parts = by_need.swap_remove(need) else []
+    uncovered = need.outstanding() - parts.sum(it => it.plants)
     obstacle = if uncovered > 0 {
       some(obstacle_to(need, outlooks, bookings, season.planting))
     } else {
       none
     }
 
-    Outcome { need, allocations: given, uncovered, obstacle }
-  })
+    made.push(Outcome { need, allocations: parts, uncovered, obstacle })
+  }
+
+  made
+}
+
+proof fn groups_add_up(allocations: [Allocation], by_need: Map<Need, List<Allocation>>) {
+  require every it in allocations { by_need.has(it.need) }
+  require every need, parts in by_need {
+    identical(parts, allocations.filter(it => it.need == need))
+  }
+
+  claim every source_id: Int {
+    every basis: Basis {
+      by_need.entry_list().sum(entry => matching.given(entry.value, source_id, basis))
+        == matching.given(allocations, source_id, basis)
+    }
+  } by {
+    sum_by_groups(
+      allocations,
+      it => it.need,
+      by_need,
+      it => if it.supply.source_id == source_id and it.supply.basis == basis {
+        it.plants
+      } else {
+        0
+      },
+    )
+  }
 }
 
 fn obstacle_to(need: Need, outlooks: [Outlook], bookings: Bookings, planting: Window) -> Obstacle {

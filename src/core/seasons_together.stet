@@ -21,6 +21,17 @@ pub proof fn all_can_be_carried_out(
   // No seed is sown twice.
   claim has_seed_for(sowings_of(plans), outlooks)
 
+  // No plant is promised twice.
+  claim every at, made in plans {
+    every source in outlooks {
+      made.has_plants(
+        plans[..at],
+        source,
+        source.ready_by(seasons[at].planting.ends.day_number() - 1, date.day_number()),
+      )
+    }
+  }
+
   answers_are_made_in_turn(plans, outlooks, bench_trays, seasons, date)
   turns_fit_together(plans, outlooks, bench_trays, seasons, date.day_number())
 }
