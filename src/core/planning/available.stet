@@ -1,0 +1,129 @@
+// The trays, seed and plants that a season can use, after the records and the earlier plans.
+part of planning
+
+// Returns the trays that the recorded batches and the `booked` sowings leave free on each day, from
+// today to `last_day`.
+fn free_trays(
+  outlooks: [Outlook],
+  bench_trays: Count,
+  booked: [Sowing],
+  today: DayNumber,
+  last_day: DayNumber,
+) -> List<Count> {
+  claim result.size == last_day - today + 1
+  claim every at, free in result {
+    free == max(
+      bench_trays
+        - outlook.trays_held(outlooks, today + at, today)
+        - trays_taken(booked, today + at),
+      0,
+    )
+  }
+
+  held = batches_on_benches(outlooks, today)
+  List.filled_by(last_day - today + 1, at => {
+    day = today + at
+    by_batches = held.sum(((until, trays)) => if day <= until { trays } else { 0 })
+    by_sowings = booked.sum(it => if it.sow_on <= day <= it.sow_on + it.days.on_benches() {
+      it.trays
+    } else {
+      0
+    })
+
+    // The benches may be over their capacity already.
+    max(bench_trays - by_batches - by_sowings, 0)
+  })
+}
+
+// Returns the last day and the trays of each.
+fn batches_on_benches(outlooks: [Outlook], today: Int) -> List<(Int, Several)> {
+  claim every day: Int {
+    if day >= today {
+      result.sum(((until, trays)) => if day <= until { trays } else { 0 })
+        == outlook.trays_held(outlooks, day, today)
+    }
+  }
+
+  var held = List<(Int, Several)>()
+  for source in outlooks {
+    for batch in source.batches {
+      if batch.progress.is_on_benches() {
+        held.push((batch.progress.bagging_day(today), batch.trays))
+      }
+    }
+  }
+
+  held
+}
+
+fn unsown_seed(outlooks: [Outlook], booked: [Sowing]) -> Map<Int, Count> {
+  claim if has_each_source_once(outlooks) {
+    every source in outlooks {
+      result.get(source.source_id) is some(left)
+        and left + seeds_sown(booked, source.source_id) == source.seeds_left
+    }
+  }
+
+  Map.of(outlooks, source => {
+    sown = booked.sum(sowing => if sowing.source_id == source.source_id { sowing.seeds } else { 0 })
+    (source.source_id, Count(source.seeds_left - sown))
+  })
+}
+
+fn supply(source: Outlook, basis: Basis, plants: Count) -> Supply {
+  Outlook { source_id, species_id, range, .. } = source
+  Supply { source_id, species_id, range, basis, plants }
+}
+
+fn unpromised_stock(
+  outlooks: [Outlook],
+  earlier: [Plan],
+  planting: Window,
+  today: Int,
+) -> List<Supply> {
+  claim lists(result, :stock, outlooks)
+  claim every at, source in outlooks {
+    result[at].plants + stock_promised(earlier, source.source_id)
+      == source.ready_by(planting.ends.day_number() - 1, today)
+  }
+
+  promised = promised_stock(earlier)
+  outlooks.map(source => {
+    ready = source.ready_by(planting.last_ready_day(), today)
+    supply(source, :stock, ready - (promised.get(source.source_id) else 0))
+  })
+}
+
+// Returns the plants by source.
+fn promised_stock(plans: [Plan]) -> Map<Int, Int> {
+  claim every source_id: Int {
+    (result.get(source_id) else 0) == stock_promised(plans, source_id)
+  }
+
+  var promised = Map<Int, Int>()
+  for made in plans {
+    for outcome in made.outcomes {
+      for allocation in outcome.allocations {
+        if allocation.supply.basis is :stock {
+          promised.get_or_insert(allocation.supply.source_id, 0) += allocation.plants
+        }
+      }
+    }
+  }
+
+  promised
+}
+
+fn sown_supplies(outlooks: [Outlook], sowings: [Sowing]) -> List<Supply> {
+  claim lists(result, :sowing, outlooks)
+  claim every at, source in outlooks { result[at].plants == plants_sown(sowings, source.source_id) }
+
+  var plants = Map<Int, Int>()
+  for at, sowing in sowings {
+    invariant every id: Int { (plants.get(id) else 0) == plants_sown(sowings[..at], id) }
+
+    plants.get_or_insert(sowing.source_id, 0) += sowing.plants
+  }
+
+  outlooks.map(source => supply(source, :sowing, plants.get(source.source_id) else 0))
+}

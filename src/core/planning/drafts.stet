@@ -1,0 +1,157 @@
+// Chooses what to sow for a season.
+part of planning
+
+fn can_mature(source: Outlook, planting: Window, today: Int) -> Bool {
+  today <= schedule.last_sowing_day(source.days, planting)
+}
+
+fn plants_from_seed(source: Outlook, bookings: Bookings) -> Count {
+  source.rates().plants_from(bookings.seeds_left(source.source_id))
+}
+
+// Matches the needs as if all of the seed could be sown, and asks for the part that gets used. So
+// the stock goes to the sites that no seed could serve.
+fn requests(
+  outlooks: [Outlook],
+  bookings: Bookings,
+  supplies: [Supply],
+  season: Season,
+) -> List<Request> {
+  claim every it in result { is_for_one_of(it, outlooks) }
+
+  seed = outlooks.filter_map(source => {
+    if not can_mature(source, season.planting, bookings.today) { return none }
+    share = source.rates().plants_from(survival.whole)
+    supply(source, :seed(share), plants_from_seed(source, bookings))
+  })
+
+  var wanted = Map<(Int, Priority), Int>()
+  for allocation in matching.allocate(supplies + seed, season.needs) {
+    if allocation.supply.basis is :seed(_) {
+      wanted.get_or_insert(
+        (allocation.supply.source_id, allocation.need.priority),
+        0,
+      ) += allocation.plants
+    }
+  }
+
+  wanted.map(((source_id, priority), plants) => request(outlooks, source_id, priority, plants))
+}
+
+fn request(outlooks: [Outlook], source_id: Int, priority: Priority, plants: Count) -> Request {
+  claim is_for_one_of(result, outlooks)
+
+  source = outlooks.first_where(it => it.source_id == source_id) else panic("it supplied the seed")
+  Request {
+    source_id,
+    days: source.days,
+    seeds_per_tray: source.seeds_per_tray,
+    rates: source.rates(),
+    priority,
+    plants,
+  }
+}
+
+spec fn is_for_one_of(request: Request, outlooks: [Outlook]) -> Bool {
+  any source in outlooks {
+    request.source_id == source.source_id
+      and request.days == source.days
+      and request.seeds_per_tray == source.seeds_per_tray
+      and request.rates == source.rates()
+  }
+}
+
+// One way to sow for a season. Its bookings include its sowings.
+data Draft { bookings: Bookings, sowings: List<Sowing> }
+
+spec fn Draft.is_built_on(self, unbooked: Bookings, planting: Window) -> Bool {
+  @bookings.is_extension_of(unbooked, @sowings, planting)
+}
+
+// A sowing for an urgent site may only serve to free stock for one that can wait, so a request's
+// priority doesn't say who gains by it. Whole drafts are compared instead, as the needs are added a
+// priority at a time. A step mustn't look at the later needs, since it has to make the same plan
+// as if they weren't listed.
+fn sow_by_priority(
+  edit bookings: Bookings,
+  outlooks: [Outlook],
+  stock: [Supply],
+  season: Season,
+) -> List<Sowing> {
+  claim bookings.is_extension_of(old bookings, result, season.planting)
+  claim are_from(result, outlooks)
+
+  needs = matching.pool(stock, season.needs)  // The stock lists every source, even if it has none.
+  blank = Draft { bookings, sowings: [] }
+  var best = copy blank
+  for priority in 1..6 {
+    if not needs.any(need => need.priority == priority) { continue }
+    so_far = Season { ..season, needs: needs.filter(need => need.priority <= priority) }
+
+    // Start afresh, or move the sowings to make room, or leave them where they are. The last can
+    // only add plants, so no step is worse than the one before it.
+    moved = best.rescheduled(blank.bookings, outlooks, stock, so_far, priority)
+    drafts = [
+      blank.completed(outlooks, stock, so_far),
+      moved.completed(outlooks, stock, so_far),
+      best.completed(outlooks, stock, so_far),
+    ]
+
+    best = drafts.max_by(it => it.coverage(outlooks, stock, so_far)) else panic("there are three")
+  }
+
+  bookings = best.bookings
+  best.sowings
+}
+
+// Schedules the draft's plants again on `unbooked`, ahead of what else the season wants, which is
+// all counted as being for `priority`.
+fn Draft.rescheduled(
+  self,
+  unbooked: Bookings,
+  outlooks: [Outlook],
+  stock: [Supply],
+  season: Season,
+  priority: Priority,
+) -> Draft {
+  claim result.is_built_on(unbooked, season.planting)
+  claim are_from(result.sowings, outlooks)
+
+  sown = sown_supplies(outlooks, @sowings).filter(supply => supply.plants > 0)
+  kept = sown.map(supply => request(outlooks, supply.source_id, 1, supply.plants))
+  added = requests(outlooks, @bookings, stock + sown, season).map(it => Request { ..it, priority })
+  var bookings = copy unbooked
+  sowings = bookings.schedule(kept + added, season.planting)
+  Draft { bookings, sowings }
+}
+
+// Adds sowings for the shortfalls, as far as they fit.
+fn Draft.completed(self, outlooks: [Outlook], stock: [Supply], season: Season) -> Draft {
+  claim every unbooked: Bookings {
+    if @is_built_on(unbooked, season.planting) { result.is_built_on(unbooked, season.planting) }
+  }
+
+  claim if are_from(@sowings, outlooks) { are_from(result.sowings, outlooks) }
+
+  // Each sowing's plants are rounded down, so a source's seed can run out a little short. Another
+  // round then makes that up from the next source.
+  var bookings = copy @bookings, sowings = copy @sowings
+  loop {
+    wanted = requests(outlooks, bookings, stock + sown_supplies(outlooks, sowings), season)
+    added = bookings.schedule(wanted, season.planting)
+    sowings.extend(added)
+    is_all_sown = added.sum(sowing => sowing.plants) == wanted.sum(request => request.plants)
+    if is_all_sown or added.is_empty() { return Draft { bookings, sowings } }
+  }
+}
+
+// Returns the plants that would be covered at each priority. Lists compare by their first
+// difference.
+fn Draft.coverage(self, outlooks: [Outlook], stock: [Supply], season: Season) -> List<Int> {
+  var by_priority = List.filled(5, 0)
+  for allocation in matching.allocate(stock + sown_supplies(outlooks, @sowings), season.needs) {
+    by_priority[allocation.need.priority - 1] += allocation.plants
+  }
+
+  by_priority
+}
