@@ -106,8 +106,25 @@ pub spec fn offered(supplies: [Supply], source_id: Int, basis: Basis) -> Int {
 // Adds together the needs that have the same priority and suit the same supplies, each under its
 // first site. They can be filled just as far, and thousands of sites are much quicker to match.
 pub fn pool(supplies: [Supply], needs: [Need]) -> List<Need> {
+  // No plant is lost or added, or moves to another priority or to a site that other supplies suit.
+  claim every model: Need {
+    wanted_like(model, result, supplies) == wanted_like(model, needs, supplies)
+  }
+
   var pools = List<Need>(), latest = Map<(Priority, List<Bool>), Size>()
-  for need in needs {
+  for done, need in needs {
+    invariant every pool in pools { pool.dispatched == 0 }
+    invariant every key, at in latest {
+      at < pools.size
+        and key.0 == pools[at].priority
+        and key.1.size == supplies.size
+        and every i, supply in supplies { key.1[i] == could_go_to(supply, pools[at]) }
+    }
+
+    invariant every model: Need {
+      wanted_like(model, pools, supplies) == wanted_like(model, needs[..done], supplies)
+    }
+
     plants = Several.of(need.outstanding()) else continue
     kind = (need.priority, supplies.map(supply => supply.suits(need)))
     if latest.get(kind) is some(at) and Several.of(pools[at].plants + plants) is some(total) {
@@ -119,6 +136,25 @@ pub fn pool(supplies: [Supply], needs: [Need]) -> List<Need> {
   }
 
   pools
+}
+
+// The plants that are still wanted by the needs that have the model's priority and its choice of
+// supplies.
+pub spec fn wanted_like(model: Need, needs: [Need], supplies: [Supply]) -> Int {
+  needs.sum(need => if are_alike(need, model, supplies) {
+    max(need.plants - need.dispatched, 0)
+  } else {
+    0
+  })
+}
+
+spec fn are_alike(a: Need, b: Need, supplies: [Supply]) -> Bool {
+  a.priority == b.priority
+    and every supply in supplies { could_go_to(supply, a) == could_go_to(supply, b) }
+}
+
+spec fn could_go_to(supply: Supply, need: Need) -> Bool {
+  supply.species_id == need.species_id and supply.range.min <= need.elevation <= supply.range.max
 }
 
 fn allocate_in_order(supplies: [Supply], needs: [Need]) -> List<Allocation> {
