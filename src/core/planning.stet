@@ -1,5 +1,10 @@
 // Makes a season's plan: which plants go to each site, and what to sow for the rest.
-part planning/available, planning/drafts, planning/lemmas, planning/seasons_together, planning/terms
+part planning/available
+part planning/drafts
+part planning/lemmas
+part planning/priorities
+part planning/seasons_together
+part planning/terms
 
 import time { Date, DayNumber }
 import ./counts { Count, Several }
@@ -105,17 +110,39 @@ fn plan_after(
     }
   }
 
-  booked = earlier.flat_map(made => made.sowings)
-  room = free_trays(outlooks, bench_trays, booked, today, season.planting.ends.day_number())
-  var bookings = Bookings(today, room, unsown_seed(outlooks, booked))
+  claim result.coverage()
+    == sow_by_priority(
+      left_to_book(outlooks, bench_trays, earlier, season.planting, today),
+      outlooks,
+      unpromised_stock(outlooks, earlier, season.planting, today),
+      season,
+    ).covered
+
+  unbooked = left_to_book(outlooks, bench_trays, earlier, season.planting, today)
   stock = unpromised_stock(outlooks, earlier, season.planting, today)
 
-  sowings = sow_by_priority(edit bookings, outlooks, stock, season)
+  choice = sow_by_priority(unbooked, outlooks, stock, season)
+  Draft { bookings, sowings } = choice.draft
   sown = sown_supplies(outlooks, sowings)
   proof offers_are_as_listed(stock, :stock, outlooks)
   proof offers_are_as_listed(sown, :sowing, outlooks)
   allocations = matching.allocate(stock + sown, season.needs)
-  Plan { outcomes: outcomes(outlooks, bookings, season, allocations), sowings }
+  made = Plan { outcomes: outcomes(outlooks, bookings, season, allocations), sowings }
+
+  // The rule on priorities rests on this. It's true as long as the matching is the best there is.
+  if made.coverage() != choice.covered { panic("the sites are covered as far as their pools were") }
+  made
+}
+
+fn Plan.coverage(self) -> Coverage {
+  claim every at in 0..5 { result[at] == @covered_at(at + 1) }
+
+  var by_priority: Coverage = [0; 5]
+  for outcome in @outcomes {
+    by_priority[outcome.need.priority - 1] += outcome.allocations.sum(it => it.plants)
+  }
+
+  by_priority
 }
 
 fn outcomes(

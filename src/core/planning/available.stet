@@ -1,6 +1,18 @@
 // The trays, seed and plants that a season can use, after the records and the earlier plans.
 part of planning
 
+fn left_to_book(
+  outlooks: [Outlook],
+  bench_trays: Count,
+  earlier: [Plan],
+  planting: Window,
+  today: DayNumber,
+) -> Bookings {
+  booked = earlier.flat_map(made => made.sowings)
+  room = free_trays(outlooks, bench_trays, booked, today, planting.ends.day_number())
+  Bookings(today, room, unsown_seed(outlooks, booked))
+}
+
 // Returns the trays that the recorded batches and the `booked` sowings leave free on each day, from
 // today to `last_day`.
 fn free_trays(

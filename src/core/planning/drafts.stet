@@ -68,40 +68,76 @@ spec fn Draft.is_built_on(self, unbooked: Bookings, planting: Window) -> Bool {
   @bookings.is_extension_of(unbooked, @sowings, planting)
 }
 
+// The best draft that has been found for some of a season's needs, and what it covers of them.
+data Choice { draft: Draft, pools: List<Need>, covered: Coverage }
+
+// The plants that are covered at priorities 1 to 5. These compare by their first difference.
+type Coverage = [Int; 5]
+
 // A sowing for an urgent site may only serve to free stock for one that can wait, so a request's
 // priority doesn't say who gains by it. Whole drafts are compared instead, as the needs are added a
-// priority at a time. A step mustn't look at the later needs, since it has to make the same plan
-// as if they weren't listed.
+// priority at a time. A step isn't given the later needs, since it has to make the same plan as if
+// they weren't listed.
 fn sow_by_priority(
-  edit bookings: Bookings,
+  unbooked: Bookings,
   outlooks: [Outlook],
   stock: [Supply],
   season: Season,
-) -> List<Sowing> {
-  claim bookings.is_extension_of(old bookings, result, season.planting)
-  claim are_from(result, outlooks)
+) -> Choice {
+  claim result.draft.is_built_on(unbooked, season.planting)
+  claim are_from(result.draft.sowings, outlooks)
 
-  needs = matching.pool(stock, season.needs)  // The stock lists every source, even if it has none.
-  blank = Draft { bookings, sowings: [] }
-  var best = copy blank
+  var best = Choice { draft: Draft { bookings: unbooked, sowings: [] }, pools: [], covered: [0; 5] }
   for priority in 1..6 {
-    if not needs.any(need => need.priority == priority) { continue }
-    so_far = Season { ..season, needs: needs.filter(need => need.priority <= priority) }
-
-    // Start afresh, or move the sowings to make room, or leave them where they are. The last can
-    // only add plants, so no step is worse than the one before it.
-    moved = best.rescheduled(blank.bookings, outlooks, stock, so_far, priority)
-    drafts = [
-      blank.completed(outlooks, stock, so_far),
-      moved.completed(outlooks, stock, so_far),
-      best.completed(outlooks, stock, so_far),
-    ]
-
-    best = drafts.max_by(it => it.coverage(outlooks, stock, so_far)) else panic("there are three")
+    best = best.extended(unbooked, outlooks, stock, season.only(priority), priority)
   }
 
-  bookings = best.bookings
-  best.sowings
+  best
+}
+
+fn Season.only(self, priority: Priority) -> Season {
+  Season { planting: @planting, needs: @needs.filter(need => need.priority == priority) }
+}
+
+// Also serves the needs in `more`, which all have this priority.
+fn Choice.extended(
+  take self,
+  unbooked: Bookings,
+  outlooks: [Outlook],
+  stock: [Supply],
+  more: Season,
+  priority: Priority,
+) -> Choice {
+  claim result.covered >= old @covered
+  claim if more.needs.is_empty() { identical(result, old self) }
+  claim if (old @draft).is_built_on(unbooked, more.planting) {
+    result.draft.is_built_on(unbooked, more.planting)
+  }
+
+  claim if are_from(old @draft.sowings, outlooks) { are_from(result.draft.sowings, outlooks) }
+
+  if more.needs.all(need => need.outstanding() == 0) { return self }
+
+  // The stock lists every source, even if it has none.
+  so_far = Season { ..more, needs: @pools + matching.pool(stock, more.needs) }
+
+  // Start afresh, or move the sowings to make room, or leave them where they are. The last can
+  // only add plants, so a draft always matches the choice that this one starts from.
+  starts = [
+    Draft { bookings: unbooked, sowings: [] },
+    @draft.rescheduled(unbooked, outlooks, stock, so_far, priority),
+    copy @draft,
+  ]
+
+  // Going backward, so that the first of them wins a tie.
+  var best = Choice { ..self, pools: so_far.needs }
+  for start in reverse starts {
+    draft = start.completed(outlooks, stock, so_far)
+    covered = draft.coverage(outlooks, stock, so_far)
+    if covered >= best.covered { best = Choice { draft, pools: so_far.needs, covered } }
+  }
+
+  best
 }
 
 // Schedules the draft's plants again on `unbooked`, ahead of what else the season wants, which is
@@ -145,10 +181,8 @@ fn Draft.completed(self, outlooks: [Outlook], stock: [Supply], season: Season) -
   }
 }
 
-// Returns the plants that would be covered at each priority. Lists compare by their first
-// difference.
-fn Draft.coverage(self, outlooks: [Outlook], stock: [Supply], season: Season) -> List<Int> {
-  var by_priority = List.filled(5, 0)
+fn Draft.coverage(self, outlooks: [Outlook], stock: [Supply], season: Season) -> Coverage {
+  var by_priority: Coverage = [0; 5]
   for allocation in matching.allocate(stock + sown_supplies(outlooks, @sowings), season.needs) {
     by_priority[allocation.need.priority - 1] += allocation.plants
   }

@@ -80,3 +80,20 @@ spec fn lists(supplies: [Supply], basis: Basis, outlooks: [Outlook]) -> Bool {
   supplies.size == outlooks.size
     and every at, it in supplies { it == supply(outlooks[at], basis, it.plants) }
 }
+
+pub spec fn Plan.covered_at(self, priority: Int) -> Int {
+  @outcomes.sum(outcome => if outcome.need.priority == priority {
+    outcome.allocations.sum(it => it.plants)
+  } else {
+    0
+  })
+}
+
+// If it covers fewer plants at one priority, then it covers more at a more urgent one.
+pub spec fn Plan.is_as_good_as(self, other: Plan) -> Bool {
+  every priority in 1..6 {
+    if @covered_at(priority) < other.covered_at(priority) {
+      any urgent in 1..priority { @covered_at(urgent) > other.covered_at(urgent) }
+    }
+  }
+}
