@@ -27,6 +27,8 @@ pub data Columns is Row {
 pub data StoredEntry is Row { id: Int, batch_id: Int, columns: Columns }
 
 pub fn Columns.of(entry: Entry) -> Columns {
+  claim result.date == entry.date and result.event() == entry.event.value
+
   date = entry.date
   match entry.event.value {
     :sprouted(new) => Columns { date, kind: :sprouted, count: new.count }

@@ -109,6 +109,7 @@ pub data History { sown_on: Date, seeds: Several, entries: List<Entry> }
 
 // Fails if the books wouldn't have added up at any point, and not only at the end.
 pub fn History.tally(self) -> Tally {
+  claim succeeds == @adds_up()
   claim if succeeds { is_total_of(result, @entries) and result.sprouted <= @seeds }
 
   var tally = Tally {}
@@ -122,8 +123,30 @@ pub fn History.tally(self) -> Tally {
   tally
 }
 
+// No entry is before the sowing, or needs more seeds or plants than the ones before it leave.
+pub spec fn History.adds_up(self) -> Bool {
+  every at, entry in @entries {
+    entry.date >= @sown_on
+      and @entries[..at + 1].sum(it => sprouts(it)) <= @seeds
+      and left_in(:trays, @entries[..at + 1]) >= 0
+      and left_in(:bags, @entries[..at + 1]) >= 0
+      and if entry.event.value is :sampled(sample) {
+        sample.count <= left_in(sample.place, @entries[..at])
+      }
+  }
+}
+
+pub spec fn left_in(place: Place, entries: [Entry]) -> Int {
+  died = entries.sum(entry => deaths_in(place, entry))
+  bagged = entries.sum(entry => baggings(entry))
+  match place {
+    :trays => entries.sum(entry => sprouts(entry)) - died - bagged
+    :bags => bagged - died - entries.sum(entry => dispatches(entry))
+  }
+}
+
 // Each figure is just what the workers entered, so the books aren't balanced by bending one.
-spec fn is_total_of(tally: Tally, entries: [Entry]) -> Bool {
+pub spec fn is_total_of(tally: Tally, entries: [Entry]) -> Bool {
   tally.sprouted == entries.sum(entry => sprouts(entry))
     and tally.died_in_trays == entries.sum(entry => deaths_in(:trays, entry))
     and tally.died_in_bags == entries.sum(entry => deaths_in(:bags, entry))

@@ -64,12 +64,17 @@ fn Checks.observation(
 }
 
 pub fn Progress.of(history: History, days: Days) -> Progress {
+  // A report is never refused for a history that could be saved.
+  claim if history.adds_up() { succeeds }
+
   germination_ends = history.sown_on.day_number() + days.germination
   bagging_due = germination_ends + days.trays
   var tally = Tally(), in_trays = Checks {}, in_bags = Checks {}
   var baggings = List<Cohort>(), has_germinated = false
 
-  for entry in history.entries {
+  for at, entry in history.entries {
+    invariant ledger.is_total_of(tally, history.entries[..at])
+
     tally.record(entry, history.seeds)
     in_trays.note(:trays, entry, tally.in_trays)
     in_bags.note(:bags, entry, tally.in_bags)
