@@ -12,7 +12,7 @@ import ./species { Species }
 pub data Label { species: Text, origin: Text }
 
 pub type Nursery {
-  species: List<SpeciesRecords>,
+  pub readonly species: List<SpeciesRecords>,
   species_names: Map<Int, Text>,
   labels: Map<Int, Label>,
 }
@@ -74,9 +74,9 @@ fn load_batches(edit tx: Tx) -> Map<Int, List<BatchRecords>> {
 
 // Returns one for each source, by species.
 pub fn Nursery.outlooks(self) -> List<Outlook> {
-  @species.flat_map(records => outlook.assess(records)) catch _ {
-    panic("a history that doesn't add up is never saved")
-  }
+  claim outlook.are_of(result, @species)
+
+  outlook.assess_all(@species) catch _ { panic("a history that doesn't add up is never saved") }
 }
 
 pub fn Nursery.label(self, source_id: Int) -> Label {

@@ -71,8 +71,32 @@ fn learn_stage(
   })
 }
 
+// Returns an outlook for each source, by species.
+pub fn assess_all(records: [SpeciesRecords]) -> List<Outlook> {
+  claim if succeeds { are_of(result, records) }
+  claim if every species in records { species.adds_up() } { succeeds }
+
+  var outlooks = List<Outlook>()
+  for done, species in records {
+    invariant are_of(outlooks, records[..done])
+
+    more = assess(species)
+    proof holds_what_is_on_record(more, species)
+    outlooks.append(more)
+  }
+
+  outlooks
+}
+
 // Returns an outlook for each of the species' sources.
 pub fn assess(species: SpeciesRecords) -> List<Outlook> {
+  claim if succeeds {
+    result.size == species.sources.size
+      and every at, it in result { it.follows(species, species.sources[at]) }
+  }
+
+  claim if species.adds_up() { succeeds }
+
   var by_source = List<List<Growing>>()
   for source in species.sources {
     by_source.push(source.batches.map(batch => Growing {
@@ -95,4 +119,70 @@ pub fn assess(species: SpeciesRecords) -> List<Outlook> {
     batches: by_source[at],
     survival: Survival { germination: germination[at], trays: trays[at], bags: bags[at] },
   })
+}
+
+pub spec fn Outlook.follows(self, species: SpeciesRecords, source: SourceRecords) -> Bool {
+  @source_id == source.id
+    and @species_id == species.id
+    and @range == source.range
+    and @days == species.days
+    and @seeds_per_tray == species.seeds_per_tray
+    and @seeds_left == source.seeds_left
+    and are_growing(@batches, source.batches, species.days)
+}
+
+spec fn are_growing(batches: [Growing], records: [BatchRecords], days: Days) -> Bool {
+  batches.size == records.size and every at, batch in batches {
+    batch.trays == records[at].trays and batch.progress.follows(records[at].history, days)
+  }
+}
+
+pub spec fn SpeciesRecords.adds_up(self) -> Bool {
+  every source in @sources {
+    every batch in source.batches { batch.history.adds_up() }
+  }
+}
+
+// Each outlook is a source on record, and they leave out none of the trays on the benches.
+pub spec fn are_of(outlooks: [Outlook], records: [SpeciesRecords]) -> Bool {
+  outlooks.map(it => it.source_id)
+      == records.flat_map(species => species.sources.map(source => source.id))
+    and (every it in outlooks {
+      any species in records {
+        any source in species.sources { it.follows(species, source) }
+      }
+    })
+    and every day: Int {
+      every today: Int {
+        trays_held(outlooks, day, today) == trays_on_record(records, day, today)
+      }
+    }
+}
+
+pub spec fn trays_on_record(records: [SpeciesRecords], day: Int, today: Int) -> Int {
+  records.sum(species => species.trays_on(day, today))
+}
+
+spec fn SpeciesRecords.trays_on(self, day: Int, today: Int) -> Int {
+  @sources.sum(source => source.batches.sum(batch => batch.trays_on(@days, day, today)))
+}
+
+// A batch holds all of its trays through the day that its bagging is due, or through today if that
+// has passed, unless they've been emptied.
+spec fn BatchRecords.trays_on(self, days: Days, day: Int, today: Int) -> Int {
+  History { sown_on, entries, .. } = @history
+  germination_ends = sown_on.day_number() + days.germination
+  is_emptied =
+    progress.is_germination_over(entries, germination_ends) and ledger.left_in(:trays, entries) == 0
+  if not is_emptied and day <= max(germination_ends + days.trays, today) { @trays } else { 0 }
+}
+
+proof fn holds_what_is_on_record(outlooks: [Outlook], species: SpeciesRecords) {
+  require outlooks.size == species.sources.size
+  require every at, it in outlooks { it.follows(species, species.sources[at]) }
+  claim every day: Int {
+    every today: Int {
+      trays_held(outlooks, day, today) == species.trays_on(day, today)
+    }
+  }
 }

@@ -17,6 +17,8 @@ pub type Progress {
   pub readonly trays: Observation,
   pub readonly bags: Observation,
 }
+  claim @trays.alive - @bags.entered <= @tally.in_trays
+  claim @bags.alive - @tally.dispatched <= @tally.in_bags
 
 // What the checks of one place have shown.
 type Checks {
@@ -66,6 +68,7 @@ fn Checks.observation(
 pub fn Progress.of(history: History, days: Days) -> Progress {
   // A report is never refused for a history that could be saved.
   claim if history.adds_up() { succeeds }
+  claim if succeeds { result.follows(history, days) }
 
   germination_ends = history.sown_on.day_number() + days.germination
   bagging_due = germination_ends + days.trays
@@ -74,6 +77,9 @@ pub fn Progress.of(history: History, days: Days) -> Progress {
 
   for at, entry in history.entries {
     invariant ledger.is_total_of(tally, history.entries[..at])
+    invariant has_germinated == is_germination_over(history.entries[..at], germination_ends)
+    invariant baggings.sum(cohort => cohort.count)
+      == tally.in_bags + tally.died_in_bags + tally.dispatched
 
     tally.record(entry, history.seeds)
     in_trays.note(:trays, entry, tally.in_trays)
@@ -97,6 +103,23 @@ pub fn Progress.of(history: History, days: Days) -> Progress {
   Progress { days, baggings, tally, bagging_due, germination, trays, bags }
 }
 
+pub spec fn Progress.follows(self, history: History, days: Days) -> Bool {
+  germination_ends = history.sown_on.day_number() + days.germination
+  @bagging_due == germination_ends + days.trays
+    and @tally.in_trays == ledger.left_in(:trays, history.entries)
+    and @tally.in_bags == ledger.left_in(:bags, history.entries)
+    and @germination.entered == history.seeds
+    and (@germination.watched == whole) == is_germination_over(history.entries, germination_ends)
+}
+
+// Sprouts have been counted on or after its last day, or some have been bagged.
+pub spec fn is_germination_over(entries: [Entry], last_day: Int) -> Bool {
+  any entry in entries {
+    entry.event.value is :bagged(_)
+      or (entry.event.value is :sprouted(_) and entry.date.day_number() >= last_day)
+  }
+}
+
 fn Progress.is_germinating(self) -> Bool { @germination.watched < whole }
 
 pub fn Progress.is_on_benches(self) -> Bool { @is_germinating() or @tally.in_trays > 0 }
@@ -112,6 +135,16 @@ fn Progress.still_to_bag(self, rates: Rates) -> Count {
 
 // Returns how many plants will be alive, mature and still in the nursery on `day`.
 pub fn Progress.ready_by(self, day: Int, rates: Rates, today: Int) -> Count {
+  // No plant is counted on that has died or left, or that no seed could still become.
+  claim result
+    <= @tally.in_trays
+      + @tally.in_bags
+      + if @germination.watched < whole {
+        max(@germination.entered - @tally.sprouted, 0)
+      } else {
+        0
+      }
+
   // The books don't say which bags died or left, so they're taken to be the oldest.
   too_young =
     @baggings.filter(cohort => cohort.starts + @days.bags > day).sum(cohort => cohort.count)
@@ -120,4 +153,18 @@ pub fn Progress.ready_by(self, day: Int, rates: Rates, today: Int) -> Count {
   are_trays_in_time = @bagging_day(today) + @days.bags <= day
   from_trays = if are_trays_in_time { share_of(@still_to_bag(rates), rates.bags) } else { 0 }
   max(from_bags, 0) + from_trays
+}
+
+// So a season always has what the earlier ones were promised.
+pub proof fn none_stop_being_ready(
+  progress: Progress,
+  day: Int,
+  later: Int,
+  rates: Rates,
+  today: Int,
+) {
+  require day <= later
+  require progress.ready_by(day, rates, today) returns _
+  require progress.ready_by(later, rates, today) returns _
+  claim progress.ready_by(day, rates, today) <= progress.ready_by(later, rates, today)
 }
