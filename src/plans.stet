@@ -1,4 +1,6 @@
 // A season's plan. It's worked out afresh from the records each time, and reserves nothing.
+part plans/terms
+
 import format { Flat }
 import json { Json }
 import time { Date }
@@ -9,8 +11,9 @@ import ./access { Worker }
 import ./benches
 import ./calendar
 import ./core/counts { Count }
+import ./core/growth { Days }
 import ./core/matching { Need, Priority }
-import ./core/outlook { Outlook }
+import ./core/outlook { Outlook, SpeciesRecords }
 import ./core/planning { Obstacle, Outcome }
 import ./core/schedule { Sowing }
 import ./core/window { Window }
@@ -121,22 +124,86 @@ fn show_plan(_: Worker, request: Request, id: Int) -> Plan {
 }
 
 fn Inputs.plan(self, today: Date) -> Plan {
+  claim result.as_of == today
+    and result.planting == @season.planting
+    and result.bench_trays == @bench_trays
+
+  // A site is only sent a source of the species that it needs, whose recorded range it's in.
+  claim every listed in result.sites {
+    every need in listed.needs {
+      need.suits(listed.site.value.id.value, @season.needs, @nursery.species)
+    }
+  }
+
+  // Each sowing's dates follow from its species' recorded days, and it's ready before planting
+  // ends.
+  claim every sowing in result.sowings {
+    today.day_number() <= sowing.sow_on.day_number()
+      and sowing.ready_on.day_number() < @season.planting.ends.day_number()
+      and sowing.follows(@nursery.species)
+  }
+
+  // By their dates, the sowings fit on the benches beside the batches on record.
+  claim every day: Int {
+    trays_on(result.sowings, day) == 0
+      or trays_on(result.sowings, day)
+          + outlook.trays_on_record(@nursery.species, day, today.day_number())
+        <= @bench_trays
+  }
+
   outlooks = @nursery.outlooks()
   made = planning.plan(outlooks, @bench_trays, @earlier, @season, today)
-  by_site = made.outcomes.group_by(outcome => outcome.need.site_id)
+  sites = site_plans(@sites, made.outcomes, @nursery)
+  sowings = planned_sowings(made.sowings, @nursery)
+  proof sites_suit_records(sites, made.outcomes, @season.needs, outlooks, @nursery.species)
+  proof sowings_follow_records(sowings, made.sowings, outlooks, @nursery.species)
   Plan {
     as_of: today,
     planting: @season.planting,
     bench_trays: @bench_trays,
-    sites: @sites.filter_map(site => {
-      outcomes = try by_site.get(site.id.value)
-      SitePlan { site: Flat(site), needs: outcomes.map(outcome => NeedPlan.of(outcome, @nursery)) }
-    }),
-    sowings: made.sowings
-      .sorted_by(sowing => (sowing.sow_on, sowing.source_id))
-      .map(sowing => PlannedSowing.of(sowing, @nursery)),
+    sites,
+    sowings,
     overdue_batch_ids: overdue(outlooks, today).sorted(),
   }
+}
+
+fn site_plans(sites: [Site], outcomes: [Outcome], names: Nursery) -> List<SitePlan> {
+  claim every listed in result { listed.is_from(outcomes) }
+
+  var by_site = outcomes.group_by(outcome => outcome.need.site_id), plans = List<SitePlan>()
+  for site in sites {
+    invariant every id, group in by_site {
+      every it in group { outcomes.has(it) and it.need.site_id == id }
+    }
+
+    group = by_site.swap_remove(site.id.value) else continue
+    plans.push(SitePlan {
+      site: Flat(site),
+      needs: group.map(outcome => NeedPlan.of(outcome, names)),
+    })
+  }
+
+  plans
+}
+
+fn planned_sowings(sowings: [Sowing], names: Nursery) -> List<PlannedSowing> {
+  claim every planned in result {
+    any sowing in sowings { planned.shows(sowing) }
+  }
+
+  claim every day: Int { trays_on(result, day) == schedule.trays_taken(sowings, day) }
+
+  in_order = sowings.sorted_by(sowing => (sowing.sow_on, sowing.source_id))
+  var planned = List<PlannedSowing>()
+  for at, sowing in in_order {
+    invariant every day: Int {
+      trays_on(planned, day) == schedule.trays_taken(in_order[..at], day)
+    }
+
+    planned.push(PlannedSowing.of(sowing, names))
+  }
+
+  planned
 }
 
 // The plan counts on these being bagged today.
@@ -148,6 +215,8 @@ fn overdue(outlooks: [Outlook], today: Date) -> List<Int> {
 }
 
 fn NeedPlan.of(outcome: Outcome, names: Nursery) -> NeedPlan {
+  claim result.shows(outcome)
+
   allocations = outcome.allocations.group_by(it => it.supply.source_id).map((source_id, parts) => {
     SourceShare {
       source_id,
@@ -173,6 +242,8 @@ fn NeedPlan.of(outcome: Outcome, names: Nursery) -> NeedPlan {
 }
 
 fn PlannedSowing.of(sowing: Sowing, names: Nursery) -> PlannedSowing {
+  claim result.shows(sowing)
+
   Sowing { source_id, days, sow_on, trays, seeds, plants } = sowing
   PlannedSowing {
     source_id,
