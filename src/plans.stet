@@ -1,5 +1,5 @@
 // A season's plan. It's worked out afresh from the records each time, and reserves nothing.
-part plans/terms
+part plans/lemmas, plans/terms
 
 import format { Flat }
 import json { Json }
@@ -12,7 +12,7 @@ import ./benches
 import ./calendar
 import ./core/counts { Count }
 import ./core/growth { Days }
-import ./core/matching { Need, Priority }
+import ./core/matching { Allocation, Need, Priority }
 import ./core/outlook { Outlook, SpeciesRecords }
 import ./core/planning { Obstacle, Outcome }
 import ./core/schedule { Sowing }
@@ -151,11 +151,17 @@ fn Inputs.plan(self, today: Date) -> Plan {
         <= @bench_trays
   }
 
+  // Its totals are the planner's, so what's proved of several plans is true of their replies.
+  claim result.has_totals_of(
+    planning.plan(@nursery.outlooks(), @bench_trays, @earlier, @season, today)
+  )
+
   outlooks = @nursery.outlooks()
   made = planning.plan(outlooks, @bench_trays, @earlier, @season, today)
   sites = site_plans(@sites, made.outcomes, @nursery)
   sowings = planned_sowings(made.sowings, @nursery)
   proof sites_suit_records(sites, made.outcomes, @season.needs, outlooks, @nursery.species)
+  proof totals_are_as_planned(made, @season.needs, outlooks)
   proof sowings_follow_records(sowings, made.sowings, outlooks, @nursery.species)
   Plan {
     as_of: today,
@@ -169,20 +175,27 @@ fn Inputs.plan(self, today: Date) -> Plan {
 
 fn site_plans(sites: [Site], outcomes: [Outcome], names: Nursery) -> List<SitePlan> {
   claim every listed in result { listed.is_from(outcomes) }
+  claim every total: Total { total.in_sites(result) == total.in_outcomes(outcomes) }
 
   var by_site = outcomes.group_by(outcome => outcome.need.site_id), plans = List<SitePlan>()
+  proof sites_add_up(outcomes, by_site)
   for site in sites {
+    invariant every total: Total {
+      total.in_sites(plans) + by_site.entry_list().sum(entry => total.in_outcomes(entry.value))
+        == total.in_outcomes(outcomes)
+    }
+
     invariant every id, group in by_site {
       every it in group { outcomes.has(it) and it.need.site_id == id }
     }
 
     group = by_site.swap_remove(site.id.value) else continue
-    plans.push(SitePlan {
-      site: Flat(site),
-      needs: group.map(outcome => NeedPlan.of(outcome, names)),
-    })
+    needs = group.map(outcome => NeedPlan.of(outcome, names))
+    proof needs_add_up(needs, group)
+    plans.push(SitePlan { site: Flat(site), needs })
   }
 
+  if not by_site.is_empty() { panic("each need has its site") }
   plans
 }
 
@@ -191,14 +204,12 @@ fn planned_sowings(sowings: [Sowing], names: Nursery) -> List<PlannedSowing> {
     any sowing in sowings { planned.shows(sowing) }
   }
 
-  claim every day: Int { trays_on(result, day) == schedule.trays_taken(sowings, day) }
+  claim add_up_to(result, sowings)
 
   in_order = sowings.sorted_by(sowing => (sowing.sow_on, sowing.source_id))
   var planned = List<PlannedSowing>()
   for at, sowing in in_order {
-    invariant every day: Int {
-      trays_on(planned, day) == schedule.trays_taken(in_order[..at], day)
-    }
+    invariant add_up_to(planned, in_order[..at])
 
     planned.push(PlannedSowing.of(sowing, names))
   }
@@ -214,18 +225,35 @@ fn overdue(outlooks: [Outlook], today: Date) -> List<Int> {
   }))
 }
 
+fn shares_of(allocations: [Allocation], names: Nursery) -> List<SourceShare> {
+  claim are_shares_of(result, allocations)
+
+  var shares = List<SourceShare>()
+  for done, allocation in allocations {
+    invariant are_shares_of(shares, allocations[..done])
+
+    source_id = allocation.supply.source_id
+    at = shares.find_where(share => share.source_id == source_id) else shares.size
+    if at == shares.size {
+      shares.push(SourceShare {
+        source_id,
+        origin: names.label(source_id).origin,
+        from_stock: 0,
+        from_sowings: 0,
+      })
+    }
+
+    if allocation.supply.basis is :stock { shares[at].from_stock += allocation.plants }
+    if allocation.supply.basis is :sowing { shares[at].from_sowings += allocation.plants }
+  }
+
+  shares
+}
+
 fn NeedPlan.of(outcome: Outcome, names: Nursery) -> NeedPlan {
   claim result.shows(outcome)
 
-  allocations = outcome.allocations.group_by(it => it.supply.source_id).map((source_id, parts) => {
-    SourceShare {
-      source_id,
-      origin: names.label(source_id).origin,
-      from_stock: parts.filter(it => it.supply.basis is :stock).sum(it => it.plants),
-      from_sowings: parts.filter(it => it.supply.basis is :sowing).sum(it => it.plants),
-    }
-  })
-
+  allocations = shares_of(outcome.allocations, names)
   Need { species_id, priority, plants, dispatched, .. } = outcome.need
   NeedPlan {
     species_id,

@@ -53,35 +53,89 @@ spec fn SitePlan.is_from(self, outcomes: [Outcome]) -> Bool {
 }
 
 spec fn NeedPlan.shows(self, outcome: Outcome) -> Bool {
-  @species_id == outcome.need.species_id and every share in @allocations {
-    any it in outcome.allocations { it.supply.source_id == share.source_id }
+  @species_id == outcome.need.species_id
+    and @priority == outcome.need.priority
+    and @plants == outcome.need.plants
+    and @dispatched == outcome.need.dispatched
+    and @uncovered == outcome.uncovered
+    and @obstacle == outcome.obstacle
+    and @from_stock == @allocations.sum(share => share.from_stock)
+    and @from_sowings == @allocations.sum(share => share.from_sowings)
+    and are_shares_of(@allocations, outcome.allocations)
+}
+
+spec fn are_shares_of(shares: [SourceShare], allocations: [Allocation]) -> Bool {
+  (every share in shares {
+    any it in allocations { it.supply.source_id == share.source_id }
+  })
+    and (every id: Int {
+      shares.sum(share => if share.source_id == id { share.from_stock } else { 0 })
+        == matching.given(allocations, id, :stock)
+    })
+    and (every id: Int {
+      shares.sum(share => if share.source_id == id { share.from_sowings } else { 0 })
+        == matching.given(allocations, id, :sowing)
+    })
+    and shares.sum(share => share.from_stock + share.from_sowings)
+      == allocations.sum(it => if it.supply.basis is :seed(_) { 0 } else { it.plants })
+}
+
+spec fn add_up_to(planned: [PlannedSowing], sowings: [Sowing]) -> Bool {
+  (every day: Int { trays_on(planned, day) == schedule.trays_taken(sowings, day) })
+    and every id: Int {
+      planned.sum(it => if it.source_id == id { it.seeds } else { 0 })
+          == schedule.seeds_sown(sowings, id)
+        and planned.sum(it => if it.source_id == id { it.plants } else { 0 })
+          == planning.plants_sown(sowings, id)
+    }
+}
+
+spec fn Plan.has_totals_of(self, made: planning.Plan) -> Bool {
+  add_up_to(@sowings, made.sowings)
+    and every total: Total { total.in_sites(@sites) == total.in_plan(made) }
+}
+
+// The sums of plants that the rules are about, for a source's id or for a priority.
+type Total = from_stock(Int) | from_sowings(Int) | covered(Priority)
+
+spec fn Total.in_plan(self, made: planning.Plan) -> Int {
+  match self {
+    :from_stock(id) => planning.given(made.outcomes, id, :stock)
+    :from_sowings(id) => planning.given(made.outcomes, id, :sowing)
+    :covered(priority) => made.covered_at(priority)
   }
 }
 
-proof fn sites_suit_records(
-  sites: [SitePlan],
-  outcomes: [Outcome],
-  needs: [Need],
-  outlooks: [Outlook],
-  records: [SpeciesRecords],
-) {
-  require outlook.are_of(outlooks, records) and planning.meets(outcomes, needs, outlooks)
-  require every listed in sites { listed.is_from(outcomes) }
-  claim every listed in sites {
-    every need in listed.needs { need.suits(listed.site.value.id.value, needs, records) }
+spec fn Total.in_sites(self, sites: [SitePlan]) -> Int {
+  sites.sum(listed => listed.needs.sum(need => @in_need(need)))
+}
+
+spec fn Total.in_need(self, need: NeedPlan) -> Int {
+  match self {
+    :from_stock(id) =>
+      need.allocations.sum(share => if share.source_id == id { share.from_stock } else { 0 })
+    :from_sowings(id) =>
+      need.allocations.sum(share => if share.source_id == id { share.from_sowings } else { 0 })
+    :covered(priority) => if need.priority == priority {
+      need.from_stock + need.from_sowings
+    } else {
+      0
+    }
   }
 }
 
-proof fn sowings_follow_records(
-  planned: [PlannedSowing],
-  sowings: [Sowing],
-  outlooks: [Outlook],
-  records: [SpeciesRecords],
-) {
-  require outlook.are_of(outlooks, records) and planning.are_from(sowings, outlooks)
-  require every it in planned {
-    any sowing in sowings { it.shows(sowing) }
-  }
+spec fn Total.in_outcomes(self, outcomes: [Outcome]) -> Int {
+  outcomes.sum(outcome => @in_outcome(outcome))
+}
 
-  claim every it in planned { it.follows(records) }
+spec fn Total.in_outcome(self, outcome: Outcome) -> Int {
+  match self {
+    :from_stock(id) => matching.given(outcome.allocations, id, :stock)
+    :from_sowings(id) => matching.given(outcome.allocations, id, :sowing)
+    :covered(priority) => if outcome.need.priority == priority {
+      outcome.allocations.sum(it => if it.supply.basis is :seed(_) { 0 } else { it.plants })
+    } else {
+      0
+    }
+  }
 }
