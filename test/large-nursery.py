@@ -12,6 +12,7 @@ import random
 import subprocess
 import threading
 import time
+import urllib.parse
 from concurrent.futures import ThreadPoolExecutor
 
 SCALE = int(os.environ.get("SCALE", "1"))
@@ -100,8 +101,39 @@ def check_plan(plan, sources):
         assert plan["as_of"] <= sowing["sow_on"] and sowing["ready_on"] < plan["planting"]["ends"]
 
 
+def all_items(path):
+    page = json.loads(call("GET", path))
+    yield from page["items"]
+    while page.get("next"):
+        page = json.loads(call("GET", f"{path}?after={urllib.parse.quote(page['next'])}"))
+        yield from page["items"]
+
+
+def check_seed(sowings):
+    sown = collections.Counter()
+    for sowing in sowings:
+        sown[sowing["source_id"]] += sowing["seeds"]
+    left = {stock["source_id"]: stock["left"] for stock in all_items("/seed")}
+    assert all(seeds <= left[source_id] for source_id, seeds in sown.items())
+
+
+def check_stock(seasons, plans):
+    promised = collections.Counter()
+    for season, plan in zip(seasons, plans):
+        for site in plan["sites"]:
+            for need in site["needs"]:
+                for allocation in need["allocations"]:
+                    promised[allocation["source_id"]] += allocation["from_stock"]
+        for source in json.loads(call("GET", f"/seasons/{season['id']}/projection"))["sources"]:
+            assert promised[source["source_id"]] <= source["ready_before_end"]
+
+
 def check_benches(sowings):
     used = collections.Counter()
+    for batch in all_items("/batches"):
+        sown = datetime.date.fromisoformat(batch["sown_on"]).toordinal()
+        if not batch["tally"]["in_bags"]:
+            used.update({on: batch["trays"] for on in range(TODAY.toordinal(), sown + 61)})
     for sowing in sowings:
         first, last = (datetime.date.fromisoformat(sowing[key]).toordinal() for key in ("sow_on", "bag_on"))
         used.update({on: sowing["trays"] for on in range(first, last + 1)})
@@ -139,7 +171,10 @@ def main():
     plans = [timed_get(f"/seasons/{season['id']}/plan") for season in seasons]
     for plan in plans:
         check_plan(plan, sources)
-    check_benches(sowing for plan in plans for sowing in plan["sowings"])
+    sowings = [sowing for plan in plans for sowing in plan["sowings"]]
+    check_benches(sowings)
+    check_seed(sowings)
+    check_stock(seasons, plans)
 
 
 with open("server.log", "w") as log:
