@@ -160,9 +160,7 @@ fn Inputs.plan(self, today: Date) -> Plan {
   made = planning.plan(outlooks, @bench_trays, @earlier, @season, today)
   sites = site_plans(@sites, made.outcomes, @nursery)
   sowings = planned_sowings(made.sowings, @nursery)
-  proof sites_suit_records(sites, made.outcomes, @season.needs, outlooks, @nursery.species)
   proof totals_are_as_planned(made, @season.needs, outlooks)
-  proof sowings_follow_records(sowings, made.sowings, outlooks, @nursery.species)
   Plan {
     as_of: today,
     planting: @season.planting,

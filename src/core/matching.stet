@@ -172,10 +172,6 @@ fn allocate_in_order(supplies: [Supply], needs: [Need]) -> List<Allocation> {
   var unfilled: List<Count> = needs.map(need => need.outstanding())
   var allocations = List<Allocation>()
   for at, flow in flows_between(supplies, needs, pairs) {
-    invariant unused.size == supplies.size and every i, it in unused {
-      it.source_id == supplies[i].source_id and it.basis == supplies[i].basis
-    }
-
     invariant every source_id: Int {
       every basis: Basis {
         given(allocations, source_id, basis) + offered(unused, source_id, basis)

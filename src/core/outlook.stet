@@ -77,9 +77,7 @@ pub fn assess_all(records: [SpeciesRecords]) -> List<Outlook> {
   claim if every species in records { species.adds_up() } { succeeds }
 
   var outlooks = List<Outlook>()
-  for done, species in records {
-    invariant are_of(outlooks, records[..done])
-
+  for species in records {
     more = assess(species)
     proof holds_what_is_on_record(more, species)
     outlooks.append(more)

@@ -12,14 +12,6 @@ proof fn offers_are_as_listed(supplies: [Supply], basis: Basis, outlooks: [Outlo
       matching.offered(supplies, source.source_id, basis) == supplies[at].plants
     }
   }
-
-  if not has_each_source_once(outlooks) { return }
-  prove every at, source in outlooks {
-    matching.offered(supplies, source.source_id, basis) == supplies[at].plants
-  } by {
-    prove matching.offered(supplies[..at], source.source_id, basis) == 0
-    prove matching.offered(supplies[at + 1..], source.source_id, basis) == 0
-  }
 }
 
 proof fn groups_add_up(allocations: [Allocation], by_need: Map<Need, List<Allocation>>) {

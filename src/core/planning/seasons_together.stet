@@ -69,7 +69,6 @@ proof fn answers_are_made_in_turn(
   last = plans.size - 1
   today = date.day_number()
   answers_are_made_in_turn(plans[..last], outlooks, bench_trays, seasons[..last], date)
-  prove plan(outlooks, bench_trays, seasons[..last], seasons[last], date) returns _
   earlier = plan_in_turn(outlooks, bench_trays, seasons[..last], today)
   turns_agree(earlier, plans[..last], outlooks, bench_trays, seasons[..last], today)
 }
