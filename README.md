@@ -78,28 +78,54 @@ twice. An error is `{"error": …}`, with 400 for a bad field and 409 for a clas
 NOTES.md has the finer rules.
 
 ## How sure it is
-**Proved,** of the code in src/core. Reading the records, passing along each source's range and
-growing days, and writing the answers as JSON are only tested.
-- A batch's plants, deaths and dispatches add up to the number that sprouted, and its sprouts, deaths
-  and dispatches are the sums of its entries. That a sound entry is accepted is only tested.
-- A plan only allocates a supply to a site that wants its species and is within its elevation range.
-- A plan never offers a sowing in the past, or one that can't mature before planting ends.
-- On no day do a plan's sowings take more trays than are free. Counting the trays that the recorded
-  batches leave free is only tested.
+The numbers are those of the rules in NOTES.md. The proofs about a plan start from the records as
+they were loaded, with each source listed once, and end at the reply's fields. They cover the
+requests that get an answer. Loading the records and writing the JSON are only tested.
 
-**Checked at run time.**
-- The database refuses a dispatch to a site outside the source's range, and a sowing of more seed
-  than was collected.
-- Each change to a batch is checked against its whole history before it's saved.
-- Each plan is checked for giving out more plants or seed than there are, or more than a site needs.
+**Proved.**
+- (1) A batch's plants, deaths and dispatches add up to the number that sprouted, and are the sums of
+  its entries. The ledger accepts a history if it adds up after every entry, and only then. The
+  reports never turn down one that does.
+- (2) A plan only gives a site the species that it needs, from sources whose recorded range it's in.
+- (3) A sowing's days to bag and to be ready follow from its species' recorded days. It's never in
+  the past, and is ready before the last day of planting. Its seeds fit in its trays.
+- (4) On every day, the sowings of all open seasons fit on the benches, beside the trays that the
+  recorded batches hold. The claim works those out from the entries, by a definition of its own.
+- (5) All open seasons together sow no more of a source's seed than is left.
+- A batch's projection is never more than its plants on record, plus the seeds that may yet sprout.
+  Nor is it lower for a later day.
+- Pooling alike needs loses no plant and adds none, and keeps each one's priority and choice of
+  sources.
+
+**Proved, given a check on every plan.** The matching comes from a library's flow solver, which isn't
+proved. So its answer is checked, and a request gets 500 if the check fails.
+- (5) A season and those before it are promised no more of a source's stock than is projected to be
+  ready, and no more from sowings than the season's own are to give. No site gets more than it
+  needs. The check is that each matching stays within its supplies and needs.
+- (7) Listing less urgent needs never makes a plan worse. The check is that the sites are covered
+  just as far, at each priority, as the search found for their pools.
+
+Rules 4 and 5 hold across seasons for any number of plans that are made from the same records on
+the same day. A plan reserves nothing, so two that are made at different times may overlap.
+
+**Checked by the database,** at each commit, whichever route or program writes.
+- (1) A batch's books add up after every entry. The routes check that first, to say what's wrong.
+- (2) A dispatch goes to a site in its source's range. That's checked again if the dispatch is
+  raised, or moved to another site or batch, or if its batch is moved to another source. A proof
+  can't see what a statement does, so this rule isn't proved of dispatches.
+- (5) No more seed is recorded as sown than was collected.
 
 **Only tested.**
-- The learned losses and the projection, which are estimates.
-- That the matching fills as much as can be filled from its supplies, against a slow model.
-- That two seasons' plans don't share plants, seed or bench space, on generated nurseries.
-- That leaving out the least urgent priorities never gives a better plan, and that no seed and tray
-  stand idle that could cover another plant, on generated nurseries.
-- Who may call each route, and workers who write at the same time.
+- That the database's rules refuse what they should and accept the rest, and that its rule on the
+  books agrees with the ledger.
+- Which seasons come before a plan's own, each need's elevation, and what has been sent toward it.
+- That a plan covers anything at all, since an empty one would meet the claims. The matching is
+  compared with a slow model. On generated nurseries, no seed and tray stand idle that could cover
+  another plant, and the checks above never fail.
+- Which obstacle is named, and which batches are listed as overdue.
+- The learned losses and the projection, which are estimates. Rule 5 takes them as they are.
+- (6) Who may call each route, though a write to a forester's table takes a forester as an argument.
+- Workers who write at the same time.
 
 The schedule is the best of a few attempts, so on tight benches a better one may exist. A plan for
-5,000 sites, 10,000 batches and three seasons takes one to three seconds.
+5,000 sites, 10,000 batches and three seasons takes from half a second to three seconds.

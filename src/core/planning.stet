@@ -32,6 +32,7 @@ pub data Plan { outcomes: List<Outcome>, sowings: List<Sowing> }
 
 // Seasons share the plants, the seed and the benches, so `earlier` has those that are still open
 // and come first, in the order in which they end. Each takes what it needs before the next.
+// What's proved of several plans is in planning/seasons_together.stet and planning/priorities.stet.
 pub fn plan(
   outlooks: [Outlook],
   bench_trays: Count,
@@ -110,6 +111,7 @@ fn plan_after(
     }
   }
 
+  // It covers just what the search found, which is what priorities.stet reasons about.
   claim result.coverage()
     == sow_by_priority(
       left_to_book(outlooks, bench_trays, earlier, season.planting, today),
