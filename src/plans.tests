@@ -128,3 +128,17 @@ test "a plan follows a corrected range, elevation and growing time" {
     expect split(plan_of(season)) == [0, 0, 0, 900]
   })
 }
+
+test "seedlings that are doing well aren't promised to a season that ends before they mature" {
+  with_server(() => {
+    // They're bagged on January 20, and mature on March 21.
+    batch = created(sow(forester(), stocked_source(8000), 8000, "2026-12-21"))
+    entries = [sprouted(-60, 4000), bagged(-40, 4000), sampled(0, :bags, 200, 200)]
+    for entry in entries { _ = created(record(forester(), batch, entry)) }
+
+    season = add_season("2027-03-05", "2027-03-15")
+    _ = need(season, add_site("Llano", 2100), 1, 50)
+    expect split(plan_of(season)) == [0, 0, 0, 50]
+    expect forester().get("/seasons/{season}/projection").int_at("sources.0.ready_before_end") == 0
+  })
+}
