@@ -163,7 +163,7 @@ spec fn deaths_in(place: Place, entry: Entry) -> Int {
   if entry.event.value is :died(deaths) and deaths.place == place { deaths.count } else { 0 }
 }
 
-spec fn baggings(entry: Entry) -> Int {
+pub spec fn baggings(entry: Entry) -> Int {
   if entry.event.value is :bagged(bagging) { bagging.count } else { 0 }
 }
 

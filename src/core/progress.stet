@@ -1,5 +1,6 @@
 // How far a batch has come, and how many of its plants will be ready by a given day. Days are
 // counted as `Date.day_number` counts them.
+import time { Date }
 import ./counts { Count }
 import ./growth { Days }
 import ./ledger { Entry, History, Place, Tally }
@@ -69,6 +70,16 @@ pub fn Progress.of(history: History, days: Days) -> Progress {
   // A report is never refused for a history that could be saved.
   claim if history.adds_up() { succeeds }
   claim if succeeds { result.follows(history, days) }
+  claim if succeeds {
+    result.days == days and ledger.is_total_of(result.tally, history.entries)
+  }
+
+  claim if succeeds {
+    every day: Int {
+      result.baggings.sum(cohort => if cohort.starts + days.bags > day { cohort.count } else { 0 })
+        == bagged_too_late(history.entries, history.sown_on, days, day)
+    }
+  }
 
   germination_ends = history.sown_on.day_number() + days.germination
   bagging_due = germination_ends + days.trays
@@ -80,6 +91,10 @@ pub fn Progress.of(history: History, days: Days) -> Progress {
     invariant has_germinated == is_germination_over(history.entries[..at], germination_ends)
     invariant baggings.sum(cohort => cohort.count)
       == tally.in_bags + tally.died_in_bags + tally.dispatched
+    invariant every day: Int {
+      baggings.sum(cohort => if cohort.starts + days.bags > day { cohort.count } else { 0 })
+        == bagged_too_late(history.entries[..at], history.sown_on, days, day)
+    }
 
     tally.record(entry, history.seeds)
     in_trays.note(:trays, entry, tally.in_trays)
@@ -153,6 +168,41 @@ pub fn Progress.ready_by(self, day: Int, rates: Rates, today: Int) -> Count {
   are_trays_in_time = @bagging_day(today) + @days.bags <= day
   from_trays = if are_trays_in_time { share_of(@still_to_bag(rates), rates.bags) } else { 0 }
   max(from_bags, 0) + from_trays
+}
+
+// A plant is never counted as ready before it has had all of its days, however well its batch does.
+pub proof fn only_mature_plants_are_ready(
+  history: History,
+  days: Days,
+  day: Int,
+  rates: Rates,
+  today: Int,
+) {
+  require Progress.of(history, days) returns _
+  require Progress.of(history, days).ready_by(day, rates, today) returns _
+  claim Progress.of(history, days).ready_by(day, rates, today)
+    <= could_be_mature(history, days, day, today)
+}
+
+// Any of the bags that died or left may have been mature ones.
+spec fn could_be_mature(history: History, days: Days, day: Int, today: Int) -> Int {
+  History { sown_on, seeds, entries } = history
+  in_bags = ledger.left_in(:bags, entries) - bagged_too_late(entries, sown_on, days, day)
+  not_yet_bagged = seeds - entries.sum(entry => ledger.baggings(entry))
+  is_time_to_bag = day >= sown_on.day_number() + days.to_mature() and day >= today + days.bags
+  max(in_bags, 0) + if is_time_to_bag { not_yet_bagged } else { 0 }
+}
+
+// The plants that won't have had all of their days by `day`, since they were sown or bagged.
+spec fn bagged_too_late(entries: [Entry], sown_on: Date, days: Days, day: Int) -> Int {
+  entries.sum(
+    entry => if day < sown_on.day_number() + days.to_mature()
+        or day < entry.date.day_number() + days.bags {
+      ledger.baggings(entry)
+    } else {
+      0
+    }
+  )
 }
 
 // So a season always has what the earlier ones were promised.

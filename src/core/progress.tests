@@ -65,3 +65,11 @@ test "no more are projected than are on record or could still sprout" (
   ready_by = [Int(by), Int(by) + 1].map(n => progress.ready_by(day(n).day_number(), any_rates, 0))
   expect ready_by[0] <= ready_by[1] <= tally.in_trays + tally.in_bags + unsprouted
 }
+
+test "nothing is ready before a batch has had all of its days" (
+  steps: List<Step>,
+  any_rates: Rates,
+) {
+  progress = Progress.of(samples.history_of(2000, steps), days)
+  expect progress.ready_by(day(89).day_number(), any_rates, day(0).day_number()) == 0
+}
