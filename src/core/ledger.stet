@@ -155,7 +155,7 @@ pub spec fn is_total_of(tally: Tally, entries: [Entry]) -> Bool {
       == entries.sum(entry => baggings(entry))
 }
 
-spec fn sprouts(entry: Entry) -> Int {
+pub spec fn sprouts(entry: Entry) -> Int {
   if entry.event.value is :sprouted(new) { new.count } else { 0 }
 }
 

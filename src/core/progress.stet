@@ -2,7 +2,7 @@
 // counted as `Date.day_number` counts them.
 import time { Date }
 import ./counts { Count }
-import ./growth { Days }
+import ./growth { Days, StageDays }
 import ./ledger { Entry, History, Place, Tally }
 import ./survival { Observation, Rates, Share, share_of, whole }
 
@@ -10,8 +10,7 @@ import ./survival { Observation, Rates, Share, share_of, whole }
 data Cohort { starts: Int, count: Count }
 
 pub type Progress {
-  days: Days,
-  baggings: List<Cohort>,
+  in_bags: Stage,
   pub readonly tally: Tally,
   pub readonly bagging_due: Int,
   pub readonly germination: Observation,
@@ -21,23 +20,25 @@ pub type Progress {
   claim @trays.alive - @bags.entered <= @tally.in_trays
   claim @bags.alive - @tally.dispatched <= @tally.in_bags
 
-// What the checks of one place have shown.
-type Checks {
-  last_day: Int? = none,
+// The plants that have come into one place, and what its checks have shown.
+type Stage {
+  days: StageDays,
+  cohorts: List<Cohort> = [],
+  last_check: Int? = none,
   unrecorded_deaths: Count = 0,  // They're still on the books, but a sample says that they're dead.
 }
 
 // `on_record` is how many plants the place has after the entry.
-fn Checks.note(edit self, place: Place, entry: Entry, on_record: Count) {
+fn Stage.note(edit self, place: Place, entry: Entry, on_record: Count) {
   match entry.event.value {
     :sampled(sample) if sample.place == place => {
-      @last_day = entry.date.day_number()
+      @last_check = entry.date.day_number()
       @unrecorded_deaths = on_record - on_record * sample.alive / sample.count
     }
 
     // These are taken to be the dead that a sample had already found, so they aren't lost twice.
     :died(deaths) if deaths.place == place => {
-      @last_day = entry.date.day_number()
+      @last_check = entry.date.day_number()
       @unrecorded_deaths = max(@unrecorded_deaths - deaths.count, 0)
     }
 
@@ -46,24 +47,45 @@ fn Checks.note(edit self, place: Place, entry: Entry, on_record: Count) {
   }
 }
 
-fn Checks.observation(
-  self,
-  cohorts: [Cohort],
-  days: Int,
-  died: Count,
-  on_record: Count,
-) -> Observation {
-  entered = cohorts.sum(cohort => cohort.count)
+fn Stage.days_watched(self, cohort: Cohort) -> Size {
+  if @last_check is some(day) { (day - cohort.starts).clamp(0, @days) } else { 0 }
+}
+
+fn Stage.observation(self, died: Count, on_record: Count) -> Observation {
+  entered = @cohorts.sum(cohort => cohort.count)
   watched = if on_record == @unrecorded_deaths {
     whole  // No living plant is left here, so the outcome is known.
-  } else if @last_day is some(last_day) {
-    plant_days = cohorts.sum(cohort => cohort.count * (last_day - cohort.starts).clamp(0, days))
-    plant_days * whole / (entered * days)
   } else {
-    0
+    @cohorts.sum(cohort => cohort.count * @days_watched(cohort)) * whole / (entered * @days)
   }
 
   Observation { entered, alive: entered - died - @unrecorded_deaths, watched }
+}
+
+// Returns how many of the living plants won't have got through by `day`, because they're too young
+// or will have died. The books don't say which are `dead` already, so they're taken to be the
+// oldest.
+fn Stage.not_through_by(self, day: Int, dead: Count, usual: Share) -> Size {
+  claim result >= @too_young_on(day)
+
+  // Deaths are in ten-thousandths of a plant, so that many small cohorts are only rounded once.
+  var too_young: Size = 0, deaths: Size = 0, gone = dead
+  for cohort in @cohorts {
+    if cohort.starts + @days > day {
+      too_young += cohort.count
+    } else {
+      watched = @days_watched(cohort) * whole / @days
+      deaths += max(cohort.count - gone, 0) * survival.loss_after(watched, usual)
+    }
+
+    gone = max(gone - cohort.count, 0)
+  }
+
+  too_young + deaths.ceil_div(whole)
+}
+
+spec fn Stage.too_young_on(self, day: Int) -> Int {
+  @cohorts.sum(cohort => if cohort.starts + @days > day { cohort.count } else { 0 })
 }
 
 pub fn Progress.of(history: History, days: Days) -> Progress {
@@ -71,28 +93,30 @@ pub fn Progress.of(history: History, days: Days) -> Progress {
   claim if history.adds_up() { succeeds }
   claim if succeeds { result.follows(history, days) }
   claim if succeeds {
-    result.days == days and ledger.is_total_of(result.tally, history.entries)
+    result.in_bags.days == days.bags
+      and ledger.is_total_of(result.tally, history.entries)
+      and result.tally.sprouted <= history.seeds
   }
 
   claim if succeeds {
     every day: Int {
-      result.baggings.sum(cohort => if cohort.starts + days.bags > day { cohort.count } else { 0 })
+      result.in_bags.too_young_on(day)
         == bagged_too_late(history.entries, history.sown_on, days, day)
     }
   }
 
   germination_ends = history.sown_on.day_number() + days.germination
   bagging_due = germination_ends + days.trays
-  var tally = Tally(), in_trays = Checks {}, in_bags = Checks {}
-  var baggings = List<Cohort>(), has_germinated = false
+  var tally = Tally(), has_germinated = false
+  var in_trays = Stage { days: days.trays }, in_bags = Stage { days: days.bags }
 
   for at, entry in history.entries {
     invariant ledger.is_total_of(tally, history.entries[..at])
     invariant has_germinated == is_germination_over(history.entries[..at], germination_ends)
-    invariant baggings.sum(cohort => cohort.count)
+    invariant in_bags.cohorts.sum(cohort => cohort.count)
       == tally.in_bags + tally.died_in_bags + tally.dispatched
     invariant every day: Int {
-      baggings.sum(cohort => if cohort.starts + days.bags > day { cohort.count } else { 0 })
+      in_bags.too_young_on(day)
         == bagged_too_late(history.entries[..at], history.sown_on, days, day)
     }
 
@@ -106,16 +130,16 @@ pub fn Progress.of(history: History, days: Days) -> Progress {
       has_germinated = true
 
       // Bagging early doesn't make a plant mature any sooner.
-      baggings.push(Cohort { starts: max(day, bagging_due), count: bagging.count })
+      in_bags.cohorts.push(Cohort { starts: max(day, bagging_due), count: bagging.count })
     }
   }
 
-  sprouts = [Cohort { starts: germination_ends, count: tally.sprouted }]
+  in_trays.cohorts.push(Cohort { starts: germination_ends, count: tally.sprouted })
   watched: Share = if has_germinated { whole } else { 0 }
   germination = Observation { entered: history.seeds, alive: tally.sprouted, watched }
-  trays = in_trays.observation(sprouts, days.trays, tally.died_in_trays, tally.in_trays)
-  bags = in_bags.observation(baggings, days.bags, tally.died_in_bags, tally.in_bags)
-  Progress { days, baggings, tally, bagging_due, germination, trays, bags }
+  trays = in_trays.observation(tally.died_in_trays, tally.in_trays)
+  bags = in_bags.observation(tally.died_in_bags, tally.in_bags)
+  Progress { in_bags, tally, bagging_due, germination, trays, bags }
 }
 
 pub spec fn Progress.follows(self, history: History, days: Days) -> Bool {
@@ -160,12 +184,19 @@ pub fn Progress.ready_by(self, day: Int, rates: Rates, today: Int) -> Count {
         0
       }
 
-  // The books don't say which bags died or left, so they're taken to be the oldest.
-  too_young =
-    @baggings.filter(cohort => cohort.starts + @days.bags > day).sum(cohort => cohort.count)
-  from_bags = @bags.survivors(rates.bags) - @tally.dispatched - share_of(too_young, rates.bags)
+  // Nor is one that's too young, or that can't be bagged in time.
+  claim result
+    <= max(@tally.in_bags - @in_bags.too_young_on(day), 0)
+      + if day >= max(@bagging_due, today) + @in_bags.days {
+        @tally.in_trays + max(@germination.entered - @tally.sprouted, 0)
+      } else {
+        0
+      }
 
-  are_trays_in_time = @bagging_day(today) + @days.bags <= day
+  dead = @bags.entered - @bags.alive
+  from_bags = @bags.alive - @tally.dispatched - @in_bags.not_through_by(day, dead, rates.bags)
+
+  are_trays_in_time = @bagging_day(today) + @in_bags.days <= day
   from_trays = if are_trays_in_time { share_of(@still_to_bag(rates), rates.bags) } else { 0 }
   max(from_bags, 0) + from_trays
 }
@@ -182,13 +213,18 @@ pub proof fn only_mature_plants_are_ready(
   require Progress.of(history, days).ready_by(day, rates, today) returns _
   claim Progress.of(history, days).ready_by(day, rates, today)
     <= could_be_mature(history, days, day, today)
+
+  progress = Progress.of(history, days)
+  prove progress.in_bags.too_young_on(day)
+    == bagged_too_late(history.entries, history.sown_on, days, day)
 }
 
 // Any of the bags that died or left may have been mature ones.
 spec fn could_be_mature(history: History, days: Days, day: Int, today: Int) -> Int {
   History { sown_on, seeds, entries } = history
   in_bags = ledger.left_in(:bags, entries) - bagged_too_late(entries, sown_on, days, day)
-  not_yet_bagged = seeds - entries.sum(entry => ledger.baggings(entry))
+  not_yet_bagged =
+    ledger.left_in(:trays, entries) + seeds - entries.sum(entry => ledger.sprouts(entry))
   is_time_to_bag = day >= sown_on.day_number() + days.to_mature() and day >= today + days.bags
   max(in_bags, 0) + if is_time_to_bag { not_yet_bagged } else { 0 }
 }
@@ -217,4 +253,28 @@ pub proof fn none_stop_being_ready(
   require progress.ready_by(day, rates, today) returns _
   require progress.ready_by(later, rates, today) returns _
   claim progress.ready_by(day, rates, today) <= progress.ready_by(later, rates, today)
+
+  waiting_loses_none(
+    progress.in_bags,
+    day,
+    later,
+    progress.bags.entered - progress.bags.alive,
+    rates.bags,
+  )
+}
+
+proof fn waiting_loses_none(stage: Stage, day: Int, later: Int, dead: Count, usual: Share) {
+  require day <= later
+  require stage.not_through_by(day, dead, usual) returns _
+  require stage.not_through_by(later, dead, usual) returns _
+  claim stage.not_through_by(later, dead, usual) <= stage.not_through_by(day, dead, usual)
+
+  prove every n in 0..stage.cohorts.size + 1 {
+    Stage.not_through_by.given(stage, later, dead, usual).after(n).gone
+        == Stage.not_through_by.given(stage, day, dead, usual).after(n).gone
+      and Stage.not_through_by.given(stage, later, dead, usual).after(n).too_young * whole
+          + Stage.not_through_by.given(stage, later, dead, usual).after(n).deaths
+        <= Stage.not_through_by.given(stage, day, dead, usual).after(n).too_young * whole
+          + Stage.not_through_by.given(stage, day, dead, usual).after(n).deaths
+  }
 }

@@ -73,3 +73,25 @@ test "nothing is ready before a batch has had all of its days" (
   progress = Progress.of(samples.history_of(2000, steps), days)
   expect progress.ready_by(day(89).day_number(), any_rates, day(0).day_number()) == 0
 }
+
+test "a good sample of young plants adds nothing to the older ones" {
+  // The first 100 were three quarters through their days at the sample, and the rest a half.
+  entries: List<Entry> = [
+    sprouted(10, 2000),
+    bagged(30, 100),
+    bagged(45, 1900),
+    sampled(75, :bags, 50, 50),
+  ]
+  expect [89, 90, 104, 105].map(by => ready(entries, by, today: 75)) == [0, 97, 97, 1902]
+}
+
+test "young plants don't stand in for older ones that died" {
+  entries: List<Entry> = [
+    sprouted(10, 2000),
+    bagged(30, 1000),
+    died(40, :bags, 1000),
+    bagged(45, 1000),
+    sampled(75, :bags, 50, 50),
+  ]
+  expect [104, 105].map(by => ready(entries, by, today: 75)) == [0, 950]
+}

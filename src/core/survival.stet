@@ -22,12 +22,16 @@ pub data Observation {
   watched: Share,  // How much of the stage had passed when they were last checked.
 } where alive <= entered
 
-// Returns how many will have got through by the end. The part of the stage that nobody has watched
-// is expected to take its share of the usual losses.
+// The part of a stage that nobody has watched is expected to take its share of the usual losses.
+pub fn loss_after(watched: Share, usual: Share) -> Share {
+  (whole - usual) * (whole - watched) / whole
+}
+
+// Returns how many will have got through by the end.
 pub fn Observation.survivors(self, usual: Share) -> Count {
   claim result <= @alive
 
-  share_of(@alive, whole - (whole - usual) * (whole - @watched) / whole)
+  share_of(@alive, whole - loss_after(@watched, usual))
 }
 
 // A batch that's halfway through the stage counts as half as many plants, so young batches, which
