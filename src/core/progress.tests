@@ -95,3 +95,14 @@ test "young plants don't stand in for older ones that died" {
   ]
   expect [104, 105].map(by => ready(entries, by, today: 75)) == [0, 950]
 }
+
+test "the plants that are left don't take the losses of those that had gone by the check" {
+  expect after_bagging([dispatched(60, 900), sampled(60, :bags, 50, 50)]) == 95
+  expect ready([sprouted(10, 1000), bagged(20, 900), sampled(20, :trays, 50, 50)]) == 810 + 81
+}
+
+test "plants that come later don't take the losses of those that had gone before" {
+  expect ready([sprouted(10, 2000), bagged(30, 1800), dispatched(91, 1800), bagged(95, 200)]) == 180
+  expect ready([sprouted(10, 2000), bagged(30, 1800), dispatched(91, 1750), bagged(95, 200)]) == 180
+  expect after_bagging([sprouted(31, 100)]) == 900 + 72
+}
