@@ -1,4 +1,4 @@
-import ./samples { Step, bagged, day, died, dispatched, sampled, sown, sprouted }
+import ./samples { Step, Tenths, bagged, day, died, dispatched, sampled, sown, sprouted }
 
 const days = Days { germination: 10, trays: 20, bags: 60 }
 const rates = Rates { germination: 5000, trays: 8000, bags: 9000 }
@@ -105,4 +105,46 @@ test "plants that come later don't take the losses of those that had gone before
   expect ready([sprouted(10, 2000), bagged(30, 1800), dispatched(91, 1800), bagged(95, 200)]) == 180
   expect ready([sprouted(10, 2000), bagged(30, 1800), dispatched(91, 1750), bagged(95, 200)]) == 180
   expect after_bagging([sprouted(31, 100)]) == 900 + 72
+}
+
+// ## Whatever went before, plants that are known to be alive lose no more than a whole stage does
+
+fn ready_in_the_end(history: History, any_rates: Rates) -> Count {
+  last_day = (history.entries.last()?.date else history.sown_on).day_number()
+  Progress.of(history, days).ready_by(last_day + days.to_mature(), any_rates, last_day)
+}
+
+fn after_usual_losses(in_trays: Count, in_bags: Count, any_rates: Rates) -> Int {
+  share_of(share_of(in_trays, any_rates.trays), any_rates.bags) + share_of(in_bags, any_rates.bags)
+}
+
+test "plants that a sample has just found alive are counted on" (
+  steps: List<Step>,
+  any_rates: Rates,
+) {
+  looks = [Place.trays, Place.bags].map(place => Step {
+    days_later: 0,
+    action: :sample(place, 10),
+    share: 10,
+  })
+
+  history = samples.history_of(2000, steps + looks)
+  tally = history.tally()
+  expect ready_in_the_end(history, any_rates)
+    >= after_usual_losses(tally.in_trays, tally.in_bags, any_rates)
+}
+
+test "plants that have just sprouted or been bagged are counted on" (
+  steps: List<Step>,
+  share: Tenths,
+  any_rates: Rates,
+) {
+  last = Step { days_later: 0, action: each(:sprout, :bag), share }
+  history = samples.history_of(2000, steps + [last])
+  (before, after) = (samples.history_of(2000, steps).tally(), history.tally())
+  expect ready_in_the_end(history, any_rates) >= after_usual_losses(
+    after.sprouted - before.sprouted,
+    after.in_bags - before.in_bags,
+    any_rates,
+  )
 }
