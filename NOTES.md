@@ -50,6 +50,9 @@ Losses and projections
   Each starting point counts as 100 plants. All years count equally.
 - A plant is ready after all of its days in bags, counted from bagging or from the day bagging was
   due, whichever is later. No losses are expected after that, until a check finds some.
+- The books don't say which plants died or left, so they're taken to be the oldest. Those that leave
+  are taken to be alive. Losses are expected only of the plants that were there at the last check,
+  or came after it.
 - A projection doesn't subtract what other seasons will take. A plan does.
 
 Plans

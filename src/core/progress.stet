@@ -6,10 +6,8 @@ import ./growth { Days, StageDays }
 import ./ledger { Entry, History, Place, Tally }
 import ./survival { Observation, Rates, Share, share_of, whole }
 
-// Plants that began a stage on the same day.
-data Cohort { starts: Int, count: Count }
-
 pub type Progress {
+  in_trays: Stage,
   in_bags: Stage,
   pub readonly tally: Tally,
   pub readonly bagging_due: Int,
@@ -20,39 +18,53 @@ pub type Progress {
   claim @trays.alive - @bags.entered <= @tally.in_trays
   claim @bags.alive - @tally.dispatched <= @tally.in_bags
 
+// Plants that began a stage on the same day. `older` living plants were there when they came.
+data Cohort { starts: Int, count: Count, older: Count }
+
+// By `day`, this many `cohorts` had come, and `gone` of their plants had died or moved on.
+data Check { day: Int, cohorts: Size, gone: Count }
+
 // The plants that have come into one place, and what its checks have shown.
 type Stage {
   days: StageDays,
   cohorts: List<Cohort> = [],
-  last_check: Int? = none,
+  last_check: Check? = none,
   unrecorded_deaths: Count = 0,  // They're still on the books, but a sample says that they're dead.
 }
 
-// `on_record` is how many plants the place has after the entry.
+fn Stage.entered(self) -> Count { @cohorts.sum(cohort => cohort.count) }
+
+// In this and `note`, `on_record` is how many plants the place has after the entry.
+fn Stage.add(edit self, starts: Int, count: Count, on_record: Count) {
+  @cohorts.push(Cohort { starts, count, older: on_record - count - @unrecorded_deaths })
+}
+
 fn Stage.note(edit self, place: Place, entry: Entry, on_record: Count) {
   match entry.event.value {
-    :sampled(sample) if sample.place == place => {
-      @last_check = entry.date.day_number()
+    :sampled(sample) if sample.place == place =>
       @unrecorded_deaths = on_record - on_record * sample.alive / sample.count
-    }
 
     // These are taken to be the dead that a sample had already found, so they aren't lost twice.
-    :died(deaths) if deaths.place == place => {
-      @last_check = entry.date.day_number()
+    :died(deaths) if deaths.place == place =>
       @unrecorded_deaths = max(@unrecorded_deaths - deaths.count, 0)
-    }
 
-    // If more were moved on than the sample left alive, then it was too gloomy.
-    else => @unrecorded_deaths = min(@unrecorded_deaths, on_record)
+    // This is no check. If more were moved on than the sample left alive, then it was too gloomy.
+    else => {
+      @unrecorded_deaths = min(@unrecorded_deaths, on_record)
+      return
+    }
   }
+
+  gone = @entered() - on_record + @unrecorded_deaths
+  @last_check = Check { day: entry.date.day_number(), cohorts: @cohorts.size, gone }
 }
 
 fn Stage.days_watched(self, cohort: Cohort) -> Size {
-  if @last_check is some(day) { (day - cohort.starts).clamp(0, @days) } else { 0 }
+  if @last_check is some(check) { (check.day - cohort.starts).clamp(0, @days) } else { 0 }
 }
 
 fn Stage.observation(self, died: Count, on_record: Count) -> Observation {
-  entered = @cohorts.sum(cohort => cohort.count)
+  entered = @entered()
   watched = if on_record == @unrecorded_deaths {
     whole  // No living plant is left here, so the outcome is known.
   } else {
@@ -63,14 +75,18 @@ fn Stage.observation(self, died: Count, on_record: Count) -> Observation {
 }
 
 // Returns how many of the living plants won't have got through by `day`, because they're too young
-// or will have died. The books don't say which are `dead` already, so they're taken to be the
+// or will have died. The books don't say which plants died or left, so they're taken to be the
 // oldest.
-fn Stage.not_through_by(self, day: Int, dead: Count, usual: Share) -> Size {
+fn Stage.not_through_by(self, day: Int, usual: Share) -> Size {
   claim result >= @too_young_on(day)
 
   // Deaths are in ten-thousandths of a plant, so that many small cohorts are only rounded once.
-  var too_young: Size = 0, deaths: Size = 0, gone = dead
-  for cohort in @cohorts {
+  var too_young: Size = 0, deaths: Size = 0, gone = @last_check?.gone else 0
+  for at, cohort in @cohorts {
+    // Those that moved on after the check were alive, so the deaths were among the ones that
+    // stayed.
+    if at >= (@last_check?.cohorts else 0) { deaths = min(deaths, cohort.older * whole) }
+
     if cohort.starts + @days > day {
       too_young += cohort.count
     } else {
@@ -113,6 +129,7 @@ pub fn Progress.of(history: History, days: Days) -> Progress {
   for at, entry in history.entries {
     invariant ledger.is_total_of(tally, history.entries[..at])
     invariant has_germinated == is_germination_over(history.entries[..at], germination_ends)
+    invariant in_trays.cohorts.sum(cohort => cohort.count) == tally.sprouted
     invariant in_bags.cohorts.sum(cohort => cohort.count)
       == tally.in_bags + tally.died_in_bags + tally.dispatched
     invariant every day: Int {
@@ -125,21 +142,24 @@ pub fn Progress.of(history: History, days: Days) -> Progress {
     in_bags.note(:bags, entry, tally.in_bags)
 
     day = entry.date.day_number()
-    if entry.event.value is :sprouted(_) and day >= germination_ends { has_germinated = true }
+    if entry.event.value is :sprouted(new) {
+      if day >= germination_ends { has_germinated = true }
+      in_trays.add(germination_ends, new.count, tally.in_trays)
+    }
+
     if entry.event.value is :bagged(bagging) {
       has_germinated = true
 
       // Bagging early doesn't make a plant mature any sooner.
-      in_bags.cohorts.push(Cohort { starts: max(day, bagging_due), count: bagging.count })
+      in_bags.add(max(day, bagging_due), bagging.count, tally.in_bags)
     }
   }
 
-  in_trays.cohorts.push(Cohort { starts: germination_ends, count: tally.sprouted })
   watched: Share = if has_germinated { whole } else { 0 }
   germination = Observation { entered: history.seeds, alive: tally.sprouted, watched }
   trays = in_trays.observation(tally.died_in_trays, tally.in_trays)
   bags = in_bags.observation(tally.died_in_bags, tally.in_bags)
-  Progress { in_bags, tally, bagging_due, germination, trays, bags }
+  Progress { in_trays, in_bags, tally, bagging_due, germination, trays, bags }
 }
 
 pub spec fn Progress.follows(self, history: History, days: Days) -> Bool {
@@ -169,7 +189,8 @@ pub fn Progress.bagging_day(self, today: Int) -> Int { max(@bagging_due, today) 
 fn Progress.still_to_bag(self, rates: Rates) -> Count {
   expected_sprouts = share_of(@germination.entered, rates.germination)
   still_to_sprout = if @is_germinating() { max(expected_sprouts - @tally.sprouted, 0) } else { 0 }
-  max(@trays.survivors(rates.trays) - @bags.entered, 0) + share_of(still_to_sprout, rates.trays)
+  from_sprouts = @trays.alive - @bags.entered - @in_trays.not_through_by(@bagging_due, rates.trays)
+  max(from_sprouts, 0) + share_of(still_to_sprout, rates.trays)
 }
 
 // Returns how many plants will be alive, mature and still in the nursery on `day`.
@@ -193,8 +214,7 @@ pub fn Progress.ready_by(self, day: Int, rates: Rates, today: Int) -> Count {
         0
       }
 
-  dead = @bags.entered - @bags.alive
-  from_bags = @bags.alive - @tally.dispatched - @in_bags.not_through_by(day, dead, rates.bags)
+  from_bags = @bags.alive - @tally.dispatched - @in_bags.not_through_by(day, rates.bags)
 
   are_trays_in_time = @bagging_day(today) + @in_bags.days <= day
   from_trays = if are_trays_in_time { share_of(@still_to_bag(rates), rates.bags) } else { 0 }
@@ -254,27 +274,23 @@ pub proof fn none_stop_being_ready(
   require progress.ready_by(later, rates, today) returns _
   claim progress.ready_by(day, rates, today) <= progress.ready_by(later, rates, today)
 
-  waiting_loses_none(
-    progress.in_bags,
-    day,
-    later,
-    progress.bags.entered - progress.bags.alive,
-    rates.bags,
-  )
+  waiting_loses_none(progress.in_bags, day, later, rates.bags)
 }
 
-proof fn waiting_loses_none(stage: Stage, day: Int, later: Int, dead: Count, usual: Share) {
+proof fn waiting_loses_none(stage: Stage, day: Int, later: Int, usual: Share) {
   require day <= later
-  require stage.not_through_by(day, dead, usual) returns _
-  require stage.not_through_by(later, dead, usual) returns _
-  claim stage.not_through_by(later, dead, usual) <= stage.not_through_by(day, dead, usual)
+  require stage.not_through_by(day, usual) returns _
+  require stage.not_through_by(later, usual) returns _
+  claim stage.not_through_by(later, usual) <= stage.not_through_by(day, usual)
 
   prove every n in 0..stage.cohorts.size + 1 {
-    Stage.not_through_by.given(stage, later, dead, usual).after(n).gone
-        == Stage.not_through_by.given(stage, day, dead, usual).after(n).gone
-      and Stage.not_through_by.given(stage, later, dead, usual).after(n).too_young * whole
-          + Stage.not_through_by.given(stage, later, dead, usual).after(n).deaths
-        <= Stage.not_through_by.given(stage, day, dead, usual).after(n).too_young * whole
-          + Stage.not_through_by.given(stage, day, dead, usual).after(n).deaths
+    Stage.not_through_by.given(stage, later, usual).after(n).gone
+        == Stage.not_through_by.given(stage, day, usual).after(n).gone
+      and Stage.not_through_by.given(stage, later, usual).after(n).too_young
+        <= Stage.not_through_by.given(stage, day, usual).after(n).too_young
+      and Stage.not_through_by.given(stage, later, usual).after(n).too_young * whole
+          + Stage.not_through_by.given(stage, later, usual).after(n).deaths
+        <= Stage.not_through_by.given(stage, day, usual).after(n).too_young * whole
+          + Stage.not_through_by.given(stage, day, usual).after(n).deaths
   }
 }

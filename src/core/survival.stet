@@ -28,7 +28,7 @@ pub fn loss_after(watched: Share, usual: Share) -> Share {
 }
 
 // Returns how many will have got through by the end.
-pub fn Observation.survivors(self, usual: Share) -> Count {
+fn Observation.survivors(self, usual: Share) -> Count {
   claim result <= @alive
 
   share_of(@alive, whole - loss_after(@watched, usual))
