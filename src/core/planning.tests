@@ -185,3 +185,20 @@ test "the urgent site keeps the stock if nobody else wants it, or nothing can be
   expect splits(10, cima: none) == [(1000, 0, 0), (0, 1000, 0)]
   expect splits(0) == [(1000, 0, 0), (0, 0, 1000), (0, 0, 1000)]
 }
+
+// ## Trays that aren't full
+
+test "sites of different priorities share a tray" {
+  var wanted = season(50, 100, [(2100, 12), (2200, 12), (2300, 12)])
+  for at in 0..3 { wanted.needs[at].priority = at + 1 }
+  made = plan(pine([source(1, 2000, 2400, 1000)]), 1, [], wanted, day(0))
+  expect made.sown() == [(1, 0, 36)] and made.gaps() == [(0, none), (0, none), (0, none)]
+}
+
+test "when the benches are full, a tray is filled up for a site that had another source first" {
+  outlooks = pine([source(1, 2000, 2400, 1000), source(2, 2000, 3000, 1000)])
+  var wanted = season(50, 100, [(2200, 30), (2800, 12)])
+  wanted.needs[1].priority = 1
+  made = plan(outlooks, 1, [], wanted, day(0))
+  expect made.sown() == [(2, 0, 36)] and made.gaps() == [(6, :no_bench_space), (0, none)]
+}
