@@ -268,26 +268,43 @@ test "nobody gets a better plan by hiding the less urgent needs" (seed: u64) {
   for worst in 1..5 { expect with_all >= nursery.covered(worst) }
 }
 
-test "no need goes short while seed and a tray that would help it stand idle" (seed: u64) {
-  Crowded { outlooks, trays, season, .. } = Crowded(seed)
-  made = planning.plan(outlooks, trays, [], season, day(300))
+// Expects that no site would gain by one more plant, from any source that has the seed and the room
+// for it.
+fn Crowded.check_no_gain(self, has_room: fn(Plan, Outlook) -> Bool) {
+  made = planning.plan(@outlooks, @trays, [], @season, day(300))
   given = made.outcomes
     .flat_map(it => it.allocations)
     .map(it => matching.Supply { ..it.supply, plants: it.plants })
 
-  for source in outlooks {
-    seeds = source.seeds_left
-      - made.sowings.filter(it => it.source_id == source.source_id).sum(it => it.seeds)
-    if source.rates().plants_from(seeds) == 0
-        or not has_idle_tray(made, trays, source.days, season.planting) {
+  for source in @outlooks {
+    if source.rates().plants_from(unsown(made, source)) == 0 or not has_room(made, source) {
       continue
     }
 
     Outlook { source_id, species_id, range, .. } = source
     one_more = matching.Supply { source_id, species_id, range, basis: :sowing, plants: 1 }
-    expect matching.allocate(given + [one_more], season.needs).sum(it => it.plants)
+    expect matching.allocate(given + [one_more], @season.needs).sum(it => it.plants)
       == given.sum(it => it.plants)
   }
+}
+
+fn unsown(made: Plan, source: Outlook) -> counts.Count {
+  source.seeds_left
+    - made.sowings.filter(it => it.source_id == source.source_id).sum(it => it.seeds)
+}
+
+test "no need goes short while seed and a tray that would help it stand idle" (seed: u64) {
+  nursery = Crowded(seed)
+  nursery.check_no_gain(
+    (made, source) => has_idle_tray(made, nursery.trays, source.days, nursery.season.planting)
+  )
+}
+
+test "no need goes short while seed that would help it fits in a tray that's offered" (seed: u64) {
+  Crowded(seed).check_no_gain((made, source) => made.sowings.any(sowing => {
+    seeds = min(sowing.trays * source.seeds_per_tray, sowing.seeds + unsown(made, source))
+    sowing.source_id == source.source_id and source.rates().plants_from(seeds) > sowing.plants
+  }))
 }
 
 // Whether a tray stays empty for long enough to raise this species, in time for the season.
