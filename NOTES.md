@@ -67,6 +67,9 @@ Plans
   where more trays would let another site give up its stock.
 - A plant that matures on the last day of planting is too late. It has to be ready a day earlier.
 - Bags use no bench space. Benches hold trays, from sowing until bagging.
+- A season's trays of one source are filled up before it's offered more, whatever the priorities.
+  When the benches are full, a site may get a source with a worse yield whose trays have room. A
+  tray never mixes sources or seasons.
 - Sowings aim to be ready as planting starts. They move earlier or later if the benches require it.
 - A batch holds all of its trays through the day its bagging is due, unless they're emptied sooner.
   An overdue batch is expected to be bagged today, and is listed in `overdue_batch_ids`.

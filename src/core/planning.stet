@@ -124,7 +124,7 @@ fn plan_after(
   stock = unpromised_stock(outlooks, earlier, season.planting, today)
 
   choice = sow_by_priority(unbooked, outlooks, stock, season)
-  Draft { bookings, sowings } = choice.draft
+  (bookings, sowings) = (choice.draft, choice.draft.sowings)
   sown = sown_supplies(outlooks, sowings)
   proof offers_are_as_listed(stock, :stock, outlooks)
   proof offers_are_as_listed(sown, :sowing, outlooks)

@@ -102,8 +102,14 @@ test "what rounding costs one source is made up from another" {
   var wanted = season(200, 260, [(2100, 1), (2200, 359)])
   wanted.needs[0].priority = 1
   made = plan(outlooks, 99, [], wanted, day(0))
-  expect made.sown() == [(1, 110, 1), (1, 110, 357), (2, 110, 2)]
+  expect made.sown() == [(1, 110, 36), (1, 110, 324)]
   expect made.gaps() == [(0, none), (0, none)]
+
+  // A tray of 10 seeds gives 3.6 plants, which count as 3.
+  in_small_trays =
+    plan(outlooks.map(it => Outlook { ..it, seeds_per_tray: 10 }), 999, [], wanted, day(0))
+  expect in_small_trays.sown() == [(1, 110, 3), (1, 110, 356), (2, 110, 1)]
+  expect in_small_trays.gaps() == [(0, none), (0, none)]
 }
 
 // ## Priorities on tight benches

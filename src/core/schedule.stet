@@ -26,7 +26,7 @@ pub data Sowing {
   plants: Several,
 }
 
-// What there is to sow with, and the sowings that have been given some of it.
+// What a season has to sow with, and the sowings that have been given some of it.
 pub type Bookings {
   pub readonly today: DayNumber,
   // The trays that were free each day, from today on, at the start.
@@ -80,29 +80,54 @@ pub fn last_sowing_day(days: Days, planting: Window) -> Int {
   planting.last_ready_day() - days.to_mature()
 }
 
-// Sows as much of a request as fits, from `start` on, each part as early as there's room for it.
-fn Bookings.place(edit self, request: Request, start: Int, planting: Window) -> List<Sowing> {
-  claim @is_extension_of(old self, result, planting)
-  claim every sowing in result { sowing.answers(request) }
+// A source's trays are filled before it's given more, so only its latest sowing can have room.
+fn Bookings.latest_for(self, request: Request) -> Size? {
+  @sowings.find_last_where(it => it.source_id == request.source_id and it.days == request.days)
+}
+
+// Returns how many of the request's plants can be sown in trays that are booked already.
+pub fn Bookings.room_in_trays(self, request: Request) -> Count {
+  sowing = @sowings[@latest_for(request) else return 0]
+  seeds = min(sowing.seeds + @seeds_left(request.source_id), sowing.trays * request.seeds_per_tray)
+  min(request.rates.plants_from(seeds) - sowing.plants, request.plants)
+}
+
+// Sows as much of a request as fits in trays that are booked already. Returns the plants.
+fn Bookings.top_up(edit self, request: Request, planting: Window) -> Count {
+  claim @is_extension_of(old self, planting)
+  claim @has_only_added(old self, [request])
+
+  at = @latest_for(request) else return 0
+  more = Several.of(@room_in_trays(request)) else return 0
+  plants: Several = @sowings[at].plants + more
+  seeds: Several = request.rates.seeds_for(plants)
+  @seeds[request.source_id] = @seeds_left(request.source_id) + @sowings[at].seeds - seeds
+  @sowings[at] = Sowing { ..@sowings[at], seeds, plants }
+  more
+}
+
+// Sows as much of a request as fits, and returns the plants. What needs new trays is sown from
+// `start` on, each part as early as there's room for it.
+fn Bookings.place(edit self, request: Request, start: Int, planting: Window) -> Count {
+  claim @is_extension_of(old self, planting)
+  claim @has_only_added(old self, [request])
 
   Request { source_id, days, seeds_per_tray, rates, .. } = request
-  var placed = List<Sowing>(), wanted: Count = request.plants, day = max(start, @today)
+  var wanted: Count = request.plants - @top_up(request, planting), day = max(start, @today)
   while wanted > 0 and day <= last_sowing_day(days, planting) {
     (free_trays, days_to_fullest) = fullest(@free[day - @today..][..days.on_benches() + 1])
     most_seeds = min(@seeds_left(source_id), free_trays * seeds_per_tray)
     if Several.of(min(wanted, rates.plants_from(most_seeds))) is some(plants) {
       seeds: Several = rates.seeds_for(plants)
       trays = seeds.ceil_div(seeds_per_tray)
-      sowing = Sowing { source_id, days, sow_on: day, trays, seeds, plants }
-      @book(sowing)
-      placed.push(sowing)
+      @book(Sowing { source_id, days, sow_on: day, trays, seeds, plants })
       wanted -= plants
     }
 
     day += days_to_fullest + 1  // An earlier start would meet that day again.
   }
 
-  placed
+  request.plants - wanted
 }
 
 // Returns the fewest trays that are free on one of these days, and the last day with that few.
@@ -123,7 +148,7 @@ fn Bookings.book(edit self, sowing: Sowing) {
   proved require every at, trays in @free { trays_on(@today + at, sowing) <= trays }
 
   claim @today == old @today and @room == old @room and @sowings == old @sowings + [sowing]
-  claim @has_spent(old self, [sowing])
+  claim @has_all_seed_of(old self)
 
   @seeds[sowing.source_id] = @seeds_left(sowing.source_id) - sowing.seeds
   first = sowing.sow_on - @today
@@ -137,40 +162,31 @@ data Score { by_priority: List<Int> = [0, 0, 0, 0, 0], ready_at_start: Int = 0 }
 Score is Ordered
 
 // Places each request in turn, aiming to have it ready `lead` days before planting starts.
-fn Bookings.place_all(
-  edit self,
-  requests: [Request],
-  lead: Int,
-  planting: Window,
-) -> (List<Sowing>, Score) {
-  claim @is_extension_of(old self, result.0, planting)
-  claim every sowing in result.0 {
-    any request in requests { sowing.answers(request) }
-  }
+fn Bookings.place_all(edit self, requests: [Request], lead: Int, planting: Window) -> Score {
+  claim @is_extension_of(old self, planting)
+  claim @has_only_added(old self, requests)
 
-  var placed = List<Sowing>(), score = Score {}
+  var score = Score {}
   for request in requests {
     start = planting.ready_for_start() - request.days.to_mature()
-    parts = @place(request, start - lead, planting)
-    score.by_priority[request.priority - 1] += parts.sum(part => part.plants)
-    score.ready_at_start += parts.filter(part => part.sow_on <= start).sum(part => part.plants)
-    placed.append(parts)
+    score.by_priority[request.priority - 1] += @place(request, start - lead, planting)
   }
 
-  (placed, score)
+  score.ready_at_start = @sowings
+    .filter(it => it.sow_on + it.days.to_mature() <= planting.ready_for_start())
+    .sum(it => it.plants)
+  score
 }
 
 // Plants that mature just as the rains start wait least in their bags, so that's tried first. If
 // the benches need several turns, an earlier start does better.
 const leads: List<Int> = [0, 7, 14, 30, 60, 90, 120, 180, 270, 365, 730, 1460, 3653]
 
-// Books and returns sowings for as much of the requests as it can fit. It tries a few ways and
-// keeps the best, which isn't always the best that there is.
-pub fn Bookings.schedule(edit self, requests: [Request], planting: Window) -> List<Sowing> {
-  claim @is_extension_of(old self, result, planting)
-  claim every sowing in result {
-    any request in requests { sowing.answers(request) }
-  }
+// Books as much of the requests as it can fit, and returns how many plants that adds. It tries a
+// few ways and keeps the best, which isn't always the best that there is.
+pub fn Bookings.schedule(edit self, requests: [Request], planting: Window) -> Int {
+  claim @is_extension_of(old self, planting)
+  claim @has_only_added(old self, requests)
 
   orders = [
     requests.sorted_by(request => (request.priority, -request.days.to_mature())),
@@ -178,42 +194,45 @@ pub fn Bookings.schedule(edit self, requests: [Request], planting: Window) -> Li
   ]
 
   before = copy self
-  var chosen = List<Sowing>(), best_score = Score {}
+  var best_score = Score {}
   for lead in leads {
-    invariant @is_extension_of(before, chosen, planting)
-
     for order in orders {
       var attempt = copy before
-      (placed, score) = attempt.place_all(order, lead, planting)
+      score = attempt.place_all(order, lead, planting)
       if score > best_score {
         self = attempt
-        chosen = placed
         best_score = score
       }
     }
   }
 
-  chosen
+  best_score.by_priority.sum()
 }
 
-// These bookings are `earlier` with the sowings in `added`, each of which is in time for the
-// season.
-pub spec fn Bookings.is_extension_of(
-  self,
-  earlier: Bookings,
-  added: [Sowing],
-  planting: Window,
-) -> Bool {
+// These bookings come from the same trays and seed as `earlier`, and have gained no sowing that
+// isn't in time for the season.
+pub spec fn Bookings.is_extension_of(self, earlier: Bookings, planting: Window) -> Bool {
   @today == earlier.today
     and @room == earlier.room
-    and @sowings == earlier.sowings + added
-    and @has_spent(earlier, added)
-    and every sowing in added { is_in_time(sowing, @today, planting) }
+    and @has_all_seed_of(earlier)
+    and if earlier.are_in_time(planting) { @are_in_time(planting) }
 }
 
-spec fn Bookings.has_spent(self, earlier: Bookings, added: [Sowing]) -> Bool {
+spec fn Bookings.are_in_time(self, planting: Window) -> Bool {
+  every sowing in @sowings { is_in_time(sowing, @today, planting) }
+}
+
+// Each seed is either left or sown.
+spec fn Bookings.has_all_seed_of(self, earlier: Bookings) -> Bool {
   every source_id: Int {
-    (@seeds.get(source_id) else 0) + seeds_sown(added, source_id)
-      == (earlier.seeds.get(source_id) else 0)
+    (@seeds.get(source_id) else 0) + seeds_sown(@sowings, source_id)
+      == (earlier.seeds.get(source_id) else 0) + seeds_sown(earlier.sowings, source_id)
+  }
+}
+
+// Each sowing that's new or has grown answers one of the requests.
+pub spec fn Bookings.has_only_added(self, earlier: Bookings, requests: [Request]) -> Bool {
+  every sowing in @sowings {
+    earlier.sowings.has(sowing) or any request in requests { sowing.answers(request) }
   }
 }

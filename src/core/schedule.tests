@@ -18,8 +18,8 @@ fn sowings(
   seeds: Count = 100_000,
 ) -> List<(Int, Int, Int)> {
   var bookings = Bookings(today, room, Map.of_pairs([(1, seeds), (2, seeds)]))
-  placed = bookings.schedule(requests, Window { starts: day(starts), ends: day(ends) })
-  placed.map(sowing => (sowing.source_id, sowing.sow_on - today, Int(sowing.trays)))
+  _ = bookings.schedule(requests, Window { starts: day(starts), ends: day(ends) })
+  bookings.sowings.map(sowing => (sowing.source_id, sowing.sow_on - today, Int(sowing.trays)))
 }
 
 fn benches(trays: Count) -> List<Count> { List.filled(400, trays) }

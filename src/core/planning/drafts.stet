@@ -1,4 +1,4 @@
-// Chooses what to sow for a season.
+// Chooses what to sow for a season. A draft is the bookings for one way to do that.
 part of planning
 
 fn can_mature(source: Outlook, planting: Window, today: Int) -> Bool {
@@ -9,22 +9,28 @@ fn plants_from_seed(source: Outlook, bookings: Bookings) -> Count {
   source.rates().plants_from(bookings.seeds_left(source.source_id))
 }
 
-// Matches the needs as if all of the seed could be sown, and asks for the part that gets used. So
-// the stock goes to the sites that no seed could serve.
+fn plants_in_booked_trays(source: Outlook, bookings: Bookings) -> Count {
+  bookings.room_in_trays(request([source], source.source_id, 1, counts.most))
+}
+
+// Matches the needs as if each source's seed could give its `most` plants, and asks for the part
+// that gets used. So the stock goes to the sites that no seed could serve.
 fn requests(
   outlooks: [Outlook],
-  bookings: Bookings,
-  supplies: [Supply],
+  draft: Bookings,
+  stock: [Supply],
   season: Season,
+  most: fn(Outlook, Bookings) -> Count,
 ) -> List<Request> {
   claim every it in result { is_for_one_of(it, outlooks) }
 
   seed = outlooks.filter_map(source => {
-    if not can_mature(source, season.planting, bookings.today) { return none }
+    if not can_mature(source, season.planting, draft.today) { return none }
     share = source.rates().plants_from(survival.whole)
-    supply(source, :seed(share), plants_from_seed(source, bookings))
+    supply(source, :seed(share), most(source, draft))
   })
 
+  supplies = stock + sown_supplies(outlooks, draft.sowings)
   var wanted = Map<(Int, Priority), Int>()
   for allocation in matching.allocate(supplies + seed, season.needs) {
     if allocation.supply.basis is :seed(_) {
@@ -61,15 +67,8 @@ spec fn is_for_one_of(request: Request, outlooks: [Outlook]) -> Bool {
   }
 }
 
-// One way to sow for a season. Its bookings include its sowings.
-data Draft { bookings: Bookings, sowings: List<Sowing> }
-
-spec fn Draft.is_built_on(self, unbooked: Bookings, planting: Window) -> Bool {
-  @bookings.is_extension_of(unbooked, @sowings, planting)
-}
-
 // The best draft that has been found for some of a season's needs, and what it covers of them.
-data Choice { draft: Draft, pools: List<Need>, covered: Coverage }
+data Choice { draft: Bookings, pools: List<Need>, covered: Coverage }
 
 // The plants that are covered at priorities 1 to 5. These compare by their first difference.
 type Coverage = [Int; 5]
@@ -84,10 +83,10 @@ fn sow_by_priority(
   stock: [Supply],
   season: Season,
 ) -> Choice {
-  claim result.draft.is_built_on(unbooked, season.planting)
-  claim are_from(result.draft.sowings, outlooks)
+  claim result.draft.is_extension_of(unbooked, season.planting)
+  claim if are_from(unbooked.sowings, outlooks) { are_from(result.draft.sowings, outlooks) }
 
-  var best = Choice { draft: Draft { bookings: unbooked, sowings: [] }, pools: [], covered: [0; 5] }
+  var best = Choice { draft: unbooked, pools: [], covered: [0; 5] }
   for priority in 1..6 {
     best = best.extended(unbooked, outlooks, stock, season.only(priority), priority)
   }
@@ -110,11 +109,13 @@ fn Choice.extended(
 ) -> Choice {
   claim result.covered >= old @covered
   claim if more.needs.is_empty() { identical(result, old self) }
-  claim if (old @draft).is_built_on(unbooked, more.planting) {
-    result.draft.is_built_on(unbooked, more.planting)
+  claim if (old @draft).is_extension_of(unbooked, more.planting) {
+    result.draft.is_extension_of(unbooked, more.planting)
   }
 
-  claim if are_from(old @draft.sowings, outlooks) { are_from(result.draft.sowings, outlooks) }
+  claim if are_from(unbooked.sowings, outlooks) and are_from(old @draft.sowings, outlooks) {
+    are_from(result.draft.sowings, outlooks)
+  }
 
   if more.needs.all(need => need.outstanding() == 0) { return self }
 
@@ -124,16 +125,16 @@ fn Choice.extended(
   // Start afresh, or move the sowings to make room, or leave them where they are. The last can
   // only add plants, so a draft always matches the choice that this one starts from.
   starts = [
-    Draft { bookings: unbooked, sowings: [] },
-    @draft.rescheduled(unbooked, outlooks, stock, so_far, priority),
+    copy unbooked,
+    rescheduled(@draft, unbooked, outlooks, stock, so_far, priority),
     copy @draft,
   ]
 
   // Going backward, so that the first of them wins a tie.
   var best = Choice { ..self, pools: so_far.needs }
   for start in reverse starts {
-    draft = start.completed(outlooks, stock, so_far)
-    covered = draft.coverage(outlooks, stock, so_far)
+    draft = completed(start, outlooks, stock, so_far)
+    covered = coverage_by(draft, outlooks, stock, so_far)
     if covered >= best.covered { best = Choice { draft, pools: so_far.needs, covered } }
   }
 
@@ -142,48 +143,54 @@ fn Choice.extended(
 
 // Schedules the draft's plants again on `unbooked`, ahead of what else the season wants, which is
 // all counted as being for `priority`.
-fn Draft.rescheduled(
-  self,
+fn rescheduled(
+  draft: Bookings,
   unbooked: Bookings,
   outlooks: [Outlook],
   stock: [Supply],
   season: Season,
   priority: Priority,
-) -> Draft {
-  claim result.is_built_on(unbooked, season.planting)
-  claim are_from(result.sowings, outlooks)
+) -> Bookings {
+  claim result.is_extension_of(unbooked, season.planting)
+  claim if are_from(unbooked.sowings, outlooks) { are_from(result.sowings, outlooks) }
 
-  sown = sown_supplies(outlooks, @sowings).filter(supply => supply.plants > 0)
+  sown = sown_supplies(outlooks, draft.sowings).filter(supply => supply.plants > 0)
   kept = sown.map(supply => request(outlooks, supply.source_id, 1, supply.plants))
-  added = requests(outlooks, @bookings, stock + sown, season).map(it => Request { ..it, priority })
+  added =
+    requests(outlooks, draft, stock, season, plants_from_seed).map(it => Request { ..it, priority })
   var bookings = copy unbooked
-  sowings = bookings.schedule(kept + added, season.planting)
-  Draft { bookings, sowings }
+  _ = bookings.schedule(kept + added, season.planting)
+  bookings
 }
 
-// Adds sowings for the shortfalls, as far as they fit.
-fn Draft.completed(self, outlooks: [Outlook], stock: [Supply], season: Season) -> Draft {
-  claim every unbooked: Bookings {
-    if @is_built_on(unbooked, season.planting) { result.is_built_on(unbooked, season.planting) }
-  }
-
-  claim if are_from(@sowings, outlooks) { are_from(result.sowings, outlooks) }
+// Sows for the shortfalls, as far as they fit.
+fn completed(start: Bookings, outlooks: [Outlook], stock: [Supply], season: Season) -> Bookings {
+  claim result.is_extension_of(start, season.planting)
+  claim if are_from(start.sowings, outlooks) { are_from(result.sowings, outlooks) }
 
   // Each sowing's plants are rounded down, so a source's seed can run out a little short. Another
   // round then makes that up from the next source.
-  var bookings = copy @bookings, sowings = copy @sowings
+  var draft = copy start
   loop {
-    wanted = requests(outlooks, bookings, stock + sown_supplies(outlooks, sowings), season)
-    added = bookings.schedule(wanted, season.planting)
-    sowings.extend(added)
-    is_all_sown = added.sum(sowing => sowing.plants) == wanted.sum(request => request.plants)
-    if is_all_sown or added.is_empty() { return Draft { bookings, sowings } }
+    wanted = requests(outlooks, draft, stock, season, plants_from_seed)
+    if wanted.is_empty() { return draft }
+    if draft.schedule(wanted, season.planting) == 0 { break }
   }
+
+  // There are no more trays for the best seed, but another source's may have room.
+  _ = draft.schedule(
+    requests(outlooks, draft, stock, season, plants_in_booked_trays),
+    season.planting,
+  )
+  draft
 }
 
-fn Draft.coverage(self, outlooks: [Outlook], stock: [Supply], season: Season) -> Coverage {
+fn coverage_by(draft: Bookings, outlooks: [Outlook], stock: [Supply], season: Season) -> Coverage {
   var by_priority: Coverage = [0; 5]
-  for allocation in matching.allocate(stock + sown_supplies(outlooks, @sowings), season.needs) {
+  for allocation in matching.allocate(
+    stock + sown_supplies(outlooks, draft.sowings),
+    season.needs,
+  ) {
     by_priority[allocation.need.priority - 1] += allocation.plants
   }
 
