@@ -1,6 +1,18 @@
 # Notes
 
 ## Open questions about the spec
+- **Should a batch stop expecting sprouts once it's overdue for bagging?** Taken as no. It expects
+  them until germination is closed, by the species' present days. So raising those from 20 to 25
+  reopens a failed sowing that was closed on day 21, and its 6,000 seeds count as 3,213 plants of
+  stock. The only sign is `overdue_batch_ids`, and recording 0 sprouts closes it again. Stopping
+  would instead undercount a batch whose records are just late.
+- **Is a count of deaths always a count of all the dead?** Taken as yes. So recording one dead plant
+  among 4,000 mature ones that were never checked raises their projection from 3,400 to 3,999, and
+  lowers the source's learned losses. If workers note deaths in passing, only samples should count
+  as checks.
+- **Should the schedule try harder on tight benches?** Taken as no, since the owner doesn't ask for
+  the best one. It can miss a whole turn, where a species that's quick in trays and slow in bags has
+  to go first. Giving that need a better priority finds it.
 - **Does rule 7 also cover deleting just some of a priority's needs?** Taken as no, since the owner's
   comparison deletes all of them. While it fits in the less urgent needs, the search can come on a
   better schedule for the urgent ones, and keeps it. One more need can take that gain away again, in
@@ -32,7 +44,7 @@ Records
   out of season or more than the site needs. Only bagged plants can be dispatched.
 - An elevation can be changed after a dispatch, and applies from then on. The dispatch stays on
   record. If a site is no longer in a source's range, a past dispatch to it can be lowered but
-  not raised.
+  not raised. Its date and season can still be corrected.
 - A source has at most a billion seeds, a stage lasts at most 1,095 days, and a season has to end
   within ten years.
 - `ADMIN_TOKEN` can't be revoked through the API. Change the setting.
@@ -60,7 +72,8 @@ Plans
 - Seasons that are still open are served in the order in which they end, each without regard to
   the later ones. So priorities only compare the needs of one season.
 - Stock is used before seed, and the seed with the best yield first. When plants are short, the
-  better priority is filled first, and then the site that was added first.
+  better priority is filled first, and then the site that was added first. When trays are short,
+  needs of one priority that take different sources get them in no set order.
 - Worse priorities get the stock, seed and benches that the better ones can do without. Stock goes
   to a site that no seed could serve, as far as there's room to sow for the site that gives it up.
 - An obstacle is about the seed that suits that site. It's `not_enough_seed` if there's none, even

@@ -93,7 +93,7 @@ requests that get an answer. Loading the records and writing the JSON are only t
   recorded batches hold. The claim works those out from the entries, by a definition of its own.
 - (5) All open seasons together sow no more of a source's seed than is left.
 - A batch's projection is never more than its plants on record, plus the seeds that may yet sprout.
-  Nor is it lower for a later day.
+  It counts no plant that won't have had all of its days, and it's never lower for a later day.
 - Pooling alike needs loses no plant and adds none, and keeps each one's priority and choice of
   sources.
 
@@ -102,8 +102,9 @@ proved. So its answer is checked, and a request gets 500 if the check fails.
 - (5) A season and those before it are promised no more of a source's stock than is projected to be
   ready, and no more from sowings than the season's own are to give. No site gets more than it
   needs. The check is that each matching stays within its supplies and needs.
-- (7) Listing less urgent needs never makes a plan worse. The check is that the sites are covered
-  just as far, at each priority, as the search found for their pools.
+- (7) A season's plan is never worse than with all needs of its least urgent priorities left out.
+  The check is that the sites are covered just as far, at each priority, as the search found for
+  their pools. Leaving out just some of a priority's needs can give a better plan.
 
 Rules 4 and 5 hold across seasons for any number of plans that are made from the same records on
 the same day. A plan reserves nothing, so two that are made at different times may overlap.
@@ -120,12 +121,14 @@ the same day. A plan reserves nothing, so two that are made at different times m
   books agrees with the ledger.
 - Which seasons come before a plan's own, each need's elevation, and what has been sent toward it.
 - That a plan covers anything at all, since an empty one would meet the claims. The matching is
-  compared with a slow model. On generated nurseries, no seed and tray stand idle that could cover
-  another plant, and the checks above never fail.
+  compared with a slow model. On generated nurseries, no site is short while there's seed for it and
+  an idle tray, or room in one that's offered. The checks above never fail on those.
 - Which obstacle is named, and which batches are listed as overdue.
-- The learned losses and the projection, which are estimates. Rule 5 takes them as they are.
+- The learned losses, and how many plants a projection expects to survive, which are estimates.
+  Adding up the batches for a season's days is only tested too. Rule 5 takes the result as it is.
 - (6) Who may call each route, though a write to a forester's table takes a forester as an argument.
 - Workers who write at the same time.
 
-The schedule is the best of a few attempts, so on tight benches a better one may exist. A plan for
-5,000 sites, 10,000 batches and three seasons takes from half a second to three seconds.
+The schedule is the best of a few attempts, so on tight benches a better one may exist, even where a
+need says `no_bench_space`. A plan for 5,000 sites, 10,000 batches and three seasons takes from half
+a second to three seconds.
