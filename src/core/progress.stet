@@ -233,10 +233,6 @@ pub proof fn only_mature_plants_are_ready(
   require Progress.of(history, days).ready_by(day, rates, today) returns _
   claim Progress.of(history, days).ready_by(day, rates, today)
     <= could_be_mature(history, days, day, today)
-
-  progress = Progress.of(history, days)
-  prove progress.in_bags.too_young_on(day)
-    == bagged_too_late(history.entries, history.sown_on, days, day)
 }
 
 // Any of the bags that died or left may have been mature ones.
