@@ -10,7 +10,7 @@ fn plants_from_seed(source: Outlook, bookings: Bookings) -> Count {
 }
 
 fn plants_in_booked_trays(source: Outlook, bookings: Bookings) -> Count {
-  bookings.room_in_trays(request([source], source.source_id, 1, counts.most))
+  bookings.room_in_trays(request_for(source, priority: 1, plants: counts.most))
 }
 
 // Matches the needs as if each source's seed could give its `most` plants, and asks for the part
@@ -48,8 +48,12 @@ fn request(outlooks: [Outlook], source_id: Int, priority: Priority, plants: Coun
   claim is_for_one_of(result, outlooks)
 
   source = outlooks.first_where(it => it.source_id == source_id) else panic("it supplied the seed")
+  request_for(source, priority, plants)
+}
+
+fn request_for(source: Outlook, priority: Priority, plants: Count) -> Request {
   Request {
-    source_id,
+    source_id: source.source_id,
     days: source.days,
     seeds_per_tray: source.seeds_per_tray,
     rates: source.rates(),
