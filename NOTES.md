@@ -13,11 +13,6 @@
 - **Should the schedule try harder on tight benches?** Taken as no, since the owner doesn't ask for
   the best one. It can miss a whole turn, where a species that's quick in trays and slow in bags has
   to go first. Giving that need a better priority finds it.
-- **Does rule 7 also cover deleting just some of a priority's needs?** Taken as no, since the owner's
-  comparison deletes all of them. While it fits in the less urgent needs, the search can come on a
-  better schedule for the urgent ones, and keeps it. One more need can take that gain away again, in
-  about 1 of 100 crowded nurseries, but the plan is never worse than with the whole priority
-  deleted. Ruling this out would mean turning down schedules that are better for the urgent sites.
 
 ## Rules that must always hold
 1. A batch's recorded plants, deaths and dispatches add up to the number that sprouted, and none of
@@ -31,7 +26,8 @@
 7. Listing less urgent needs never makes a season's plan worse for the more urgent ones. A plan is
    at least as good as the one with all of its needs of priority 5 deleted, or of 4 and 5, 3 to 5 or
    2 to 5. Plans are compared by the plants that they cover at priority 1, then at 2 and so on,
-   across all species, and the first difference decides.
+   across all species, and the first difference decides. Deleting just some of a priority's needs
+   isn't covered, and can give a better plan.
 
 ## Other rules that a user would notice
 Records
@@ -47,6 +43,7 @@ Records
   not raised. Its date and season can still be corrected.
 - A source has at most a billion seeds, a stage lasts at most 1,095 days, and a season has to end
   within ten years.
+- Names are compared exactly, including their case, their spaces and how an accent is encoded.
 - `ADMIN_TOKEN` can't be revoked through the API. Change the setting.
 
 Losses and projections
