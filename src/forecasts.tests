@@ -1,6 +1,7 @@
 import keys { Keys }
 import server/scenarios
-import ./core/samples { bagged, died, sampled, sprouted }
+import ./core/ledger { Entry }
+import ./core/samples { bagged, day, died, sampled, sprouted }
 import ./scenes {
   add_season, add_source, add_species, created, forester, record, sow, stocked_source, with_server,
 }
@@ -54,5 +55,57 @@ test "a projection counts what's ready when planting starts, and before its last
     past = add_season("2027-02-01", "2027-02-28")
     expect forester().get("/seasons/{past}/projection").text_at("code") == "season_over"
     expect forester().get("/seasons/9/projection").status() == 404
+  })
+}
+
+// ## One batch of a slower pine
+
+// Sows batch 1, of a pine that takes 20, 40 and 120 days. Season 1 is 150 to 200 days away.
+fn start_batch(seeds: Int, sown_on: Int, entries: [Entry]) {
+  source = stocked_source(seeds)
+  slower = `{"days":{"germination":20,"trays":40,"bags":120},`
+    + `"survival_percent":{"germination":70,"trays":90,"bags":85}}`
+  expect forester().patch("/species/1", slower).status() == 200
+  _ = add_season("{day(150)}", "{day(200)}")
+  _ = created(sow(forester(), source, seeds, "{day(sown_on)}"))
+  for entry in entries { enter(entry) }
+}
+
+fn enter(entry: Entry) { _ = created(record(forester(), 1, entry)) }
+
+fn projected() -> Int {
+  forester().get("/seasons/1/projection").int_at("sources.0.ready_before_end")
+}
+
+fn loss_in(stage: Str) -> Text {
+  forester().get("/losses").json_at("sources.0.{stage}.loss_percent")
+}
+
+fn overdue() -> Text {
+  forester().get("/seasons/1/plan").json_at("overdue_batch_ids")
+}
+
+test "a failed sowing doesn't come back as stock when germination is given more days" {
+  with_server(() => {
+    start_batch(6000, -730, [sprouted(-709, 0)])
+    expect projected() == 0 and overdue() == "[]"
+    expect forester().patch("/species/1", `{"days":{"germination":25}}`).status() == 200
+    expect projected() == 0 and overdue() == "[1]"
+  })
+}
+
+test "sprouts are still expected on the day that bagging is due" {
+  with_server(() => {
+    start_batch(6000, -60, [])
+    expect projected() == 3213 and overdue() == "[]"
+  })
+}
+
+test "an overdue batch counts only the sprouts on record, and teaches nothing of germination" {
+  with_server(() => {
+    start_batch(6000, -61, [])
+    expect projected() == 0 and overdue() == "[1]"
+    enter(sprouted(-51, 1000))
+    expect projected() == 765 and overdue() == "[1]" and loss_in("germination") == "30.00"
   })
 }
