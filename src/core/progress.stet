@@ -221,6 +221,21 @@ pub fn Progress.ready_by(self, day: Int, rates: Rates, today: Int) -> Count {
   max(from_bags, 0) + from_trays
 }
 
+// Once its bagging is overdue, a batch is never projected to give more than it has on record.
+pub proof fn overdue_batch_counts_only_recorded_plants(
+  history: History,
+  days: Days,
+  day: Int,
+  rates: Rates,
+  today: Int,
+) {
+  require today > history.sown_on.day_number() + days.germination + days.trays
+  require Progress.of(history, days) returns _
+  require Progress.of(history, days).ready_by(day, rates, today) returns _
+  claim Progress.of(history, days).ready_by(day, rates, today)
+    <= ledger.left_in(:trays, history.entries) + ledger.left_in(:bags, history.entries)
+}
+
 // A plant is never counted as ready before it has had all of its days, however well its batch does.
 pub proof fn only_mature_plants_are_ready(
   history: History,

@@ -66,6 +66,20 @@ test "no more are projected than are on record or could still sprout" (
   expect ready_by[0] <= ready_by[1] <= tally.in_trays + tally.in_bags + unsprouted
 }
 
+test "seeds that haven't sprouted add nothing to an overdue batch" (
+  steps: List<Step>,
+  any_rates: Rates,
+  days_late: u8,
+) {
+  history = samples.history_of(2000, steps)
+  today = day(31 + Int(days_late)).day_number()
+  (as_sown, with_more_seed) =
+    (Progress.of(history, days), Progress.of(History { ..history, seeds: 9000 }, days))
+  projected = as_sown.ready_by(today + 1000, any_rates, today)
+  expect projected <= as_sown.tally.in_trays + as_sown.tally.in_bags
+  expect with_more_seed.ready_by(today + 1000, any_rates, today) == projected
+}
+
 test "nothing is ready before a batch has had all of its days" (
   steps: List<Step>,
   any_rates: Rates,
