@@ -1,11 +1,6 @@
 # Notes
 
 ## Open questions about the spec
-- **Should a batch stop expecting sprouts once it's overdue for bagging?** Taken as no. It expects
-  them until germination is closed, by the species' present days. So raising those from 20 to 25
-  reopens a failed sowing that was closed on day 21, and its 6,000 seeds count as 3,213 plants of
-  stock. The only sign is `overdue_batch_ids`, and recording 0 sprouts closes it again. Stopping
-  would instead undercount a batch whose records are just late.
 - **Is a count of deaths always a count of all the dead?** Taken as yes. So recording one dead plant
   among 4,000 mature ones that were never checked raises their projection from 3,400 to 3,999, and
   lowers the source's learned losses. If workers note deaths in passing, only samples should count
@@ -28,6 +23,7 @@
    2 to 5. Plans are compared by the plants that they cover at priority 1, then at 2 and so on,
    across all species, and the first difference decides. Deleting just some of a priority's needs
    isn't covered, and can give a better plan.
+8. Once its bagging is overdue, a batch is never projected to give more plants than it has on record.
 
 ## Other rules that a user would notice
 Records
@@ -48,7 +44,10 @@ Records
 
 Losses and projections
 - Germination is over at the first count of sprouts on or after its last day, or at the first
-  bagging. Until then more sprouts are expected. To close a failed sowing, record 0 sprouts.
+  bagging. Until then the batch teaches nothing about germination, and holds its trays. To close a
+  failed sowing, record 0 sprouts.
+- More sprouts are expected until germination is over, or the day that bagging was due has passed,
+  by the species' present days. Late records can still be entered.
 - A sample or a count of deaths is a check of that place. A batch only teaches about the part of a
   stage up to its last check, and is expected to take the usual losses for the rest.
 - A sample is an estimate, so it changes the losses and the projection, but not a batch's books.

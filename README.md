@@ -45,6 +45,9 @@ its `allocations` say which origins to send. What's uncovered has an `obstacle`,
 List every need, with its priority: a plan is never worse than it would be with the least urgent
 priorities left out.
 
+`overdue_batch_ids` lists the batches that should have been bagged by now. They expect no more
+sprouts, so such a batch is undercounted until its sprouts are recorded. If it failed, record 0.
+
 ## Routes
 Every route but `/healthz` needs a bearer token. Anyone who has one can read all but the accounts.
 
@@ -94,6 +97,7 @@ requests that get an answer. Loading the records and writing the JSON are only t
 - (5) All open seasons together sow no more of a source's seed than is left.
 - A batch's projection is never more than its plants on record, plus the seeds that may yet sprout.
   It counts no plant that won't have had all of its days, and it's never lower for a later day.
+- (8) Once its bagging is overdue, a batch's projection is never more than its plants on record.
 - Pooling alike needs loses no plant and adds none, and keeps each one's priority and choice of
   sources.
 

@@ -218,8 +218,7 @@ fn planned_sowings(sowings: [Sowing], names: Nursery) -> List<PlannedSowing> {
 // The plan counts on these being bagged today.
 fn overdue(outlooks: [Outlook], today: Date) -> List<Int> {
   outlooks.flat_map(source => source.batches.filter_map(batch => {
-    is_overdue = batch.progress.is_on_benches() and batch.progress.bagging_due < today.day_number()
-    if is_overdue { some(batch.id) } else { none }
+    if batch.progress.is_overdue(today.day_number()) { some(batch.id) } else { none }
   }))
 }
 

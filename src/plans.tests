@@ -81,7 +81,10 @@ test "the plan keeps to the bench space, and names the batches that should have 
     plan = plan_of(season)
     expect plan.json_at("overdue_batch_ids") == "[{late}]"
     expect [plan.int_at("sowings.0.trays"), plan.int_at("sowings.1.trays")] == [9, 1]
-    expect split(plan) == [0, 36, 360, 504]
+    expect split(plan) == [0, 0, 360, 540]
+
+    _ = created(record(forester(), late, sprouted(-110, 50)))
+    expect split(plan_of(season)) == [0, 36, 360, 504]
   })
 }
 

@@ -73,7 +73,10 @@ test "a sowing waits for the trays on the benches, even if those are over capaci
   outlooks = pine([source(1, 2000, 2400, 5000, [growing(2000)])])
   wanted = season(50, 200, [(2200, 1080)])
   expect plan(outlooks, 10, [], wanted, day(0)).sown() == [(1, 31, 360)]
-  expect plan(outlooks, 10, [], wanted, day(45)).sown() == [(1, 46, 360)]
+
+  // It's overdue with no sprouts on record, so it gives no plants, but has its trays for today.
+  expect plan(outlooks, 10, [], wanted, day(45)).sown()
+    == [(1, 46, 360), (1, 77, 360), (1, 108, 360)]
 }
 
 test "an earlier season has first call on the plants, the seed and the benches" {

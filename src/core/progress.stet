@@ -183,12 +183,15 @@ fn Progress.is_germinating(self) -> Bool { @germination.watched < whole }
 
 pub fn Progress.is_on_benches(self) -> Bool { @is_germinating() or @tally.in_trays > 0 }
 
+pub fn Progress.is_overdue(self, today: Int) -> Bool { @is_on_benches() and @bagging_due < today }
+
 // Seedlings that are overdue are expected to be bagged today.
 pub fn Progress.bagging_day(self, today: Int) -> Int { max(@bagging_due, today) }
 
-fn Progress.still_to_bag(self, rates: Rates) -> Count {
+fn Progress.still_to_bag(self, rates: Rates, today: Int) -> Count {
   expected_sprouts = share_of(@germination.entered, rates.germination)
-  still_to_sprout = if @is_germinating() { max(expected_sprouts - @tally.sprouted, 0) } else { 0 }
+  may_sprout = @is_germinating() and not @is_overdue(today)
+  still_to_sprout = if may_sprout { max(expected_sprouts - @tally.sprouted, 0) } else { 0 }
   from_sprouts = @trays.alive - @bags.entered - @in_trays.not_through_by(@bagging_due, rates.trays)
   max(from_sprouts, 0) + share_of(still_to_sprout, rates.trays)
 }
@@ -217,7 +220,7 @@ pub fn Progress.ready_by(self, day: Int, rates: Rates, today: Int) -> Count {
   from_bags = @bags.alive - @tally.dispatched - @in_bags.not_through_by(day, rates.bags)
 
   are_trays_in_time = @bagging_day(today) + @in_bags.days <= day
-  from_trays = if are_trays_in_time { share_of(@still_to_bag(rates), rates.bags) } else { 0 }
+  from_trays = if are_trays_in_time { share_of(@still_to_bag(rates, today), rates.bags) } else { 0 }
   max(from_bags, 0) + from_trays
 }
 
