@@ -109,3 +109,47 @@ test "an overdue batch counts only the sprouts on record, and teaches nothing of
     expect projected() == 765 and overdue() == "[1]" and loss_in("germination") == "30.00"
   })
 }
+
+// 4,000 plants that have had all their days in bags, and have never been checked.
+fn start_bagged_batch() {
+  start_batch(4000, -200, [sprouted(-180, 4000), bagged(-140, 4000)])
+}
+
+test "deaths that are among the expected losses move neither the projection nor the losses" {
+  with_server(() => {
+    start_bagged_batch()
+    expect projected() == 3400
+    for (deaths, left) in [(1, 3400), (599, 3400), (400, 3000)] {
+      enter(died(0, :bags, deaths))
+      expect projected() == left and loss_in("bags") == "15.00"
+    }
+  })
+}
+
+test "a sample after a death is a full check" {
+  with_server(() => {
+    start_bagged_batch()
+    enter(died(0, :bags, 1))
+    enter(sampled(0, :bags, 200, 200))
+    expect projected() == 3999 and loss_in("bags") == "0.40"
+  })
+}
+
+test "a frost lowers the projection, and a later death doesn't raise it again" {
+  with_server(() => {
+    start_bagged_batch()
+    for entry in [died(-80, :bags, 2000), died(0, :bags, 1)] {
+      enter(entry)
+      expect projected() == 1850 and loss_in("bags") == "15.00"
+    }
+  })
+}
+
+test "deaths in trays teach nothing until no living plant is left there" {
+  with_server(() => {
+    start_batch(6000, -60, [sprouted(-40, 4000), died(0, :trays, 1)])
+    expect projected() == 3060 and loss_in("trays") == "10.00"
+    enter(bagged(0, 3999))
+    expect projected() == 3399 and loss_in("trays") == "0.28"
+  })
+}
