@@ -308,3 +308,24 @@ proof fn waiting_loses_none(stage: Stage, day: Int, later: Int, usual: Share) {
           + Stage.not_through_by.given(stage, day, usual).after(n).deaths
   }
 }
+
+// At the same learned losses, recording a death never raises a batch's projection, even if it's
+// backdated. `noted` is the history with one more entry, which is at `at`.
+pub proof fn no_death_raises_a_projection(
+  history: History,
+  noted: History,
+  at: Size,
+  days: Days,
+  day: Int,
+  rates: Rates,
+  today: Int,
+) {
+  require noted.sown_on == history.sown_on and noted.seeds == history.seeds
+  require at < noted.entries.size and noted.entries[at].event.value is :died(_)
+  require history.entries == noted.entries[..at] + noted.entries[at + 1..]
+  require Progress.of(history, days) returns _ and Progress.of(noted, days) returns _
+  require Progress.of(history, days).ready_by(day, rates, today) returns _
+  require Progress.of(noted, days).ready_by(day, rates, today) returns _
+  claim Progress.of(noted, days).ready_by(day, rates, today)
+    <= Progress.of(history, days).ready_by(day, rates, today)
+}

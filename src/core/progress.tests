@@ -162,3 +162,105 @@ test "plants that have just sprouted or been bagged are counted on" (
     any_rates,
   )
 }
+
+// ## Counts of deaths
+
+// Plants are in both places before the drawn steps, so that nearly all of those do something.
+fn busy_history(steps: [Step]) -> History {
+  start: List<Step> = [
+    Step { days_later: 10, action: :sprout, share: 7 },
+    Step { days_later: 10, action: :bag, share: 3 },
+  ]
+  samples.history_of(2000, start + steps)
+}
+
+fn History.with_entries(self, take entries: List<Entry>) -> History { History { ..self, entries } }
+
+// What's ready by each of some days, from before any plant is mature until all are.
+fn projections(history: History, any_rates: Rates) -> List<Count> {
+  progress = Progress.of(history, days)
+  [89, 90, 100, 120, 150, 5000].map(
+    by => progress.ready_by(day(by).day_number(), any_rates, day(30).day_number())
+  )
+}
+
+// The plants in a place that neither a sample nor a count has found dead.
+fn living_in(place: Place, history: History) -> Count {
+  var found_dead = 0, tally = Tally()
+  for entry in history.entries {
+    tally.record(entry, history.seeds)
+    there = tally.plants_in(place)
+    found_dead = match entry.event.value {
+      :sampled(sample) if sample.place == place => there - there * sample.alive / sample.count
+      :died(deaths) if deaths.place == place => max(found_dead - deaths.count, 0)
+      else => min(found_dead, there)
+    }
+  }
+
+  tally.plants_in(place) - found_dead
+}
+
+test "no death raises a projection, wherever it is among the entries" (
+  steps: List<Step>,
+  any_rates: Rates,
+) {
+  history = busy_history(steps)
+  after = projections(history, any_rates)
+  for at, entry in history.entries {
+    if entry.event.value is not :died(_) { continue }
+    without = history.with_entries(history.entries[..at] + history.entries[at + 1..])
+    for by, before in projections(without, any_rates) { expect after[by] <= before }
+  }
+}
+
+test "a death leaves the projection alone, unless a full check gives a lower one" (
+  steps: List<Step>,
+  any_rates: Rates,
+) {
+  history = busy_history(steps)
+  for at, entry in history.entries {
+    :died(deaths) = entry.event.value else continue
+    before = history.with_entries(history.entries[..at])
+    after = history.with_entries(history.entries[..at + 1])
+
+    // A full check is a sample of every plant.
+    place = deaths.place
+    of_all = sampled(0, place, living_in(place, after), before.tally().plants_in(place))
+    checked = before.with_entries(before.entries + [Entry { ..of_all, date: entry.date }])
+    (was, if_checked) = (projections(before, any_rates), projections(checked, any_rates))
+    for by, plants in projections(after, any_rates) {
+      expect plants == min(was[by], if_checked[by])
+    }
+  }
+}
+
+fn taught(place: Place, history: History) -> survival.Learned {
+  progress = Progress.of(history, days)
+  survival.learn(8000, [if place is :trays { progress.trays } else { progress.bags }])
+}
+
+test "a place teaches what its last sample did, or the outcome once no living plant is left" (
+  steps: List<Step>,
+) {
+  (history, place) = (busy_history(steps), each(Place.all))
+  tally = history.tally()
+  ever_bagged = tally.in_bags + tally.died_in_bags + tally.dispatched
+  (entered, alive) = if place is :trays {
+    (tally.sprouted, ever_bagged)
+  } else {
+    (ever_bagged, tally.dispatched)
+  }
+
+  last_sample = history.entries.find_last_where(
+    it => it.event.value is :sampled(sample) and sample.place == place
+  )
+
+  expect taught(place, history)
+    == if living_in(place, history) == 0 {
+      survival.learn(8000, [Observation { entered, alive, watched: whole }])
+    } else if last_sample is some(at) {
+      taught(place, history.with_entries(history.entries[..at + 1]))
+    } else {
+      survival.learn(8000, [])
+    }
+}
