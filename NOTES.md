@@ -1,10 +1,9 @@
 # Notes
 
 ## Open questions about the spec
-- **Is a count of deaths always a count of all the dead?** Taken as yes. So recording one dead plant
-  among 4,000 mature ones that were never checked raises their projection from 3,400 to 3,999, and
-  lowers the source's learned losses. If workers note deaths in passing, only samples should count
-  as checks.
+- **What does a place teach if it was emptied, and then gets more plants?** Taken as what was known
+  at its last sample, until it's empty again. So bagging 500 more, after all of the first 1,000
+  died unsampled, takes those deaths out of the learned losses until the next sample.
 - **Should the schedule try harder on tight benches?** Taken as no, since the owner doesn't ask for
   the best one. It can miss a whole turn, where a species that's quick in trays and slow in bags has
   to go first. Giving that need a better priority finds it.
@@ -23,7 +22,8 @@
    2 to 5. Plans are compared by the plants that they cover at priority 1, then at 2 and so on,
    across all species, and the first difference decides. Deleting just some of a priority's needs
    isn't covered, and can give a better plan.
-8. Once its bagging is overdue, a batch is never projected to give more plants than it has on record.
+8. Once its bagging is overdue, a batch is never projected to give more than it has on record.
+9. At the same learned losses, recording a death never raises a batch's projection.
 
 ## Other rules that a user would notice
 Records
@@ -48,8 +48,13 @@ Losses and projections
   failed sowing, record 0 sprouts.
 - More sprouts are expected until germination is over, or the day that bagging was due has passed,
   by the species' present days. Late records can still be entered.
-- A sample or a count of deaths is a check of that place. A batch only teaches about the part of a
-  stage up to its last check, and is expected to take the usual losses for the rest.
+- A sample is a full check of its place, and can move a projection either way. The plants are
+  expected to take the usual losses for the rest of the stage.
+- A count of deaths leaves a projection where it was, since they're taken to be among the expected
+  losses. If taking it as a full check gives fewer plants, at the same learned losses, it falls to
+  that. A backdated count takes effect at its own date.
+- A batch teaches what was known of a place at its last sample, or the whole outcome once no living
+  plant is left there. Until then, later deaths teach nothing, and nor do plants that came later.
 - A sample is an estimate, so it changes the losses and the projection, but not a batch's books.
   Those change when the dead are counted.
 - A sample replaces the one before it, so add up one day's samples of a place into one entry. Deaths

@@ -75,6 +75,10 @@ An entry has a `kind`, a `date` and a `count`:
 | `sampled` | the plants that were looked at | `place`, and how many were `alive` |
 | `dispatched` | the bags that were sent | `site_id`, `season_id` |
 
+**Take a sample after a frost, or after a full count of the dead.** A `died` entry can't say whether
+all the dead were counted, so they're taken to be among the expected losses. It can lower a
+projection, but teaches nothing until there's a sample, or no living plant is left in that place.
+
 Lists come in pages of up to 100: pass a page's `next` as `?after=`. Collections and batches also
 take `?source_id=`. A write that's sent again with the same `Idempotency-Key` header isn't done
 twice. An error is `{"error": …}`, with 400 for a bad field and 409 for a clash with the records.
@@ -98,6 +102,8 @@ requests that get an answer. Loading the records and writing the JSON are only t
 - A batch's projection is never more than its plants on record, plus the seeds that may yet sprout.
   It counts no plant that won't have had all of its days, and it's never lower for a later day.
 - (8) Once its bagging is overdue, a batch's projection is never more than its plants on record.
+- (9) At the same learned losses, recording a death never raises a batch's projection, for any day,
+  even if it's backdated.
 - Pooling alike needs loses no plant and adds none, and keeps each one's priority and choice of
   sources.
 
@@ -130,6 +136,7 @@ the same day. A plan reserves nothing, so two that are made at different times m
 - Which obstacle is named, and which batches are listed as overdue.
 - The learned losses, and how many plants a projection expects to survive, which are estimates.
   Adding up the batches for a season's days is only tested too. Rule 5 takes the result as it is.
+- That a death lowers a projection only as far as a full check would, and when it starts to teach.
 - (6) Who may call each route, though a write to a forester's table takes a forester as an argument.
 - Workers who write at the same time.
 

@@ -1,5 +1,7 @@
 // How far a batch has come, and how many of its plants will be ready by a given day. Days are
 // counted as `Date.day_number` counts them.
+part progress/deaths
+
 import time { Date }
 import ./counts { Count }
 import ./growth { Days, StageDays }
@@ -15,89 +17,166 @@ pub type Progress {
   pub readonly trays: Observation,
   pub readonly bags: Observation,
 }
-  claim @trays.alive - @bags.entered <= @tally.in_trays
-  claim @bags.alive - @tally.dispatched <= @tally.in_bags
+  claim @in_trays.living <= @tally.in_trays and @in_bags.living <= @tally.in_bags
 
-// Plants that began a stage on the same day. `older` living plants were there when they came.
-data Cohort { starts: Int, count: Count, older: Count }
+// Plants that began a stage on the same day. This many had `moved_on` before they came.
+data Cohort { starts: Int, count: Count, moved_on: Count }
 
-// By `day`, this many `cohorts` had come, and `gone` of their plants had died or moved on.
-data Check { day: Int, cohorts: Size, gone: Count }
+// By `day`, this many plants had `moved_on`. With the dead, this many were `gone`.
+data Check { day: Int?, moved_on: Count, gone: Count }
+
+const unchecked = Check { day: none, moved_on: 0, gone: 0 }
 
 // The plants that have come into one place, and what its checks have shown.
 type Stage {
   days: StageDays,
   cohorts: List<Cohort> = [],
-  last_check: Check? = none,
-  unrecorded_deaths: Count = 0,  // They're still on the books, but a sample says that they're dead.
+  moved_on: Count = 0,
+  on_record: Count = 0,
+  living: Count = 0,  // The rest are still on the books, but a sample says that they're dead.
+
+  // The last sample, and then each count of deaths since.
+  checks: List<Check> = [unchecked],
+  at_last_sample: Observation = Observation { entered: 0, alive: 0, watched: 0 },
+}
+
+// The stage is due to begin on the day `starts`.
+fn Stage.of(place: Place, entries: [Entry], starts: Int, days: StageDays) -> Stage {
+  claim result.days == days and result.living <= ledger.left_in(place, entries)
+  claim every day: Int {
+    if place is :bags {
+      result.too_young_on(day) == bagged_after(entries, starts, day - days)
+    }
+  }
+
+  var stage = Stage { days }
+  for at, entry in entries {
+    invariant stage.days == days
+    invariant stage.living <= stage.on_record
+      and stage.on_record == ledger.left_in(place, entries[..at])
+    invariant every day: Int {
+      if place is :bags {
+        stage.too_young_on(day) == bagged_after(entries[..at], starts, day - days)
+      }
+    }
+
+    stage = stage.with_entry(entry, place, starts)
+  }
+
+  stage
+}
+
+spec fn bagged_after(entries: [Entry], due: Int, day: Int) -> Int {
+  entries.sum(entry => if day < max(entry.date.day_number(), due) {
+    ledger.baggings(entry)
+  } else {
+    0
+  })
+}
+
+fn Stage.with_entry(take self, entry: Entry, place: Place, starts: Int) -> Stage {
+  match entry.event.value {
+    :sprouted(new) if place is :trays => @add(starts, new.count)
+    :bagged(bagging) if place is :trays => @move_on(bagging.count)
+
+    // Bagging early doesn't make a plant mature any sooner.
+    :bagged(bagging) => @add(max(entry.date.day_number(), starts), bagging.count)
+    :dispatched(dispatch) if place is :bags => @move_on(dispatch.count)
+    :sampled(sample) if sample.place == place => {
+      @living = @on_record * sample.alive / sample.count
+      check = @check_on(entry.date)
+      @checks = [check]
+      @at_last_sample = @outcome() else @seen_at(check)
+    }
+
+    // These are taken to be the dead that a sample had already found, so they aren't lost twice.
+    :died(deaths) if deaths.place == place => {
+      @on_record -= deaths.count
+      @living = min(@living, @on_record)
+      @checks.push(@check_on(entry.date))
+    }
+    else => {}
+  }
+
+  self
+}
+
+fn Stage.add(edit self, starts: Int, count: Count) {
+  @cohorts.push(Cohort { starts, count, moved_on: @moved_on })
+  @on_record += count
+  @living += count
+}
+
+// If more are moved on than a sample left alive, then it was too gloomy.
+fn Stage.move_on(edit self, count: Count) {
+  @moved_on += count
+  @on_record -= count
+  @living = max(@living - count, 0)
 }
 
 fn Stage.entered(self) -> Count { @cohorts.sum(cohort => cohort.count) }
 
-// In this and `note`, `on_record` is how many plants the place has after the entry.
-fn Stage.add(edit self, starts: Int, count: Count, on_record: Count) {
-  @cohorts.push(Cohort { starts, count, older: on_record - count - @unrecorded_deaths })
+fn Stage.check_on(self, date: Date) -> Check {
+  Check { day: date.day_number(), moved_on: @moved_on, gone: @entered() - @living }
 }
 
-fn Stage.note(edit self, place: Place, entry: Entry, on_record: Count) {
-  match entry.event.value {
-    :sampled(sample) if sample.place == place =>
-      @unrecorded_deaths = on_record - on_record * sample.alive / sample.count
-
-    // These are taken to be the dead that a sample had already found, so they aren't lost twice.
-    :died(deaths) if deaths.place == place =>
-      @unrecorded_deaths = max(@unrecorded_deaths - deaths.count, 0)
-
-    // This is no check. If more were moved on than the sample left alive, then it was too gloomy.
-    else => {
-      @unrecorded_deaths = min(@unrecorded_deaths, on_record)
-      return
-    }
-  }
-
-  gone = @entered() - on_record + @unrecorded_deaths
-  @last_check = Check { day: entry.date.day_number(), cohorts: @cohorts.size, gone }
+fn Check.days_watched(self, cohort: Cohort, days: StageDays) -> Size {
+  if @day is some(day) { (day - cohort.starts).clamp(0, days) } else { 0 }
 }
 
-fn Stage.days_watched(self, cohort: Cohort) -> Size {
-  if @last_check is some(check) { (check.day - cohort.starts).clamp(0, @days) } else { 0 }
-}
-
-fn Stage.observation(self, died: Count, on_record: Count) -> Observation {
+fn Stage.seen_at(self, check: Check) -> Observation {
   entered = @entered()
-  watched = if on_record == @unrecorded_deaths {
-    whole  // No living plant is left here, so the outcome is known.
-  } else {
-    @cohorts.sum(cohort => cohort.count * @days_watched(cohort)) * whole / (entered * @days)
+  plant_days = @cohorts.sum(cohort => cohort.count * check.days_watched(cohort, @days))
+  Observation {
+    entered,
+    alive: @moved_on + @living,
+    watched: plant_days * whole / (entered * @days),
   }
-
-  Observation { entered, alive: entered - died - @unrecorded_deaths, watched }
 }
 
-// Returns how many of the living plants won't have got through by `day`, because they're too young
-// or will have died. The books don't say which plants died or left, so they're taken to be the
-// oldest.
-fn Stage.not_through_by(self, day: Int, usual: Share) -> Size {
-  claim result >= @too_young_on(day)
+// It's known once no living plant is left here.
+fn Stage.outcome(self) -> Observation? {
+  if @living > 0 { return none }
+  Observation { entered: @entered(), alive: @moved_on, watched: whole }
+}
 
-  // Deaths are in ten-thousandths of a plant, so that many small cohorts are only rounded once.
-  var too_young: Size = 0, deaths: Size = 0, gone = @last_check?.gone else 0
-  for at, cohort in @cohorts {
-    // Those that moved on after the check were alive, so the deaths were among the ones that
-    // stayed.
-    if at >= (@last_check?.cohorts else 0) { deaths = min(deaths, cohort.older * whole) }
+fn Stage.observation(self) -> Observation { @outcome() else @at_last_sample }
 
-    if cohort.starts + @days > day {
-      too_young += cohort.count
-    } else {
-      watched = @days_watched(cohort) * whole / @days
-      deaths += max(cohort.count - gone, 0) * survival.loss_after(watched, usual)
+// Returns how many of the living plants will have got through by `day`. A count of deaths may not
+// have been of all the dead, so it's only taken as a full check where that gives fewer.
+fn Stage.through_by(self, day: Int, usual: Share) -> Count {
+  claim result <= max(@living - @too_young_on(day), 0)
+  claim every check in @checks { @leaves_at_least(result, check, day, usual) }
+  claim result >= @living - @too_young_on(day)
+    or any check in @checks { @leaves_at_most(result, check, day, usual) }
+
+  old_enough = @cohorts.sum(cohort => if cohort.starts + @days <= day { cohort.count } else { 0 })
+  var fewest: Int = old_enough - (@entered() - @living)
+  for check in @checks {
+    fewest = min(fewest, @survivors(check, day, usual) - @moved_on)
+  }
+
+  max(fewest, 0)
+}
+
+// Returns how many plants will have got through by `day` or moved on, if no death is known of after
+// this check. The books don't say which plants died or left, so they're taken to be the oldest.
+fn Stage.survivors(self, check: Check, day: Int, usual: Share) -> Size {
+  // This is in ten-thousandths of a plant, so that many small cohorts are only rounded once.
+  var alive: Size = check.moved_on * whole, gone = check.gone
+  for cohort in @cohorts {
+    // Those that moved on were alive, even if fewer were expected to be.
+    alive = max(alive, cohort.moved_on * whole)
+
+    if cohort.starts + @days <= day {
+      watched = check.days_watched(cohort, @days) * whole / @days
+      alive += max(cohort.count - gone, 0) * (whole - survival.loss_after(watched, usual))
     }
 
     gone = max(gone - cohort.count, 0)
   }
 
-  too_young + deaths.ceil_div(whole)
+  alive / whole
 }
 
 spec fn Stage.too_young_on(self, day: Int) -> Int {
@@ -107,7 +186,10 @@ spec fn Stage.too_young_on(self, day: Int) -> Int {
 pub fn Progress.of(history: History, days: Days) -> Progress {
   // A report is never refused for a history that could be saved.
   claim if history.adds_up() { succeeds }
-  claim if succeeds { result.follows(history, days) }
+  claim if succeeds {
+    result.follows(history, days) and result.has_stages_of(history, days)
+  }
+
   claim if succeeds {
     result.in_bags.days == days.bags
       and ledger.is_total_of(result.tally, history.entries)
@@ -124,41 +206,23 @@ pub fn Progress.of(history: History, days: Days) -> Progress {
   germination_ends = history.sown_on.day_number() + days.germination
   bagging_due = germination_ends + days.trays
   var tally = Tally(), has_germinated = false
-  var in_trays = Stage { days: days.trays }, in_bags = Stage { days: days.bags }
-
   for at, entry in history.entries {
     invariant ledger.is_total_of(tally, history.entries[..at])
     invariant has_germinated == is_germination_over(history.entries[..at], germination_ends)
-    invariant in_trays.cohorts.sum(cohort => cohort.count) == tally.sprouted
-    invariant in_bags.cohorts.sum(cohort => cohort.count)
-      == tally.in_bags + tally.died_in_bags + tally.dispatched
-    invariant every day: Int {
-      in_bags.too_young_on(day)
-        == bagged_too_late(history.entries[..at], history.sown_on, days, day)
-    }
 
     tally.record(entry, history.seeds)
-    in_trays.note(:trays, entry, tally.in_trays)
-    in_bags.note(:bags, entry, tally.in_bags)
-
-    day = entry.date.day_number()
-    if entry.event.value is :sprouted(new) {
-      if day >= germination_ends { has_germinated = true }
-      in_trays.add(germination_ends, new.count, tally.in_trays)
-    }
-
-    if entry.event.value is :bagged(bagging) {
-      has_germinated = true
-
-      // Bagging early doesn't make a plant mature any sooner.
-      in_bags.add(max(day, bagging_due), bagging.count, tally.in_bags)
+    match entry.event.value {
+      :sprouted(_) if entry.date.day_number() >= germination_ends => has_germinated = true
+      :bagged(_) => has_germinated = true
+      else => {}
     }
   }
 
+  in_trays = Stage.of(:trays, history.entries, germination_ends, days.trays)
+  in_bags = Stage.of(:bags, history.entries, bagging_due, days.bags)
   watched: Share = if has_germinated { whole } else { 0 }
   germination = Observation { entered: history.seeds, alive: tally.sprouted, watched }
-  trays = in_trays.observation(tally.died_in_trays, tally.in_trays)
-  bags = in_bags.observation(tally.died_in_bags, tally.in_bags)
+  (trays, bags) = (in_trays.observation(), in_bags.observation())
   Progress { in_trays, in_bags, tally, bagging_due, germination, trays, bags }
 }
 
@@ -192,8 +256,7 @@ fn Progress.still_to_bag(self, rates: Rates, today: Int) -> Count {
   expected_sprouts = share_of(@germination.entered, rates.germination)
   may_sprout = @is_germinating() and not @is_overdue(today)
   still_to_sprout = if may_sprout { max(expected_sprouts - @tally.sprouted, 0) } else { 0 }
-  from_sprouts = @trays.alive - @bags.entered - @in_trays.not_through_by(@bagging_due, rates.trays)
-  max(from_sprouts, 0) + share_of(still_to_sprout, rates.trays)
+  @in_trays.through_by(@bagging_due, rates.trays) + share_of(still_to_sprout, rates.trays)
 }
 
 // Returns how many plants will be alive, mature and still in the nursery on `day`.
@@ -217,11 +280,9 @@ pub fn Progress.ready_by(self, day: Int, rates: Rates, today: Int) -> Count {
         0
       }
 
-  from_bags = @bags.alive - @tally.dispatched - @in_bags.not_through_by(day, rates.bags)
-
   are_trays_in_time = @bagging_day(today) + @in_bags.days <= day
   from_trays = if are_trays_in_time { share_of(@still_to_bag(rates, today), rates.bags) } else { 0 }
-  max(from_bags, 0) + from_trays
+  @in_bags.through_by(day, rates.bags) + from_trays
 }
 
 // Once its bagging is overdue, a batch is never projected to give more than it has on record.
@@ -293,39 +354,9 @@ pub proof fn none_stop_being_ready(
 
 proof fn waiting_loses_none(stage: Stage, day: Int, later: Int, usual: Share) {
   require day <= later
-  require stage.not_through_by(day, usual) returns _
-  require stage.not_through_by(later, usual) returns _
-  claim stage.not_through_by(later, usual) <= stage.not_through_by(day, usual)
+  require stage.through_by(day, usual) returns _
+  require stage.through_by(later, usual) returns _
+  claim stage.through_by(day, usual) <= stage.through_by(later, usual)
 
-  prove every n in 0..stage.cohorts.size + 1 {
-    Stage.not_through_by.given(stage, later, usual).after(n).gone
-        == Stage.not_through_by.given(stage, day, usual).after(n).gone
-      and Stage.not_through_by.given(stage, later, usual).after(n).too_young
-        <= Stage.not_through_by.given(stage, day, usual).after(n).too_young
-      and Stage.not_through_by.given(stage, later, usual).after(n).too_young * whole
-          + Stage.not_through_by.given(stage, later, usual).after(n).deaths
-        <= Stage.not_through_by.given(stage, day, usual).after(n).too_young * whole
-          + Stage.not_through_by.given(stage, day, usual).after(n).deaths
-  }
-}
-
-// At the same learned losses, recording a death never raises a batch's projection, even if it's
-// backdated. `noted` is the history with one more entry, which is at `at`.
-pub proof fn no_death_raises_a_projection(
-  history: History,
-  noted: History,
-  at: Size,
-  days: Days,
-  day: Int,
-  rates: Rates,
-  today: Int,
-) {
-  require noted.sown_on == history.sown_on and noted.seeds == history.seeds
-  require at < noted.entries.size and noted.entries[at].event.value is :died(_)
-  require history.entries == noted.entries[..at] + noted.entries[at + 1..]
-  require Progress.of(history, days) returns _ and Progress.of(noted, days) returns _
-  require Progress.of(history, days).ready_by(day, rates, today) returns _
-  require Progress.of(noted, days).ready_by(day, rates, today) returns _
-  claim Progress.of(noted, days).ready_by(day, rates, today)
-    <= Progress.of(history, days).ready_by(day, rates, today)
+  no_more_get_through(stage, stage, day, later, usual)
 }
