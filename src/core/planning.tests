@@ -211,3 +211,57 @@ test "when the benches are full, a tray is filled up for a site that had another
   made = plan(outlooks, 1, [], wanted, day(0))
   expect made.sown() == [(2, 0, 36)] and made.gaps() == [(6, :no_bench_space), (0, none)]
 }
+
+// ## The schedule that a nursery would try by hand
+
+// Fir is the slower to mature, but oak spends far longer in bags.
+const fir_days = Days { germination: 30, trays: 70, bags: 60 }
+const oak_days = Days { germination: 10, trays: 10, bags: 130 }
+
+const no_losses = Estimates { germination: 100, trays: 100, bags: 100 }
+const some_losses = Estimates { germination: 70, trays: 90, bags: 85 }
+
+// It has a source for each of `seeds`, numbered from ten times its own id.
+fn tree(id: Int, days: Days, estimates: Estimates, seeds: [Count]) -> List<Outlook> {
+  sources = List.filled_by(seeds.size, at => source(id * 10 + at, 2000, 2400, seeds[at]))
+  outlook.assess(SpeciesRecords { id, days, seeds_per_tray: 200, estimates, sources })
+}
+
+// Planting starts on day 150. Each need is a species, a priority and a number of plants.
+fn on_ten_trays(outlooks: [Outlook], ends: Int, wanted: [(Int, Priority, Several)]) -> Plan {
+  needs = List.filled_by(wanted.size, site_id => {
+    (species_id, priority, plants) = wanted[site_id]
+    Need { site_id, species_id, elevation: 2200, priority, plants, dispatched: 0 }
+  })
+
+  planting = Window { starts: day(150), ends: day(ends) }
+  plan(outlooks, 10, [], Season { planting, needs }, day(0))
+}
+
+test "the species with the most days in bags goes first if everything then fits" {
+  (fir, oak) = each((1, 2), (2, 1))
+  firs = tree(fir, fir_days, no_losses, [20_000])
+  oaks = tree(oak, oak_days, no_losses, [20_000])
+  outlooks = if fir < oak { firs + oaks } else { oaks + firs }
+  wanted: List<(Int, Priority, Several)> = [(1, 3, 2000), (2, 3, 2000)]
+
+  made = on_ten_trays(outlooks, each(190, 182), wanted)
+  expect made.gaps() == [(0, none), (0, none)]
+  expect made.sown() == [(oak * 10, 0, 2000), (fir * 10, 21, 2000)]
+  expect on_ten_trays(outlooks, 181, wanted).outcomes.sum(it => it.uncovered) == 2000
+}
+
+test "needs of two priorities don't take the extra tray that would cost another its turn" {
+  // Ten trays give 1,071 oaks, but five only give 535.
+  outlooks = tree(1, fir_days, no_losses, [20_000]) + tree(2, oak_days, some_losses, [20_000])
+  made = on_ten_trays(outlooks, 182, [(1, 1, 2000), (2, 2, 500), (2, 3, 571)])
+  expect made.sown() == [(20, 0, 1071), (10, 21, 2000)]
+}
+
+test "a turn isn't given up for a plant that rounding costs, if another source makes it up" {
+  // The first fir's seed gives 589 plants in one sowing, but 588 in two.
+  outlooks = tree(1, fir_days, some_losses, [1100, 200]) + tree(2, oak_days, no_losses, [20_000])
+  made = on_ten_trays(outlooks, 182, [(1, 1, 640), (2, 3, 1800)])
+  expect made.gaps() == [(0, none), (0, none)]
+  expect made.sown() == [(20, 0, 1800), (10, 0, 107), (10, 21, 481), (11, 21, 52)]
+}
