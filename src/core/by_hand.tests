@@ -1,0 +1,110 @@
+// Compares plans with the schedule that a nursery would try by hand, which is worked out here a
+// tray at a time.
+import random { Rng }
+import ./counts { Count }
+import ./elevation
+import ./growth { Days, Estimates }
+import ./matching { Need }
+import ./outlook { BatchRecords, Outlook, SourceRecords, SpeciesRecords }
+import ./planning { Season }
+import ./samples { day }
+import ./window { Window }
+
+// Batches were sown on day 0.
+const today = 10
+
+// Source n of a species only suits sites at n meters, and has plenty of seed. So there's no choice
+// of what to sow. Some have a tray on the benches, and species often tie on their days in bags.
+fn random_species(edit rng: Rng, id: Int) -> SpeciesRecords {
+  var sources = List<SourceRecords>()
+  for at in 0..2 {
+    var batches = List<BatchRecords>()
+    if rng.chance(0.2) {
+      batches.push(BatchRecords { id: at, trays: 1, history: samples.sown(50, []) })
+    }
+
+    range = elevation.Range { min: at, max: at }
+    sources.push(SourceRecords { id: id * 2 + at, range, seeds_left: 1_000_000, batches })
+  }
+
+  SpeciesRecords {
+    id,
+    days: Days {
+      germination: rng.between(5, 30),
+      trays: rng.between(5, 70),
+      bags: 30 * rng.between(1, 5),
+    },
+    seeds_per_tray: rng.between(50, 200),
+    estimates: Estimates { germination: rng.between(50, 100), trays: 90, bags: 85 },
+    sources,
+  }
+}
+
+fn random_need(edit rng: Rng, site_id: Int) -> Need {
+  (species_id, elevation) = (rng.below(4), rng.below(2))
+  (priority, plants) = (rng.between(1, 5), rng.between(1, 600))
+  Need { site_id, species_id, elevation, priority, plants, dispatched: 0 }
+}
+
+// The trays that the batches and an earlier season's plan leave free on each day.
+fn free_trays(outlooks: [Outlook], trays: Count, earlier: Season) -> List<Int> {
+  sowings = planning.plan(outlooks, trays, [], earlier, day(today)).sowings
+  List.filled_by(400, on => {
+    number = day(on).day_number()
+    booked =
+      sowings.filter(it => it.sow_on <= number <= it.sow_on + it.days.germination + it.days.trays)
+    held = outlooks.sum(it => if on <= it.days.germination + it.days.trays {
+      it.batches.size
+    } else {
+      0
+    })
+
+    trays - held - booked.sum(it => it.trays)
+  })
+}
+
+fn fits_by_hand(outlooks: [Outlook], take free: List<Int>, season: Season) -> Bool {
+  ends = season.planting.ends.day_number()
+  for source in outlooks.sorted_by(it => (-it.days.bags, -it.days.germination - it.days.trays)) {
+    needs = season.needs.filter(it => it.species_id * 2 + it.elevation == source.source_id)
+    wanted = needs.sum(it => it.plants) - source.ready_by(ends - 1, day(today).day_number())
+    stay = source.days.germination + source.days.trays
+
+    // The trays of one day are one sowing, whose plants are rounded down.
+    var seeds_by_day = Map<Int, Int>(), on = today
+    while seeds_by_day.values().sum(seeds => source.rates().plants_from(seeds)) < wanted {
+      while free[on..on + stay + 1].any(trays => trays <= 0) { on += 1 }
+      if day(on + stay + source.days.bags).day_number() >= ends { return false }
+      for at in on..on + stay + 1 { free[at] -= 1 }
+      seeds_by_day.get_or_insert(on, 0) += source.seeds_per_tray
+    }
+  }
+
+  true
+}
+
+test "no need is left short if all that the season wants sown fits by hand" (seed: u64) {
+  var rng = random.new(seed), outlooks = List<Outlook>()
+  for id in 0..4 {
+    outlooks.append(outlook.assess(random_species(edit rng, id)))
+  }
+
+  (trays, starts) = (rng.between(4, 20), rng.between(150, 260))
+  earlier = Season {
+    planting: Window { starts: day(starts - 30), ends: day(starts) },
+    needs: [random_need(edit rng, 0)],
+  }
+
+  free = free_trays(outlooks, trays, earlier)
+
+  // Keeping each need that still fits leaves the benches nearly full.
+  planting = Window { starts: day(starts), ends: day(starts + rng.between(1, 60)) }
+  var season = Season { planting, needs: [] }
+  for site_id in 0..20 {
+    season.needs.push(random_need(edit rng, site_id))
+    if not fits_by_hand(outlooks, free, season) { _ = season.needs.pop() }
+  }
+
+  made = planning.plan(outlooks, trays, [earlier], season, day(today))
+  expect made.outcomes.sum(outcome => outcome.uncovered) == 0
+}
