@@ -1,12 +1,15 @@
 # Notes
 
 ## Open questions about the spec
+- **May an urgent need lose a plant or two to rounding, so that the rest fits by hand?** Taken as
+  no, since rule 7 is exact. Each sowing's plants are rounded down, so a source whose seed is all
+  used can give one fewer in two sowings than in one. If that plant is for a better priority, the
+  schedule is turned down, and a less urgent need can be thousands short for `no_bench_space`. That
+  happened in about 1 of 10 drawn nurseries with scarce seed, five priorities and just enough trays.
+  Giving those needs one priority avoids it. So would letting rule 7 overlook rounding.
 - **What does a place teach if it was emptied, and then gets more plants?** Taken as what was known
   at its last sample, until it's empty again. So bagging 500 more, after all of the first 1,000
   died unsampled, takes those deaths out of the learned losses until the next sample.
-- **Should the schedule try harder on tight benches?** Taken as no, since the owner doesn't ask for
-  the best one. It can miss a whole turn, where a species that's quick in trays and slow in bags has
-  to go first. Giving that need a better priority finds it.
 
 ## Rules that must always hold
 1. A batch's recorded plants, deaths and dispatches add up to the number that sprouted, and none of
@@ -85,5 +88,6 @@ Plans
   When the benches are full, a site may get a source with a worse yield whose trays have room. A
   tray never mixes sources or seasons.
 - Sowings aim to be ready as planting starts. They move earlier or later if the benches require it.
+  Of the schedules that are tried and cover as much, the one with the most ready by then is chosen.
 - A batch holds all of its trays through the day its bagging is due, unless they're emptied sooner.
   An overdue batch is expected to be bagged today, and is listed in `overdue_batch_ids`.

@@ -133,6 +133,8 @@ the same day. A plan reserves nothing, so two that are made at different times m
 - That a plan covers anything at all, since an empty one would meet the claims. The matching is
   compared with a slow model. On generated nurseries, no site is short while there's seed for it and
   an idle tray, or room in one that's offered. The checks above never fail on those.
+- That no need is short if everything fits by hand. That's compared with a slow model, on generated
+  nurseries with plenty of seed.
 - Which obstacle is named, and which batches are listed as overdue.
 - The learned losses, and how many plants a projection expects to survive, which are estimates.
   Adding up the batches for a season's days is only tested too. Rule 5 takes the result as it is.
@@ -140,6 +142,15 @@ the same day. A plan reserves nothing, so two that are made at different times m
 - (6) Who may call each route, though a write to a forester's table takes a forester as an argument.
 - Workers who write at the same time.
 
-The schedule is the best of a few attempts, so on tight benches a better one may exist, even where a
-need says `no_bench_space`. A plan for 5,000 sites, 10,000 batches and three seasons takes from half
-a second to three seconds.
+## The schedule's limit
+The schedule is the best of a few attempts. One is what a nursery would try by hand: the species
+with the most days in bags goes first (on a tie, the slower to mature), and each tray is sown as
+early as there's room. If all that a season wants sown fits that way, none of its needs is left
+short for bench space, rounding aside. If it doesn't, a better schedule may exist, even where a need
+says `no_bench_space`. Among attempts that cover as much, being ready as planting starts decides.
+
+Each sowing's plants are rounded down, so sowing a source in turns can take another tray, or give a
+plant or two fewer if its seed runs out. A more urgent need never gives those up, even if a less
+urgent one is then far short. See the first question in NOTES.md.
+
+A plan for 5,000 sites, 10,000 batches and three seasons takes from half a second to three seconds.

@@ -265,3 +265,23 @@ test "a turn isn't given up for a plant that rounding costs, if another source m
   expect made.gaps() == [(0, none), (0, none)]
   expect made.sown() == [(20, 0, 1800), (10, 0, 107), (10, 21, 481), (11, 21, 52)]
 }
+
+test "an urgent need doesn't lose its last plant to rounding for the sake of one that can wait" {
+  outlooks = tree(1, fir_days, some_losses, [1100]) + tree(2, oak_days, no_losses, [20_000])
+  expect on_ten_trays(outlooks, 182, [(1, 1, 589), (2, 3, 1800)]).gaps()
+    == [(0, none), (200, :no_bench_space)]
+  expect on_ten_trays(outlooks, 182, [(1, 3, 589), (2, 3, 1800)]).gaps()
+    == [(1, :not_enough_seed), (0, none)]
+}
+
+test "if either species could go first, being ready as planting starts decides" {
+  outlooks = tree(1, fir_days, no_losses, [20_000]) + tree(2, oak_days, no_losses, [20_000])
+  expect on_ten_trays(outlooks, 260, [(1, 3, 2000), (2, 3, 2000)]).sown()
+    == [(20, 0, 2000), (10, 21, 2000)]
+
+  // These oaks can't be ready by then, and these firs only if they go first.
+  others = tree(1, Days { ..fir_days, bags: 50 }, no_losses, [20_000])
+    + tree(2, Days { ..oak_days, bags: 131 }, no_losses, [20_000])
+  expect on_ten_trays(others, 260, [(1, 1, 2000), (2, 3, 2000)]).sown()
+    == [(10, 0, 2000), (20, 101, 2000)]
+}

@@ -172,10 +172,14 @@ fn Bookings.place_all(edit self, requests: [Request], lead: Int, planting: Windo
     score.by_priority[request.priority - 1] += @place(request, start - lead, planting)
   }
 
-  score.ready_at_start = @sowings
+  score.ready_at_start = @ready_at_start(planting)
+  score
+}
+
+pub fn Bookings.ready_at_start(self, planting: Window) -> Int {
+  @sowings
     .filter(it => it.sow_on + it.days.to_mature() <= planting.ready_for_start())
     .sum(it => it.plants)
-  score
 }
 
 // Plants that mature just as the rains start wait least in their bags, so that's tried first. If
@@ -192,6 +196,25 @@ pub fn Bookings.schedule(edit self, requests: [Request], planting: Window) -> In
     requests.sorted_by(request => (request.priority, -request.days.to_mature())),
     requests.sorted_by(request => (-request.days.to_mature(), request.priority)),
   ]
+
+  @keep_best(orders, planting)
+}
+
+// Books the requests in the order that a nursery would try by hand. The species with the most days
+// in bags has to be off the benches soonest, so it goes first. The longest lead reaches back to
+// today, so one attempt sows each tray as early as there's room.
+pub fn Bookings.schedule_by_hand(edit self, requests: [Request], planting: Window) {
+  claim @is_extension_of(old self, planting)
+  claim @has_only_added(old self, requests)
+
+  order = requests.sorted_by(request => (-request.days.bags, -request.days.to_mature()))
+  _ = @keep_best([order], planting)
+}
+
+// Tries each order with each lead, and returns how many plants the best attempt adds.
+fn Bookings.keep_best(edit self, orders: [List<Request>], planting: Window) -> Int {
+  claim @is_extension_of(old self, planting)
+  claim @sowings == old @sowings or any order in orders { @has_only_added(old self, order) }
 
   before = copy self
   var best_score = Score {}

@@ -126,20 +126,25 @@ fn Choice.extended(
   // The stock lists every source, even if it has none.
   so_far = Season { ..more, needs: @pools + matching.pool(stock, more.needs) }
 
-  // Start afresh, or move the sowings to make room, or leave them where they are. The last can
-  // only add plants, so a draft always matches the choice that this one starts from.
+  // Start afresh, or move the sowings to make room, or leave them where they are, or go by hand.
+  // Leaving them can only add plants, so a draft always matches the choice that this starts from.
   starts = [
     copy unbooked,
     rescheduled(@draft, unbooked, outlooks, stock, so_far, priority),
     copy @draft,
+    by_hand(unbooked, outlooks, stock, so_far),
   ]
 
-  // Going backward, so that the first of them wins a tie.
-  var best = Choice { ..self, pools: so_far.needs }
+  // Being ready as planting starts settles a tie. Going backward, the first of them wins the rest.
+  var best = Choice { ..self, pools: so_far.needs }, best_ready = 0
   for start in reverse starts {
     draft = completed(start, outlooks, stock, so_far)
     covered = coverage_by(draft, outlooks, stock, so_far)
-    if covered >= best.covered { best = Choice { draft, pools: so_far.needs, covered } }
+    ready = draft.ready_at_start(more.planting)
+    if covered > best.covered or (covered == best.covered and ready >= best_ready) {
+      best = Choice { draft, pools: so_far.needs, covered }
+      best_ready = ready
+    }
   }
 
   best
@@ -164,6 +169,20 @@ fn rescheduled(
     requests(outlooks, draft, stock, season, plants_from_seed).map(it => Request { ..it, priority })
   var bookings = copy unbooked
   _ = bookings.schedule(kept + added, season.planting)
+  bookings
+}
+
+// Schedules all that the season wants as a nursery would by hand, without regard to priorities. A
+// source has one request, since two would round down twice, and might then take another tray.
+fn by_hand(unbooked: Bookings, outlooks: [Outlook], stock: [Supply], season: Season) -> Bookings {
+  claim result.is_extension_of(unbooked, season.planting)
+  claim if are_from(unbooked.sowings, outlooks) { are_from(result.sowings, outlooks) }
+
+  wanted = requests(outlooks, unbooked, stock, season, plants_from_seed)
+    .group_by(it => it.source_id)
+    .map((source_id, parts) => request(outlooks, source_id, 1, parts.sum(it => it.plants)))
+  var bookings = copy unbooked
+  bookings.schedule_by_hand(wanted, season.planting)
   bookings
 }
 
