@@ -51,14 +51,8 @@ fn Stage.of(place: Place, entries: [Entry], starts: Int, days: StageDays) -> Sta
 
   var stage = Stage { days }
   for at, entry in entries {
-    invariant stage.days == days
     invariant stage.living <= stage.on_record
       and stage.on_record == ledger.left_in(place, entries[..at])
-    invariant every day: Int {
-      if place is :bags {
-        stage.too_young_on(day) == bagged_after(entries[..at], starts, day - days)
-      }
-    }
 
     stage = stage.with_entry(entry, place, starts)
   }

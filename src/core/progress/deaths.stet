@@ -42,8 +42,6 @@ proof fn death_changes_no_sprouts(entries: [Entry], noted: [Entry], at: Size, la
   require entries == noted[..at] + noted[at + 1..]
   claim entries.sum(entry => ledger.sprouts(entry)) == noted.sum(entry => ledger.sprouts(entry))
   claim is_germination_over(entries, last_day) == is_germination_over(noted, last_day)
-
-  prove noted == noted[..at] + [noted[at]] + noted[at + 1..]
 }
 
 proof fn no_more_are_ready(after: Progress, before: Progress, day: Int, rates: Rates, today: Int) {
@@ -60,7 +58,6 @@ proof fn no_more_are_ready(after: Progress, before: Progress, day: Int, rates: R
   if before.bagging_day(today) + before.in_bags.days <= day {
     due = before.bagging_due
     no_more_get_through(after.in_trays, before.in_trays, due, due, rates.trays)
-    prove after.still_to_bag(rates, today) <= before.still_to_bag(rates, today)
   }
 
   no_more_get_through(after.in_bags, before.in_bags, day, day, rates.bags)
@@ -141,7 +138,6 @@ proof fn no_more_get_through(worse: Stage, stage: Stage, day: Int, later: Int, u
     }
   } by {
     if own.is_no_better_than(check) and stage.leaves_at_most(most, check, later, usual) {
-      prove worse.leaves_at_least(plants, own, day, usual)
       no_more_survive(worse, own, stage, check, day, later, usual)
     }
   }
