@@ -6,8 +6,9 @@ import ./elevation
 import ./growth { Days, Estimates }
 import ./matching { Need }
 import ./outlook { BatchRecords, Outlook, SourceRecords, SpeciesRecords }
-import ./planning { Season }
+import ./planning { Plan, Season }
 import ./samples { day }
+import ./schedule { Sowing }
 import ./window { Window }
 
 // Batches were sown on day 0.
@@ -47,8 +48,7 @@ fn random_need(edit rng: Rng, site_id: Int) -> Need {
 }
 
 // The trays that the batches and an earlier season's plan leave free on each day.
-fn free_trays(outlooks: [Outlook], trays: Count, earlier: Season) -> List<Int> {
-  sowings = planning.plan(outlooks, trays, [], earlier, day(today)).sowings
+fn free_trays(outlooks: [Outlook], trays: Count, sowings: [Sowing]) -> List<Int> {
   List.filled_by(400, on => {
     number = day(on).day_number()
     booked =
@@ -63,11 +63,15 @@ fn free_trays(outlooks: [Outlook], trays: Count, earlier: Season) -> List<Int> {
   })
 }
 
-fn fits_by_hand(outlooks: [Outlook], take free: List<Int>, season: Season) -> Bool {
+fn fits_by_hand(outlooks: [Outlook], take free: List<Int>, earlier: Plan, season: Season) -> Bool {
   ends = season.planting.ends.day_number()
   for source in outlooks.sorted_by(it => (-it.days.bags, -it.days.germination - it.days.trays)) {
     needs = season.needs.filter(it => it.species_id * 2 + it.elevation == source.source_id)
-    wanted = needs.sum(it => it.plants) - source.ready_by(ends - 1, day(today).day_number())
+    promised = earlier.outcomes
+      .flat_map(outcome => outcome.allocations)
+      .filter(it => it.supply.source_id == source.source_id and it.supply.basis is :stock)
+    stock = source.ready_by(ends - 1, day(today).day_number()) - promised.sum(it => it.plants)
+    wanted = needs.sum(it => it.plants) - stock
     stay = source.days.germination + source.days.trays
 
     // The trays of one day are one sowing, whose plants are rounded down.
@@ -95,14 +99,15 @@ test "no need is left short if all that the season wants sown fits by hand" (see
     needs: [random_need(edit rng, 0)],
   }
 
-  free = free_trays(outlooks, trays, earlier)
+  first = planning.plan(outlooks, trays, [], earlier, day(today))
+  free = free_trays(outlooks, trays, first.sowings)
 
   // Keeping each need that still fits leaves the benches nearly full.
   planting = Window { starts: day(starts), ends: day(starts + rng.between(1, 60)) }
   var season = Season { planting, needs: [] }
   for site_id in 0..20 {
     season.needs.push(random_need(edit rng, site_id))
-    if not fits_by_hand(outlooks, free, season) { _ = season.needs.pop() }
+    if not fits_by_hand(outlooks, free, first, season) { _ = season.needs.pop() }
   }
 
   made = planning.plan(outlooks, trays, [earlier], season, day(today))
