@@ -1,15 +1,10 @@
 # Notes
 
 ## Open questions about the spec
-- **May an urgent need lose a plant or two to rounding, so that the rest fits by hand?** Taken as
-  no, since rule 7 is exact. Each sowing's plants are rounded down, so a source whose seed is all
-  used can give one fewer in two sowings than in one. If that plant is for a better priority, the
-  schedule is turned down, and a less urgent need can be thousands short for `no_bench_space`. That
-  happened in about 1 of 10 drawn nurseries with scarce seed, five priorities and just enough trays.
-  Giving those needs one priority avoids it. So would letting rule 7 overlook rounding.
-- **What does a place teach if it was emptied, and then gets more plants?** Taken as what was known
-  at its last sample, until it's empty again. So bagging 500 more, after all of the first 1,000
-  died unsampled, takes those deaths out of the learned losses until the next sample.
+- **What if a season needs a limit above a billion a day, which no crew can be given?** Taken as
+  showing that number in `plants_per_day_needed`, since a crew with no limit would plant them all.
+  So it's only left out when some plants aren't ready by the last working day, or there's no such
+  day.
 
 ## Rules that must always hold
 1. A batch's recorded plants, deaths and dispatches add up to the number that sprouted, and none of
@@ -19,14 +14,19 @@
 3. A sowing that can't mature before planting ends is never offered, and nor is one in the past.
 4. The sowings that are offered fit on the benches every day, beside the trays already there.
 5. No plant is promised twice, and no seed is sown twice, even across seasons.
-6. Only a forester changes species, seed sources, sites, seasons, bench space or accounts.
+6. Only a forester changes species, seed sources, sites, seasons, crews, bench space or accounts.
 7. Listing less urgent needs never makes a season's plan worse for the more urgent ones. A plan is
    at least as good as the one with all of its needs of priority 5 deleted, or of 4 and 5, 3 to 5 or
    2 to 5. Plans are compared by the plants that they cover at priority 1, then at 2 and so on,
    across all species, and the first difference decides. Deleting just some of a priority's needs
-   isn't covered, and can give a better plan.
+   isn't covered, and can give a better plan. The rule is exact, so an urgent need never loses even
+   a plant to rounding for the sake of a less urgent one.
 8. Once its bagging is overdue, a batch is never projected to give more than it has on record.
 9. At the same learned losses, recording a death never raises a batch's projection.
+10. No plant is delivered before it's ready, or twice, even across seasons.
+11. Deliveries fall only on working days, and never exceed what the crew can still plant that day.
+12. Each need's deliveries and unplanted plants add up to what the plan covers, and come from the
+    origins that it names.
 
 ## Other rules that a user would notice
 Records
@@ -58,6 +58,7 @@ Losses and projections
   that. A backdated count takes effect at its own date.
 - A batch teaches what was known of a place at its last sample, or the whole outcome once no living
   plant is left there. Until then, later deaths teach nothing, and nor do plants that came later.
+  A place that was emptied and gets more plants teaches its last sample, until it's empty again.
 - A sample is an estimate, so it changes the losses and the projection, but not a batch's books.
   Those change when the dead are counted.
 - A sample replaces the one before it, so add up one day's samples of a place into one entry. Deaths
@@ -80,6 +81,11 @@ Plans
   needs of one priority that take different sources get them in no set order.
 - Worse priorities get the stock, seed and benches that the better ones can do without. Stock goes
   to a site that no seed could serve, as far as there's room to sow for the site that gives it up.
+- A plant is early if it's ready by the start of planting, or by today if that's later. No need gets
+  a late plant while early stock that suits it is unallocated. Nor does it get one while a worse
+  priority gets an early plant, if each plant suits the other's site.
+- Being early only decides the origins, and not what a season sows or how far its needs are covered.
+  But a later season is planned from the origins that are left.
 - An obstacle is about the seed that suits that site. It's `not_enough_seed` if there's none, even
   where more trays would let another site give up its stock.
 - A plant that matures on the last day of planting is too late. It has to be ready a day earlier.
@@ -91,3 +97,24 @@ Plans
   Of the schedules that are tried and cover as much, the one with the most ready by then is chosen.
 - A batch holds all of its trays through the day its bagging is due, unless they're emptied sooner.
   An overdue batch is expected to be bagged today, and is listed in `overdue_batch_ids`.
+
+Crews and deliveries
+- A season's crew plants 1 to a billion a day, or has no limit, as at first. Its days off are shown
+  sorted, without repeats. Those outside planting are kept, and have no effect.
+- Working days are the days of planting, from today on, that aren't off. All that was dispatched
+  today for the season counts against today's limit, even to a site that didn't need it.
+- The crew doesn't change the plan or another season's deliveries, and never makes a dispatch be
+  refused. Deliveries reserve nothing, and a season that has ended has none.
+- A batch's plant is ready on the first day that its projection counts it, and a sowing's on
+  `ready_on`.
+- Each source's stock is handed out in the order in which it's ready, then by batch id. Earlier
+  seasons get all that their plans take, even what their crews can't plant. Then the season's needs
+  get theirs, by priority and then site id. Its own sowings are handed out in the same way.
+- Each working day, the crew takes as many as it can of the plants that are ready. It goes by
+  priority, site id and species id, then by which was ready first, then source id, with stock before
+  sowings, and then batch id.
+- Deliveries are listed by date and then in that order. Plants that agree in all of a line's other
+  fields share one line, where the first would be.
+- `unplanted` has the covered plants with no day left for them, by site id and species id.
+- `plants_per_day_needed` is the smallest limit that would leave none unplanted. It's 0 if there's
+  nothing to deliver, and left out if no limit would do.

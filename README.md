@@ -151,6 +151,6 @@ says `no_bench_space`. Among attempts that cover as much, being ready as plantin
 
 Each sowing's plants are rounded down, so sowing a source in turns can take another tray, or give a
 plant or two fewer if its seed runs out. A more urgent need never gives those up, even if a less
-urgent one is then far short. See the first question in NOTES.md.
+urgent one is then far short. Giving those needs one priority avoids it.
 
 A plan for 5,000 sites, 10,000 batches and three seasons takes from half a second to three seconds.
