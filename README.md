@@ -58,6 +58,7 @@ Every route but `/healthz` needs a bearer token. Anyone who has one can read all
 | `/species`, `/sources`, `/sites`, `/seasons` | GET, POST, and PATCH at `/:id` | forester |
 | `/seasons/:id/needs` | GET | |
 | `/seasons/:id/sites/:site_id/needs/:species_id` | PUT `{plants, priority}`, DELETE. Priority is 1 (first) to 5, and 3 if left out | forester |
+| `/seasons/:id/crew` | GET, PUT `{plants_per_day, days_off}`. Left out, there's no limit and no day off | forester |
 | `/benches` | GET, PUT `{trays}`. It starts at 0 | forester |
 | `/collections` | GET, POST, and DELETE at `/:id` | anyone |
 | `/seed` | GET what's collected, sown and left, by source | |

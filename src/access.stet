@@ -111,6 +111,12 @@ Needs is tables.Shared { name = "need" }
 pub fn needs() -> sql.Rows<Needs> { Needs.rows().read_only() }
 pub fn needs_for(_: Forester) -> sql.Writable<Needs, sql.Everyone> { Needs.rows() }
 
+pub type Crews {}
+Crews is tables.Shared { name = "crew" }
+
+pub fn crews() -> sql.Rows<Crews> { Crews.rows().read_only() }
+pub fn crews_for(_: Forester) -> sql.Writable<Crews, sql.Everyone> { Crews.rows() }
+
 pub type Entries {}
 Entries is tables.Shared { name = "entry" }
 

@@ -226,5 +226,14 @@ pub Migrations is db.Schema {
         """,
       message: "the batch has gone to a site outside the elevation range of that seed source",
     ),
+    db.step(
+      "create_crew",
+      """
+        create table crew (
+          season_id bigint primary key references season,
+          plants_per_day integer check (plants_per_day between 1 and 1000000000),
+          days_off date[] not null)
+        """,
+    ),
   ]
 }

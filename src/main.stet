@@ -15,6 +15,7 @@ import ./accounts
 import ./batches
 import ./benches
 import ./calendar
+import ./crews
 import ./database
 import ./entries
 import ./forecasts
@@ -33,6 +34,7 @@ fn add_routes(edit router: http.Router<Text>) {
   seed.add_routes(edit router)
   batches.add_routes(edit router)
   seasons.add_routes(edit router)
+  crews.add_routes(edit router)
   entries.add_routes(edit router)
   forecasts.add_routes(edit router)
   benches.add_routes(edit router)
