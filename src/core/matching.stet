@@ -40,6 +40,7 @@ pub data Supply {
   range: elevation.Range,
   basis: Basis,
   plants: Count,
+  is_late: Bool = false,  // They aren't there from the start of planting.
 }
 
 // Only this module can make one, so every plan is made of these.
@@ -57,7 +58,8 @@ fn Supply.suits(self, need: Need) -> Bool {
 }
 
 // Fills as much of the needs as can be filled. Where there's a choice, it uses the cheaper supply,
-// and serves the need with the better priority, and then the site that was added first.
+// and serves the need with the better priority, and then the site that was added first. Any
+// choice that's left keeps late plants out, or else gives them to the worse priorities.
 pub fn allocate(supplies: [Supply], needs: [Need]) -> List<Allocation> {
   claim is_within(result, supplies)
 
@@ -196,11 +198,16 @@ fn flows_between(supplies: [Supply], needs: [Need], pairs: [(Size, Size)]) -> Li
   forest = nursery + 1
   var edges = List<Edge>()
   for (from, to) in pairs {
-    edges.push(Edge { from, to: supplies.size + to, capacity: needs[to].outstanding(), cost: 0 })
+    cost = if supplies[from].is_late { cost_of_being_late(needs[to].priority) } else { 0 }
+    edges.push(Edge { from, to: supplies.size + to, capacity: needs[to].outstanding(), cost })
   }
 
+  // A chain of exchanges passes each late supply once at most, so it saves less than this. Lateness
+  // therefore never decides how far a need is filled, or how much stock is used.
+  weight = u32(supplies.count(supply => supply.is_late)) * cost_of_being_late(1) + 1
   for at, supply in supplies {
-    edges.push(Edge { from: nursery, to: at, capacity: supply.plants, cost: supply.basis.cost() })
+    cost = supply.basis.cost() * weight
+    edges.push(Edge { from: nursery, to: at, capacity: supply.plants, cost })
   }
 
   for rank, need in needs {
@@ -208,7 +215,7 @@ fn flows_between(supplies: [Supply], needs: [Need], pairs: [(Size, Size)]) -> Li
       from: supplies.size + rank,
       to: forest,
       capacity: need.outstanding(),
-      cost: u32(rank),
+      cost: u32(rank) * weight,
     })
   }
 
@@ -218,5 +225,7 @@ fn flows_between(supplies: [Supply], needs: [Need], pairs: [(Size, Size)]) -> Li
   flow = network.min_cost_flow(nursery, forest, capacities, costs, Int.max_value())
   copy flow.edge_flows[..pairs.size]
 }
+
+fn cost_of_being_late(priority: Priority) -> u32 { u32(6 - priority) }
 
 data Edge { from: Int, to: Int, capacity: Count, cost: u32 }

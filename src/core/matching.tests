@@ -42,6 +42,16 @@ test "when plants are short, priority decides, and then the older site" {
   expect matches([supply(1, 0, 9, 100)], needs) == [(1, 1, 40), (1, 2, 20), (1, 3, 40)]
 }
 
+fn Supply.late(self) -> Supply { Supply { ..self, is_late: true } }
+
+test "a late plant is left over, or goes to the worse priority, unless that would cost cover" {
+  (late, early) = (supply(1, 0, 5, 10).late(), supply(2, 0, 9, 10))
+  urgent = need(2, 5, 10, priority: each(1..5))
+  expect matches([late, early], [urgent]) == [(2, 2, 10)]
+  expect matches([late, early], [need(1, 5, 10, priority: 5), urgent]) == [(1, 1, 10), (2, 2, 10)]
+  expect matches([late, early], [need(1, 6, 10, priority: 5), urgent]) == [(1, 2, 10), (2, 1, 10)]
+}
+
 expect matches([], [need(1, 5, 9)]) == [] and matches([supply(1, 0, 9, 9)], []) == []
 expect matches([supply(1, 0, 9, 9)], [Need { ..need(1, 5, 9), species_id: 2 }]) == []
 expect matches([supply(1, 0, 9, 9)], [Need { ..need(1, 5, 9), dispatched: 7 }]) == [(1, 1, 2)]
@@ -96,4 +106,25 @@ test "no other matching plants more, uses more stock or serves a priority better
     expect allocations.filter(it => it.need.priority <= worst).sum(it => it.plants)
       == most_possible(supplies, needs.filter(it => it.priority <= worst))
   }
+}
+
+test "lateness doesn't change how far a need is filled, or how much stock is used" (
+  sources: List<(Small, Small, Small, Basis, Bool)>,
+  sites: List<(Small, Small, Priority)>,
+) {
+  supplies = List.filled_by(sources.size, at => {
+    (low, span, plants, basis, is_late) = sources[at]
+    Supply { ..supply(at, low, low + span, plants, basis), is_late }
+  })
+
+  needs = List.filled_by(sites.size, at => need(at, sites[at].0 * 2, sites[at].1 + 1, sites[at].2))
+  timed = allocate(supplies, needs)
+  untimed = allocate(supplies.map(it => Supply { ..it, is_late: false }), needs)
+  for site in needs {
+    expect timed.filter(it => it.need == site).sum(it => it.plants)
+      == untimed.filter(it => it.need == site).sum(it => it.plants)
+  }
+
+  expect timed.filter(it => it.supply.basis is :stock).sum(it => it.plants)
+    == untimed.filter(it => it.supply.basis is :stock).sum(it => it.plants)
 }

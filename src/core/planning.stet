@@ -128,7 +128,10 @@ fn plan_after(
   sown = sown_supplies(outlooks, sowings)
   proof offers_are_as_listed(stock, :stock, outlooks)
   proof offers_are_as_listed(sown, :sowing, outlooks)
-  allocations = matching.allocate(stock + sown, season.needs)
+  early_day = season.planting.last_early_day(today)
+  supplies = early_and_late(stock, early_stock(outlooks, earlier, early_day, today))
+    + early_and_late(sown, early_sown(outlooks, sowings, early_day))
+  allocations = matching.allocate(supplies, season.needs)
   made = Plan { outcomes: outcomes(outlooks, bookings, season, allocations), sowings }
 
   // The rule on priorities rests on this. It's true as long as the matching is the best there is.

@@ -26,6 +26,8 @@ pub data Sowing {
   plants: Several,
 }
 
+pub fn Sowing.ready_on(self) -> Int { @sow_on + @days.to_mature() }
+
 // What a season has to sow with, and the sowings that have been given some of it.
 pub type Bookings {
   pub readonly today: DayNumber,
@@ -177,9 +179,7 @@ fn Bookings.place_all(edit self, requests: [Request], lead: Int, planting: Windo
 }
 
 pub fn Bookings.ready_at_start(self, planting: Window) -> Int {
-  @sowings
-    .filter(it => it.sow_on + it.days.to_mature() <= planting.ready_for_start())
-    .sum(it => it.plants)
+  @sowings.filter(it => it.ready_on() <= planting.ready_for_start()).sum(it => it.plants)
 }
 
 // Plants that mature just as the rains start wait least in their bags, so that's tried first. If

@@ -17,3 +17,6 @@ pub fn Window.last_ready_day(self) -> Int { @ends.day_number() - 1 }
 
 // The last day on which a plant can mature and be there from the start.
 pub fn Window.ready_for_start(self) -> Int { min(@starts.day_number(), @last_ready_day()) }
+
+// A plant is early if it's ready by this day. Once planting has begun, that's today.
+pub fn Window.last_early_day(self, today: Int) -> Int { max(@starts.day_number(), today) }

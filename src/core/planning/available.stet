@@ -139,3 +139,29 @@ fn sown_supplies(outlooks: [Outlook], sowings: [Sowing]) -> List<Supply> {
 
   outlooks.map(source => supply(source, :sowing, plants.get(source.source_id) else 0))
 }
+
+// Returns each source's unpromised plants that are ready by `day`. The `earlier` plans get those
+// that are ready first.
+fn early_stock(outlooks: [Outlook], earlier: [Plan], day: Int, today: Int) -> List<Count> {
+  promised = promised_stock(earlier)
+  outlooks.map(source => {
+    max(source.ready_by(day, today) - (promised.get(source.source_id) else 0), 0)
+  })
+}
+
+fn early_sown(outlooks: [Outlook], sowings: [Sowing], day: Int) -> List<Count> {
+  sown_supplies(outlooks, sowings.filter(it => it.ready_on() <= day)).map(it => it.plants)
+}
+
+// Splits each supply in two, given how many of its source's plants are early. Some of those may not
+// be in the supply, since one that matures on the last day of planting is too late.
+fn early_and_late(supplies: [Supply], early: [Count]) -> List<Supply> {
+  var parts = List<Supply>()
+  for at, whole in supplies {
+    plants = min(early[at], whole.plants)
+    parts.push(Supply { ..whole, plants })
+    parts.push(Supply { ..whole, plants: whole.plants - plants, is_late: true })
+  }
+
+  parts
+}
