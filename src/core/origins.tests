@@ -133,6 +133,8 @@ fn give_out(edit plants: List<Plant>, made: Plan) {
   }
 }
 
+pub fn Drawn.earlier_plans(self, at: Size) -> List<Plan> { List.filled_by(at, turn => @plan(turn)) }
+
 fn Drawn.suits(self, plant: Plant, need: Need) -> Bool {
   source = @outlooks[plant.source_id]
   source.species_id == need.species_id and source.range.min <= need.elevation <= source.range.max

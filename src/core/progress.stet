@@ -3,7 +3,7 @@
 part progress/deaths
 
 import time { Date }
-import ./counts { Count }
+import ./counts { Count, Several }
 import ./growth { Days, StageDays }
 import ./ledger { Entry, History, Place, Tally }
 import ./survival { Observation, Rates, Share, share_of, whole }
@@ -277,6 +277,26 @@ pub fn Progress.ready_by(self, day: Int, rates: Rates, today: Int) -> Count {
   are_trays_in_time = @bagging_day(today) + @in_bags.days <= day
   from_trays = if are_trays_in_time { share_of(@still_to_bag(rates, today), rates.bags) } else { 0 }
   @in_bags.through_by(day, rates.bags) + from_trays
+}
+
+// Returns each day on which the projection rises, and the plants that it first counts then.
+pub fn Progress.maturing(self, rates: Rates, today: Int) -> List<(Int, Several)> {
+  var starts = @in_bags.cohorts.map(cohort => cohort.starts)
+  starts.push(@bagging_day(today))
+  starts.sort()
+  starts.dedup()
+
+  var steps = List<(Int, Several)>(), counted = 0
+  for start in starts {
+    day = start + @in_bags.days
+    ready = @ready_by(day, rates, today)
+    if ready > counted {
+      steps.push((day, ready - counted))
+      counted = ready
+    }
+  }
+
+  steps
 }
 
 // Once its bagging is overdue, a batch is never projected to give more than it has on record.

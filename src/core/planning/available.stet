@@ -107,7 +107,7 @@ fn unpromised_stock(
 }
 
 // Returns the plants by source.
-fn promised_stock(plans: [Plan]) -> Map<Int, Int> {
+pub fn promised_stock(plans: [Plan]) -> Map<Int, Int> {
   claim every source_id: Int {
     (result.get(source_id) else 0) == stock_promised(plans, source_id)
   }
