@@ -1,0 +1,66 @@
+// Says which of a plan's plants go to which site on which day.
+import ./crew { Crew, Load }
+import ./lots { Parcel, Raised }
+import ./outlook { Outlook }
+import ./planning { Plan }
+import ./window { Window }
+
+// All that a line says, but for its number of plants.
+pub data Trip { day: Int, site_id: Int, species_id: Int, source_id: Int, raised: Raised }
+
+pub data Line { trip: Trip, plants: Int }
+pub data Unplanted { site_id: Int, species_id: Int, plants: Int }
+pub data Schedule { lines: List<Line>, unplanted: List<Unplanted>, limit_needed: Int? }
+
+// When a season's plants can be planted, and by whom.
+pub data Labor { planting: Window, crew: Crew, dispatched_today: Size }
+
+// `earlier` has the plans of the open seasons that come before this one.
+pub fn schedule(
+  outlooks: [Outlook],
+  earlier: [Plan],
+  made: Plan,
+  labor: Labor,
+  today: Int,
+) -> Schedule {
+  parcels = lots.hand_out(outlooks, earlier, made, today)
+  days = labor.crew.workdays(labor.planting, today, labor.dispatched_today)
+  work = labor.crew.work(parcels, days)
+  Schedule {
+    lines: lines_of(work.loads),
+    unplanted: by_need(work.unplanted),
+    limit_needed: crew.limit_needed(parcels, days),
+  }
+}
+
+// The loads of one trip share a line, where the first of them would be.
+fn lines_of(loads: [Load]) -> List<Line> {
+  var by_trip = Map<Trip, Int>()
+  for load in loads {
+    Parcel { need, lot } = load.parcel
+    trip = Trip {
+      day: load.day,
+      site_id: need.site_id,
+      species_id: need.species_id,
+      source_id: lot.source_id,
+      raised: lot.raised,
+    }
+
+    by_trip.get_or_insert(trip, 0) += lot.plants
+  }
+
+  by_trip.entry_list()
+    .map(it => Line { trip: it.key, plants: it.value })
+    .sorted_by(it => it.trip.day)
+}
+
+fn by_need(parcels: [Parcel]) -> List<Unplanted> {
+  var totals = Map<(Int, Int), Int>()
+  for parcel in parcels {
+    totals.get_or_insert((parcel.need.site_id, parcel.need.species_id), 0) += parcel.lot.plants
+  }
+
+  totals.entry_list()
+    .map(it => Unplanted { site_id: it.key.0, species_id: it.key.1, plants: it.value })
+    .sorted_by(it => (it.site_id, it.species_id))
+}
