@@ -64,7 +64,7 @@ Every route but `/healthz` needs a bearer token. Anyone who has one can read all
 | `/seed` | GET what's collected, sown and left, by source | |
 | `/batches` | GET, POST, and GET, PATCH and DELETE at `/:id`. A GET includes the `tally` | anyone |
 | `/batches/:id/entries` | GET, POST, and PUT and DELETE at `/:entry_id` | anyone |
-| `/losses`, `/seasons/:id/projection`, `/seasons/:id/plan` | GET | |
+| `/losses`, `/seasons/:id/projection`, `/seasons/:id/plan`, `/seasons/:id/deliveries` | GET | |
 
 An entry has a `kind`, a `date` and a `count`:
 

@@ -17,6 +17,7 @@ import ./benches
 import ./calendar
 import ./crews
 import ./database
+import ./deliveries
 import ./entries
 import ./forecasts
 import ./plans
@@ -39,6 +40,7 @@ fn add_routes(edit router: http.Router<Text>) {
   forecasts.add_routes(edit router)
   benches.add_routes(edit router)
   plans.add_routes(edit router)
+  deliveries.add_routes(edit router)
   router.health("/healthz", () => true)
 }
 

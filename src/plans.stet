@@ -27,7 +27,7 @@ pub fn add_routes(edit router: http.Router<Text>) {
 
 // ## Reading the records
 
-type Inputs {
+pub data Inputs {
   nursery: Nursery,
   bench_trays: Count,
   sites: List<Site>,
@@ -35,7 +35,7 @@ type Inputs {
   season: planning.Season,
 }
 
-fn load(edit tx: Tx, id: Int, today: Date) -> Inputs {
+pub fn load(edit tx: Tx, id: Int, today: Date) -> Inputs {
   season = seasons.find(edit tx, id)
   planting = season.details.value.planting
   seasons.check_not_over(planting, today)

@@ -62,6 +62,19 @@ pub fn plan(
   )
 }
 
+// Returns the plans of the `earlier` seasons too.
+pub fn plan_with_earlier(
+  outlooks: [Outlook],
+  bench_trays: Count,
+  earlier: [Season],
+  season: Season,
+  date: Date,
+) -> (List<Plan>, Plan) {
+  plans = plan_in_turn(outlooks, bench_trays, earlier, date.day_number())
+  made = plan_after(outlooks, bench_trays, plans, season, date.day_number())
+  (plans, made)
+}
+
 fn plan_in_turn(
   outlooks: [Outlook],
   bench_trays: Count,
