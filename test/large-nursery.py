@@ -1,5 +1,6 @@
 #!/usr/bin/env python3
-"""Fills the built server with a large nursery from several clients at once, and checks its plan.
+"""Fills the built server with a large nursery from several clients at once, and checks its plans
+and deliveries.
 
 SCALE multiplies the sites and the batches.
 """
@@ -140,6 +141,46 @@ def check_benches(sowings):
     assert max(used.values()) <= BENCH_TRAYS
 
 
+def check_deliveries(reply, plan, crew):
+    by_day, by_need, by_origin = (collections.Counter() for _ in range(3))
+    ready_on = {(sowing["source_id"], sowing["sow_on"]): sowing["ready_on"] for sowing in plan["sowings"]}
+    for line in reply["deliveries"]:
+        need, source_id = (line["site_id"], line["species_id"]), line["source_id"]
+        by_day[line["date"]] += line["plants"]
+        by_need[need] += line["plants"]
+        by_origin[need, source_id, "from_stock" if "batch_id" in line else "from_sowings"] += line["plants"]
+        assert "batch_id" in line or ready_on[source_id, line["sow_on"]] <= line["date"]
+    for date, plants in by_day.items():
+        assert plan["planting"]["starts"] <= date <= plan["planting"]["ends"]
+        assert date not in crew["days_off"] and plants <= crew["plants_per_day"]
+    for left in reply["unplanted"]:
+        by_need[left["site_id"], left["species_id"]] += left["plants"]
+
+    covered, named = collections.Counter(), collections.Counter()
+    for site in plan["sites"]:
+        for need in site["needs"]:
+            for allocation in need["allocations"]:
+                for basis in ("from_stock", "from_sowings"):
+                    covered[site["id"], need["species_id"]] += allocation[basis]
+                    named[(site["id"], need["species_id"]), allocation["source_id"], basis] = allocation[basis]
+    assert by_need == covered and all(plants <= named[key] for key, plants in by_origin.items())
+
+
+def check_crew(season, plan):
+    """Tries the smallest crew there is, and then those on either side of the one that's needed."""
+    path, days_off = f"/seasons/{season['id']}", [day(offset) for offset in range(1, 3652, 7)]
+
+    def deliveries_by(plants_per_day):
+        crew = {"plants_per_day": plants_per_day, "days_off": days_off}
+        call("PUT", f"{path}/crew", crew)
+        reply = timed_get(f"{path}/deliveries")
+        check_deliveries(reply, plan, crew)
+        return reply
+
+    needed = deliveries_by(1)["plants_per_day_needed"]
+    assert deliveries_by(needed - 1)["unplanted"] and not deliveries_by(needed)["unplanted"]
+
+
 def main():
     wait_for_server()
     call("PUT", "/benches", {"trays": BENCH_TRAYS})
@@ -175,6 +216,12 @@ def main():
     check_benches(sowings)
     check_seed(sowings)
     check_stock(seasons, plans)
+    for season, plan in zip(seasons, plans):
+        check_crew(season, plan)
+
+    # The longest season there can be has the most working days.
+    call("PATCH", f"/seasons/{seasons[-1]['id']}", {"planting": {"starts": day(0)}})
+    check_crew(seasons[-1], timed_get(f"/seasons/{seasons[-1]['id']}/plan"))
 
 
 with open("server.log", "w") as log:
