@@ -156,6 +156,18 @@ fn early_sown(outlooks: [Outlook], sowings: [Sowing], day: Int) -> List<Count> {
 // Splits each supply in two, given how many of its source's plants are early. Some of those may not
 // be in the supply, since one that matures on the last day of planting is too late.
 fn early_and_late(supplies: [Supply], early: [Count]) -> List<Supply> {
+  claim every part in result {
+    any whole in supplies {
+      part == Supply { ..whole, plants: part.plants, is_late: part.is_late }
+    }
+  }
+
+  claim every source_id: Int {
+    every basis: Basis {
+      matching.offered(result, source_id, basis) == matching.offered(supplies, source_id, basis)
+    }
+  }
+
   var parts = List<Supply>()
   for at, whole in supplies {
     plants = min(early[at], whole.plants)
