@@ -1,6 +1,8 @@
 // Says which of a plan's plants go to which site on which day.
+part delivery/terms
+
 import ./crew { Crew, Load }
-import ./lots { Parcel, Raised }
+import ./lots { Parcel, Raised, Total }
 import ./outlook { Outlook }
 import ./planning { Plan }
 import ./window { Window }
@@ -23,6 +25,9 @@ pub fn schedule(
   labor: Labor,
   today: Int,
 ) -> Schedule {
+  claim result.suits(labor, today)
+  claim result.carries_out(made)
+
   parcels = lots.hand_out(outlooks, earlier, made, today)
   days = labor.crew.workdays(labor.planting, today, labor.dispatched_today)
   work = labor.crew.work(parcels, days)
@@ -35,8 +40,23 @@ pub fn schedule(
 
 // The loads of one trip share a line, where the first of them would be.
 fn lines_of(loads: [Load]) -> List<Line> {
+  claim every line in result {
+    line.plants > 0 and any load in loads { load.day == line.trip.day }
+  }
+
+  claim every total: Total { delivered(result, total) == crew.loaded(loads, total) }
+
   var by_trip = Map<Trip, Int>()
-  for load in loads {
+  for done, load in loads {
+    invariant every trip, plants in by_trip {
+      plants > 0 and any it in loads { it.day == trip.day }
+    }
+
+    invariant every total: Total {
+      by_trip.entry_list().sum(it => if counts_toward(it.key, total) { it.value } else { 0 })
+        == crew.loaded(loads[..done], total)
+    }
+
     Parcel { need, lot } = load.parcel
     trip = Trip {
       day: load.day,
@@ -55,8 +75,21 @@ fn lines_of(loads: [Load]) -> List<Line> {
 }
 
 fn by_need(parcels: [Parcel]) -> List<Unplanted> {
+  claim every site: Int {
+    every species: Int {
+      left_for(result, site, species) == Total.to_need(site, species).in_parcels(parcels)
+    }
+  }
+
   var totals = Map<(Int, Int), Int>()
-  for parcel in parcels {
+  for done, parcel in parcels {
+    invariant every site: Int {
+      every species: Int {
+        totals.entry_list().sum(it => if it.key == (site, species) { it.value } else { 0 })
+          == Total.to_need(site, species).in_parcels(parcels[..done])
+      }
+    }
+
     totals.get_or_insert((parcel.need.site_id, parcel.need.species_id), 0) += parcel.lot.plants
   }
 

@@ -23,11 +23,13 @@ pub spec fn Outcome.is_sound(self, outlooks: [Outlook]) -> Bool {
   @allocations.sum(it => it.plants) + @uncovered == max(@need.plants - @need.dispatched, 0)
     and (@obstacle is none) == (@uncovered == 0)
     and every allocation in @allocations {
-      allocation.supply.basis is not :seed(_) and any source in outlooks {
-        source.source_id == allocation.supply.source_id
-          and source.species_id == @need.species_id
-          and source.range.min <= @need.elevation <= source.range.max
-      }
+      allocation.need == @need
+        and allocation.supply.basis is not :seed(_)
+        and any source in outlooks {
+          source.source_id == allocation.supply.source_id
+            and source.species_id == @need.species_id
+            and source.range.min <= @need.elevation <= source.range.max
+        }
     }
 }
 
