@@ -8,7 +8,7 @@ import server/row
 import server/verbs { Verbs }
 import ./access { Worker }
 import ./calendar
-import ./core/delivery { Labor, Line, Trip, Unplanted }
+import ./core/delivery { Labor, Line, Schedule, Trip, Unplanted }
 import ./core/planning
 import ./core/window { Window }
 import ./crews
@@ -59,10 +59,9 @@ fn show_deliveries(_: Worker, request: Request, id: Int) -> Deliveries {
 }
 
 fn Deliveries.of(inputs: Inputs, labor: Labor, today: Date) -> Deliveries {
-  outlooks = inputs.nursery.outlooks()
-  (earlier, made) =
-    planning.plan_with_earlier(outlooks, inputs.bench_trays, inputs.earlier, inputs.season, today)
-  found = delivery.schedule(outlooks, earlier, made, labor, today.day_number())
+  claim result.shows(schedule_for(inputs, labor, today))
+
+  found = schedule_for(inputs, labor, today)
   site_names = Map.of(inputs.sites, site => (site.id.value, site.details.value.name))
   Deliveries {
     as_of: today,
@@ -73,7 +72,16 @@ fn Deliveries.of(inputs: Inputs, labor: Labor, today: Date) -> Deliveries {
   }
 }
 
+fn schedule_for(inputs: Inputs, labor: Labor, today: Date) -> Schedule {
+  outlooks = inputs.nursery.outlooks()
+  (earlier, made) =
+    planning.plan_with_earlier(outlooks, inputs.bench_trays, inputs.earlier, inputs.season, today)
+  delivery.schedule(outlooks, earlier, made, labor, today.day_number())
+}
+
 fn Delivery.of(line: Line, site_names: Map<Int, Name>, names: Nursery) -> Delivery {
+  claim result.shows(line)
+
   Trip { day, site_id, species_id, source_id, raised } = line.trip
   Label { species, origin } = names.label(source_id)
   Delivery {
@@ -88,4 +96,23 @@ fn Delivery.of(line: Line, site_names: Map<Int, Name>, names: Nursery) -> Delive
     batch_id: if raised is :batch(id) { id } else { none },
     sow_on: if raised is :sowing(on) { Date.from_day_number(on) } else { none },
   }
+}
+
+// So what's proved of a schedule is true of the reply.
+spec fn Deliveries.shows(self, found: Schedule) -> Bool {
+  @unplanted == found.unplanted
+    and @deliveries.size == found.lines.size
+    and every at, it in @deliveries { it.shows(found.lines[at]) }
+}
+
+spec fn Delivery.shows(self, line: Line) -> Bool {
+  @date.day_number() == line.trip.day
+    and @site_id == line.trip.site_id
+    and @species_id == line.trip.species_id
+    and @source_id == line.trip.source_id
+    and @plants == line.plants
+    and match line.trip.raised {
+      :batch(id) => @batch_id == id and @sow_on is none
+      :sowing(on) => @batch_id is none and @sow_on is some(date) and date.day_number() == on
+    }
 }

@@ -129,11 +129,7 @@ spec fn Crew.has_filled(self, days: [Workday], before: [Workday], loads: [Load])
 
 fn turn_of(parcel: Parcel) -> [Int; 7] {
   Parcel { need, lot } = parcel
-  (kind, number) = match lot.raised {
-    :batch(id) => (0, id)
-    :sowing(sow_on) => (1, sow_on)
-  }
-
+  (kind, number) = lot.raised.rank()
   [need.priority, need.site_id, need.species_id, lot.ready_on, lot.source_id, kind, number]
 }
 

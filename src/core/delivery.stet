@@ -1,9 +1,9 @@
 // Says which of a plan's plants go to which site on which day.
-part delivery/terms
+part delivery/seasons_together, delivery/terms
 
 import ./crew { Crew, Load }
 import ./lots { Parcel, Raised, Total }
-import ./outlook { Outlook }
+import ./outlook { Growing, Outlook }
 import ./planning { Plan }
 import ./window { Window }
 
@@ -27,6 +27,11 @@ pub fn schedule(
 ) -> Schedule {
   claim result.suits(labor, today)
   claim result.carries_out(made)
+
+  // By no day has more of a batch or a sowing been delivered than is ready for this season.
+  claim every total: Total {
+    total.is_there(delivered(result.lines, total), lots.in_stock(outlooks, today), earlier, made)
+  }
 
   parcels = lots.hand_out(outlooks, earlier, made, today)
   days = labor.crew.workdays(labor.planting, today, labor.dispatched_today)

@@ -62,7 +62,8 @@ pub fn plan(
   )
 }
 
-// Returns the plans of the `earlier` seasons too.
+// Returns the plans of the `earlier` seasons too. They're all as `plan` makes them, which is proved
+// in planning/seasons_together.stet.
 pub fn plan_with_earlier(
   outlooks: [Outlook],
   bench_trays: Count,

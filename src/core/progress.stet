@@ -281,6 +281,12 @@ pub fn Progress.ready_by(self, day: Int, rates: Rates, today: Int) -> Count {
 
 // Returns each day on which the projection rises, and the plants that it first counts then.
 pub fn Progress.maturing(self, rates: Rates, today: Int) -> List<(Int, Several)> {
+  claim every day: Int {
+    if @ready_by(day, rates, today) returns _ {
+      result.sum(step => if step.0 <= day { step.1 } else { 0 }) <= @ready_by(day, rates, today)
+    }
+  }
+
   var starts = @in_bags.cohorts.map(cohort => cohort.starts)
   starts.push(@bagging_day(today))
   starts.sort()
@@ -288,8 +294,25 @@ pub fn Progress.maturing(self, rates: Rates, today: Int) -> List<(Int, Several)>
 
   var steps = List<(Int, Several)>(), counted = 0
   for start in starts {
+    invariant counted == steps.sum(step => step.1)
+    invariant every day: Int {
+      if @ready_by(day, rates, today) returns _ {
+        steps.sum(step => if step.0 <= day { step.1 } else { 0 }) <= @ready_by(day, rates, today)
+      }
+    }
+
     day = start + @in_bags.days
     ready = @ready_by(day, rates, today)
+    prove every later: Int {
+      if day <= later and @ready_by(later, rates, today) returns _ {
+        ready <= @ready_by(later, rates, today)
+      }
+    } by {
+      if day <= later and @ready_by(later, rates, today) returns _ {
+        none_stop_being_ready(self, day, later, rates, today)
+      }
+    }
+
     if ready > counted {
       steps.push((day, ready - counted))
       counted = ready

@@ -36,6 +36,33 @@ pub proof fn all_can_be_carried_out(
   turns_fit_together(plans, outlooks, bench_trays, seasons, date.day_number())
 }
 
+// A season's deliveries start from the same plans that its own request, and each earlier one, gets.
+pub proof fn deliveries_start_from_the_plans(
+  plans: [Plan],
+  outlooks: [Outlook],
+  bench_trays: Count,
+  seasons: [Season],
+  last: Size,
+  date: Date,
+) {
+  require plans.size == seasons.size and last == plans.size - 1
+  require every at in 0..plans.size {
+    plan(outlooks, bench_trays, seasons[..at], seasons[at], date) returns _
+      and plan(outlooks, bench_trays, seasons[..at], seasons[at], date) == plans[at]
+  }
+
+  require plan_with_earlier(outlooks, bench_trays, seasons[..last], seasons[last], date) returns _
+  claim plan_with_earlier(outlooks, bench_trays, seasons[..last], seasons[last], date).0
+    == plans[..last]
+  claim plan_with_earlier(outlooks, bench_trays, seasons[..last], seasons[last], date).1
+    == plans[last]
+
+  today = date.day_number()
+  answers_are_made_in_turn(plans[..last], outlooks, bench_trays, seasons[..last], date)
+  earlier = plan_in_turn(outlooks, bench_trays, seasons[..last], today)
+  turns_agree(earlier, plans[..last], outlooks, bench_trays, seasons[..last], today)
+}
+
 spec fn are_made_in_turn(
   plans: [Plan],
   outlooks: [Outlook],
