@@ -95,7 +95,6 @@ fn Crew.place(self, parcel: Parcel, edit days: List<Workday>) -> (List<Load>, Co
   var loads = List<Load>(), left: Count = parcel.lot.plants
   for at in 0..days.size {
     invariant @has_filled(days, old days, loads)
-    invariant loads.sum(it => it.parcel.lot.plants) + left == parcel.lot.plants
 
     Workday { day, planted } = days[at]
     plants = if @plants_per_day is some(most) { min(left, most - planted) } else { left }

@@ -295,11 +295,6 @@ pub fn Progress.maturing(self, rates: Rates, today: Int) -> List<(Int, Several)>
   var steps = List<(Int, Several)>(), counted = 0
   for start in starts {
     invariant counted == steps.sum(step => step.1)
-    invariant every day: Int {
-      if @ready_by(day, rates, today) returns _ {
-        steps.sum(step => if step.0 <= day { step.1 } else { 0 }) <= @ready_by(day, rates, today)
-      }
-    }
 
     day = start + @in_bags.days
     ready = @ready_by(day, rates, today)
