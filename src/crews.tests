@@ -1,5 +1,8 @@
+import json
 import keys { Keys }
+import tasks
 import server/scenarios
+import ./core/samples
 import ./scenes { add_season, add_worker, forester, with_server }
 
 with scenarios, Keys, KeyChecks = scenes.test_keys()
@@ -38,5 +41,17 @@ test "a crew plants 1 to a billion a day, and its days off are real dates" {
     ]
     for body in refused { expect forester().put(path, body).status() == 400 }
     expect forester().get(path).body == extreme
+  })
+}
+
+test "of crews that are set at the same time, one is kept whole" {
+  with_server(() => {
+    path = "/seasons/{add_season("2027-06-15", "2027-08-15")}/crew"
+    crews = List.filled_by(4, at => {
+      json.encode(Crew { plants_per_day: at + 1, days_off: [samples.day(at)] })
+    })
+
+    expect tasks.map(crews, body => forester().put(path, body).status()) == [200, 200, 200, 200]
+    expect crews.has(forester().get(path).body)
   })
 }
