@@ -73,6 +73,26 @@ fn Deliveries.of(inputs: Inputs, labor: Labor, today: Date) -> Deliveries {
 }
 
 fn schedule_for(inputs: Inputs, labor: Labor, today: Date) -> Schedule {
+  claim result == delivery.schedule(
+    inputs.nursery.outlooks(),
+    planning.plan_with_earlier(
+      inputs.nursery.outlooks(),
+      inputs.bench_trays,
+      inputs.earlier,
+      inputs.season,
+      today,
+    ).0,
+    planning.plan(
+      inputs.nursery.outlooks(),
+      inputs.bench_trays,
+      inputs.earlier,
+      inputs.season,
+      today,
+    ),
+    labor,
+    today.day_number(),
+  )
+
   outlooks = inputs.nursery.outlooks()
   (earlier, made) =
     planning.plan_with_earlier(outlooks, inputs.bench_trays, inputs.earlier, inputs.season, today)

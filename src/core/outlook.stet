@@ -131,7 +131,9 @@ pub spec fn Outlook.follows(self, species: SpeciesRecords, source: SourceRecords
 
 spec fn are_growing(batches: [Growing], records: [BatchRecords], days: Days) -> Bool {
   batches.size == records.size and every at, batch in batches {
-    batch.trays == records[at].trays and batch.progress.follows(records[at].history, days)
+    batch.id == records[at].id
+      and batch.trays == records[at].trays
+      and batch.progress.follows(records[at].history, days)
   }
 }
 
