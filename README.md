@@ -3,7 +3,8 @@
 An HTTP service on Postgres for a community forest's nursery. Workers record seed, sowings, sprouts,
 deaths, bagging, samples and dispatches. The service learns the losses at each stage, and projects
 how many plants of each species and origin will be ready for the rains. It then gives the forester
-allocations by site, and a sowing schedule for the shortfalls that fits on the benches.
+allocations by site, a sowing schedule for the shortfalls that fits on the benches, and which batch
+goes to which site on which day.
 
 ## Running it
 `stet build` writes the server to tmp/main. It needs Postgres 14 or later, and creates its tables.
@@ -48,6 +49,31 @@ priorities left out.
 `overdue_batch_ids` lists the batches that should have been bagged by now. They expect no more
 sprouts, so such a batch is undercounted until its sprouts are recorded. If it failed, record 0.
 
+## From a plan to deliveries
+**The plan's cover takes no account of the crew.** A need can be covered in full by plants that
+there's no day left to plant. The deliveries show that, once the season's crew is set.
+
+    call PUT /seasons/1/crew '{"plants_per_day": 800, "days_off": ["2027-07-18"]}'
+    call GET /seasons/1/deliveries
+
+Each morning, load the `deliveries` whose `date` is the reply's `as_of`. On the first day, that's:
+
+    {"date": "2027-07-15", "site_id": 1, "site": "Llano Verde", "species_id": 1,
+      "species": "Pinus patula", "source_id": 1, "origin": "La Cumbre", "plants": 800, "batch_id": 1}
+
+Record each as a dispatch from its batch when it leaves, which can't be done before its day:
+
+    call POST /batches/1/entries '{"kind": "dispatched", "date": "2027-07-15", "count": 800,
+      "site_id": 1, "season_id": 1}'
+
+That counts against the day's limit, so the next reply starts on July 16. Deliveries reserve nothing,
+and are worked out again on each request. Plants that are still to be sown have their sowing's
+`sow_on` in place of a `batch_id`.
+
+`unplanted` lists each need's covered plants that have no day left. `plants_per_day_needed` is the
+smallest limit that would leave none. It's 0 if there's nothing to deliver, and is left out if no
+limit would do, as when some plants are only ready after the last working day.
+
 ## Routes
 Every route but `/healthz` needs a bearer token. Anyone who has one can read all but the accounts.
 
@@ -86,9 +112,10 @@ twice. An error is `{"error": …}`, with 400 for a bad field and 409 for a clas
 NOTES.md has the finer rules.
 
 ## How sure it is
-The numbers are those of the rules in NOTES.md. The proofs about a plan start from the records as
-they were loaded, with each source listed once, and end at the reply's fields. They cover the
-requests that get an answer. Loading the records and writing the JSON are only tested.
+The numbers are those of the rules in NOTES.md. The proofs about a plan and its deliveries start from
+the records as they were loaded, with each source and batch listed once, and end at the reply's
+fields. They cover the requests that get an answer. Loading the records and writing the JSON are
+only tested.
 
 **Proved.**
 - (1) A batch's plants, deaths and dispatches add up to the number that sprouted, and are the sums of
@@ -107,6 +134,13 @@ requests that get an answer. Loading the records and writing the JSON are only t
   even if it's backdated.
 - Pooling alike needs loses no plant and adds none, and keeps each one's priority and choice of
   sources.
+- (10) By no day have all open seasons together delivered more of a batch than its projection counts
+  by then. A season delivers no more from its sowings than they give, and none before they're ready.
+- (11) Deliveries fall only on working days. A day's never exceed the crew's limit, less what was
+  dispatched if it's today.
+- (12) Each need's deliveries and unplanted plants add up to what the plan covers. It's delivered no
+  more of a source's stock, or of its sowings, than the plan gives it. That a source has those
+  plants to hand out is checked on every call.
 
 **Proved, given a check on every plan.** The matching comes from a library's flow solver, which isn't
 proved. So its answer is checked, and a request gets 500 if the check fails.
@@ -117,8 +151,8 @@ proved. So its answer is checked, and a request gets 500 if the check fails.
   The check is that the sites are covered just as far, at each priority, as the search found for
   their pools. Leaving out just some of a priority's needs can give a better plan.
 
-Rules 4 and 5 hold across seasons for any number of plans that are made from the same records on
-the same day. A plan reserves nothing, so two that are made at different times may overlap.
+Rules 4, 5 and 10 hold across seasons for any number of replies that are made from the same records
+on the same day. A plan reserves nothing, so two that are made at different times may overlap.
 
 **Checked by the database,** at each commit, whichever route or program writes.
 - (1) A batch's books add up after every entry. The routes check that first, to say what's wrong.
@@ -130,12 +164,18 @@ the same day. A plan reserves nothing, so two that are made at different times m
 **Only tested.**
 - That the database's rules refuse what they should and accept the rest, and that its rule on the
   books agrees with the ledger.
-- Which seasons come before a plan's own, each need's elevation, and what has been sent toward it.
+- Which seasons come before a plan's own, each need's elevation, and what has been sent toward it,
+  or for the season today.
 - That a plan covers anything at all, since an empty one would meet the claims. The matching is
   compared with a slow model. On generated nurseries, no site is short while there's seed for it and
   an idle tray, or room in one that's offered. The checks above never fail on those.
 - That no need is short if everything fits by hand. That's compared with a slow model, on generated
   nurseries with plenty of seed.
+- That early plants are given before late ones, and to the better priorities, and that this doesn't
+  change how far a need is covered. Both are tried on generated nurseries.
+- That the crew takes all that it can, since leaving everything unplanted would meet the claims.
+  That, which batch a need gets, the order of the lines and `plants_per_day_needed` are compared with
+  a slow model, which goes a day and a plant at a time. The names on a line are only tested too.
 - Which obstacle is named, and which batches are listed as overdue.
 - The learned losses, and how many plants a projection expects to survive, which are estimates.
   Adding up the batches for a season's days is only tested too. Rule 5 takes the result as it is.
@@ -154,4 +194,5 @@ Each sowing's plants are rounded down, so sowing a source in turns can take anot
 plant or two fewer if its seed runs out. A more urgent need never gives those up, even if a less
 urgent one is then far short. Giving those needs one priority avoids it.
 
-A plan for 5,000 sites, 10,000 batches and three seasons takes from half a second to three seconds.
+A plan for 5,000 sites, 10,000 batches and three seasons takes from half a second to three seconds,
+and so do its deliveries. slow/largest-nursery.sh tries that size.
