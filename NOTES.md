@@ -1,16 +1,15 @@
 # Notes
 
 ## Open questions about the spec
-- **What if a season needs a limit above a billion a day, which no crew can be given?** Taken as
-  showing that number in `plants_per_day_needed`, since a crew with no limit would plant them all.
-  So it's only left out when some plants aren't ready by the last working day, or there's no such
-  day.
+- **May plants be forwarded to a site outside their seed source's elevation range?** The ticket on
+  forwarding doesn't say, but SPEC.md has seedlings go only to sites in that range. So it's taken as
+  no, and gets 409, as a dispatch does. If a crew has already done it, that can't be recorded.
 
 ## Rules that must always hold
 1. A batch's recorded plants, deaths and dispatches add up to the number that sprouted, and none of
    them is ever below zero.
-2. Seedlings go only to sites within the elevation range set for their seed source, both in a plan
-   and in a dispatch.
+2. Seedlings go only to sites within the elevation range set for their seed source, whether in a plan,
+   in a dispatch or when they're forwarded.
 3. A sowing that can't mature before planting ends is never offered, and nor is one in the past.
 4. The sowings that are offered fit on the benches every day, beside the trays already there.
 5. No plant is promised twice, and no seed is sown twice, even across seasons.
@@ -27,11 +26,16 @@
 11. Deliveries fall only on working days, and never exceed what the crew can still plant that day.
 12. Each need's deliveries and unplanted plants add up to what the plan covers, and come from the
     origins that it names.
+13. A site never forwards plants that it doesn't hold. Of each batch and season, it holds what was
+    dispatched or forwarded to it, less what was forwarded from it, by that point in the entries.
+14. What all sites hold of a batch for a season adds up to what was dispatched from it for that
+    season.
 
 ## Other rules that a user would notice
 Records
 - Nothing can be recorded for a future date. An entry can be backdated, corrected or deleted, if the
-  batch still adds up on every day. Entries of one day count in the order they were made.
+  batch still adds up on every day, and each site still holds what it forwards. Entries of one day
+  count in the order they were made, even once they've been corrected.
 - Seed is counted in seeds, and pooled by source. Only the totals are compared, and not the dates.
 - A batch can't be deleted while it has entries, nor a collection once its seed is needed for what
   was sown. Species, sources, sites and seasons can be corrected, but not deleted.
@@ -39,7 +43,10 @@ Records
   out of season or more than the site needs. Only bagged plants can be dispatched.
 - An elevation can be changed after a dispatch, and applies from then on. The dispatch stays on
   record. If a site is no longer in a source's range, a past dispatch to it can be lowered but
-  not raised. Its date and season can still be corrected.
+  not raised. Its date and season can still be corrected. The same goes for plants that were
+  forwarded to it. It can still forward what it holds, and that entry can be lowered or deleted.
+- Plants can be forwarded to a site that needs fewer or none, which can forward them again. They stay
+  with the season that they were dispatched for, even if it has ended.
 - A source has at most a billion seeds, a stage lasts at most 1,095 days, and a season has to end
   within ten years.
 - Names are compared exactly, including their case, their spaces and how an accent is encoded.
@@ -70,10 +77,12 @@ Losses and projections
 - The books don't say which plants died or left, so they're taken to be the oldest. Those that leave
   are taken to be alive. Losses are expected only of the plants that were there at the last check,
   or came after it.
+- Forwarding changes neither a batch's tally, nor the losses, nor a projection.
 - A projection doesn't subtract what other seasons will take. A plan does.
 
 Plans
 - A plan reserves nothing, and is worked out again on each request. A season that has ended has none.
+- A need's `dispatched` is what its site holds of that species for that season.
 - Seasons that are still open are served in the order in which they end, each without regard to
   the later ones. So priorities only compare the needs of one season.
 - Stock is used before seed, and the seed with the best yield first. When plants are short, the
@@ -103,6 +112,7 @@ Crews and deliveries
   sorted, without repeats. Those outside planting are kept, and have no effect.
 - Working days are the days of planting, from today on, that aren't off. All that was dispatched
   today for the season counts against today's limit, even to a site that didn't need it.
+  Forwarding neither uses up nor gives back any of it.
 - The crew doesn't change the plan or another season's deliveries, and never makes a dispatch be
   refused. Deliveries reserve nothing, and a season that has ended has none.
 - A batch's plant is ready on the first day that its projection counts it, and a sowing's on
@@ -117,4 +127,5 @@ Crews and deliveries
   fields share one line, where the first would be.
 - `unplanted` has the covered plants with no day left for them, by site id and species id.
 - `plants_per_day_needed` is the smallest limit that would leave none unplanted. It's 0 if there's
-  nothing to deliver, and left out if no limit would do.
+  nothing to deliver, and left out if no limit would do. It may be above a billion, though no crew
+  can be given that.
