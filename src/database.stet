@@ -235,5 +235,41 @@ pub Migrations is db.Schema {
           days_off date[] not null)
         """,
     ),
+
+    // A forwarding's second site goes in site_id, so the rules on a dispatch's site cover it too.
+    // entry_check4 and entry_check5 are Postgres's names for the last two checks of create_entry.
+    db.step(
+      "add_forwarded_entries",
+      """
+        alter table entry
+          add column from_site_id bigint,
+          drop constraint entry_kind_check,
+          drop constraint entry_check4,
+          drop constraint entry_check5,
+          add constraint entry_kind_check check (
+            kind in ('sprouted', 'died', 'bagged', 'sampled', 'dispatched', 'forwarded')) not valid,
+          add constraint entry_check4
+            check ((site_id is not null) = (kind in ('dispatched', 'forwarded'))) not valid,
+          add constraint entry_check5
+            check ((season_id is not null) = (kind in ('dispatched', 'forwarded'))) not valid,
+          add constraint entry_from_site_id_check
+            check ((from_site_id is not null) = (kind = 'forwarded')) not valid,
+          add constraint entry_sites_differ check (from_site_id <> site_id) not valid,
+          add constraint entry_from_site_id_fkey
+            foreign key (from_site_id) references site not valid
+        """,
+    ),
+    db.step(
+      "validate_forwarded_entries",
+      """
+        alter table entry
+          validate constraint entry_kind_check,
+          validate constraint entry_check4,
+          validate constraint entry_check5,
+          validate constraint entry_from_site_id_check,
+          validate constraint entry_sites_differ,
+          validate constraint entry_from_site_id_fkey
+        """,
+    ),
   ]
 }

@@ -5,8 +5,9 @@ import server/db { Db, Pool }
 import server/scenarios
 import server/test_db
 import ./core/ledger { Entry, Place }
-import ./core/samples { bagged, died, dispatched, sampled, sprouted }
+import ./core/samples { bagged, died, dispatched, forwarded, sampled, sprouted }
 import ./histories { Columns }
+import ./main
 import ./scenes {
   add_season, add_site, add_source, collect, created, forester, record, sow, stocked_source,
   with_server,
@@ -27,10 +28,10 @@ fn is_saved(statements: [sql.Statement]) -> Bool {
 }
 
 fn insert(entry: Entry) -> sql.Statement {
-  Columns { date, kind, count, place, alive, site_id, season_id } = Columns.of(entry)
+  Columns { date, kind, count, place, alive, site_id, season_id, from_site_id } = Columns.of(entry)
   """
-    insert into entry (batch_id, date, kind, count, place, alive, site_id, season_id)
-    values (1, {date}, {kind}, {count}, {place}, {alive}, {site_id}, {season_id})
+    insert into entry (batch_id, date, kind, count, place, alive, site_id, season_id, from_site_id)
+    values (1, {date}, {kind}, {count}, {place}, {alive}, {site_id}, {season_id}, {from_site_id})
     """
 }
 
@@ -112,5 +113,29 @@ test "a dispatch can't be passed to a source or a site that doesn't suit it" {
 
     // Now nothing has left batch 1.
     expect is_saved(["update batch set source_id = {high} where id = 1"])
+  })
+}
+
+test "plants that were dispatched before there was forwarding can be forwarded" {
+  old_rows: Sql = """
+    insert into species values (1, 'pine', 100, 10, 20, 60, 50, 80, 90);
+    insert into source values (1, 1, 'La Cumbre', 2000, 2400);
+    insert into site values (1, 'Llano', 2200), (2, 'Loma', 2300);
+    insert into season values (1, 'Rains', '2027-06-15', '2027-08-15');
+    insert into collection values (1, 1, '2026-10-01', 10);
+    insert into batch values (1, 1, '2026-11-01', 1, 10);
+    insert into entry (batch_id, date, kind, count, place, alive, site_id, season_id) values
+      (1, '2026-11-11', 'sprouted', 8, null, null, null, null),
+      (1, '2026-11-12', 'died', 1, 'trays', null, null, null),
+      (1, '2026-12-01', 'bagged', 6, null, null, null, null),
+      (1, '2026-12-02', 'sampled', 6, 'bags', 5, null, null),
+      (1, '2027-02-19', 'dispatched', 2, null, null, 1, 1)
+    """
+
+  // The last of these steps is create_crew.
+  test_db.run(main.main, Migrations.steps[..20], inserts: [old_rows], () => {
+    expect record(forester(), 1, forwarded(0, 3, 1, 2)).status() == 409
+    expect record(forester(), 1, forwarded(0, 2, 1, 2)).json_at("tally")
+      == `{"sprouted":8,"in_trays":1,"in_bags":4,"died_in_trays":1,"died_in_bags":0,"dispatched":2}`
   })
 }

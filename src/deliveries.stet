@@ -23,7 +23,8 @@ pub fn add_routes(edit router: http.Router<Text>) {
 fn load(edit tx: Tx, id: Int, today: Date) -> (Inputs, Labor) {
   inputs = plans.load(edit tx, id, today)
   dispatched_today = row.required(tx.one<Size>("""
-    select coalesce(sum(count), 0) from {access.entries()} where season_id = {id} and date = {today}
+    select coalesce(sum(count), 0) from {access.entries()}
+    where season_id = {id} and date = {today} and kind = 'dispatched'
     """))
   crew = crews.of_season(edit tx, id)
   labor = Labor { planting: inputs.season.planting, crew, dispatched_today }

@@ -8,7 +8,7 @@ import ./scenes { add_site, add_source, add_worker, created, forester, record, w
 with scenarios, Keys, KeyChecks = scenes.test_keys()
 
 // Pine takes 20, 40 and 120 days. Its first source suits sites up to 2,400 m.
-fn add_pine(origin: Str = "La Cumbre", bag_percent: Int = 100) {
+pub fn add_pine(origin: Str = "La Cumbre", bag_percent: Int = 100) {
   body = json.object()
     .put("name", "pine")
     .put("seeds_per_tray", 100)
@@ -27,14 +27,16 @@ fn sow(seeds: Several, on: Int, source: Int = 1) -> Int {
   batch
 }
 
-fn add_batch(plants: Several, ready_on: Int, source: Int = 1) {
+pub fn add_batch(plants: Several, ready_on: Int, source: Int = 1) {
   batch = sow(plants, ready_on - 180, source)
   _ = created(record(forester(), batch, bagged(ready_on - 120, plants)))
 }
 
-fn add_season(starts: Int, ends: Int) -> Int { scenes.add_season("{day(starts)}", "{day(ends)}") }
+pub fn add_season(starts: Int, ends: Int) -> Int {
+  scenes.add_season("{day(starts)}", "{day(ends)}")
+}
 
-fn need(site: Int, plants: Int, priority: Int = 3, season: Int = 1) {
+pub fn need(site: Int, plants: Int, priority: Int = 3, season: Int = 1) {
   body = json.object().put("plants", plants).put("priority", priority).finish()
   expect forester().put("/seasons/{season}/sites/{site}/needs/1", body).status() == 200
 }

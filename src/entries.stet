@@ -1,6 +1,6 @@
-// What workers record about a batch: sprouts, deaths, bagging, samples and dispatches. Each change
-// is made and then checked against the batch's whole history, so one that's backdated or corrected
-// can't leave a later entry without its plants.
+// What workers record about a batch: sprouts, deaths, bagging, samples, dispatches and forwardings.
+// Each change is made and then checked against the batch's whole history, so one that's backdated
+// or corrected can't leave a later entry without its plants.
 import error
 import format { Flat }
 import json { Json }
@@ -34,22 +34,32 @@ fn list_entries(_: Worker, edit tx: Tx, id: Int, paging: Paging) -> Page<Listed>
   Page { items, next: page.next }
 }
 
-// The database refuses a dispatch to a site outside the source's elevation range.
+// The database refuses to send plants to a site outside the source's elevation range.
 fn check_entry(edit tx: Tx, entry: Entry) {
   calendar.check_not_future("date", entry.date)
-  if entry.event.value is :dispatched(dispatch) {
-    _ = fields.known("site_id", tx.find<Site>(access.sites(), dispatch.site_id))
-    _ = fields.known("season_id", tx.find<Season>(access.seasons(), dispatch.season_id))
+  match entry.event.value {
+    :dispatched(dispatch) => {
+      _ = fields.known("site_id", tx.find<Site>(access.sites(), dispatch.site_id))
+      _ = fields.known("season_id", tx.find<Season>(access.seasons(), dispatch.season_id))
+    }
+    :forwarded(forwarding) => {
+      _ = fields.known("from_site_id", tx.find<Site>(access.sites(), forwarding.from_site_id))
+      _ = fields.known("to_site_id", tx.find<Site>(access.sites(), forwarding.to_site_id))
+      _ = fields.known("season_id", tx.find<Season>(access.seasons(), forwarding.season_id))
+    }
+    else => {}
   }
 }
 
 fn create_entry(by: Worker, edit tx: Tx, id: Int, entry: Entry) -> Created<Recorded> {
   batch = batches.find(edit tx, id)
   check_entry(edit tx, entry)
-  Columns { date, kind, count, place, alive, site_id, season_id } = Columns.of(entry)
+  Columns { date, kind, count, place, alive, site_id, season_id, from_site_id } = Columns.of(entry)
   entry_id = row.required(tx.execute_one<Int>("""
-    insert into {access.entries_for(by)} (batch_id, date, kind, count, place, alive, site_id, season_id)
-    values ({id}, {date}, {kind}, {count}, {place}, {alive}, {site_id}, {season_id}) returning id
+    insert into {access.entries_for(by)}
+      (batch_id, date, kind, count, place, alive, site_id, season_id, from_site_id)
+    values ({id}, {date}, {kind}, {count}, {place}, {alive}, {site_id}, {season_id}, {from_site_id})
+    returning id
     """))
   Created(Recorded { id: entry_id, tally: batches.balance(edit tx, batch) })
 }

@@ -7,10 +7,11 @@ import server/db { Tx }
 import ./access
 import ./core/counts { Count, Several }
 import ./core/ledger {
-  Bagging, Deaths, Dispatch, Entry, Event, History, Place, Refusal, Sample, Sprouts, Tally,
+  Bagging, Deaths, Dispatch, Entry, Event, Forwarding, History, Holder, Place, Refusal, Sample,
+  Sprouts, Tally,
 }
 
-pub type Kind = sprouted | died | bagged | sampled | dispatched
+pub type Kind = sprouted | died | bagged | sampled | dispatched | forwarded
 pub Kind is Row
 
 // The table's checks say which kinds have each of the optional columns.
@@ -20,8 +21,9 @@ pub data Columns is Row {
   count: Count,
   place: Place? = none,
   alive: Count? = none,
-  site_id: Int? = none,
+  site_id: Int? = none,  // Where the plants went. The database holds it to their source's range.
   season_id: Int? = none,
+  from_site_id: Int? = none,
 }
 
 pub data StoredEntry is Row { id: Int, batch_id: Int, columns: Columns }
@@ -48,6 +50,14 @@ pub fn Columns.of(entry: Entry) -> Columns {
       site_id,
       season_id,
     }
+    :forwarded(Forwarding { count, season_id, from_site_id, to_site_id }) => Columns {
+      date,
+      kind: :forwarded,
+      count,
+      site_id: to_site_id,
+      season_id,
+      from_site_id,
+    }
   }
 }
 
@@ -62,6 +72,12 @@ fn Columns.event(self) -> Event? {
       count: try Several.of(@count),
       site_id: try @site_id,
       season_id: try @season_id,
+    })
+    :forwarded => :forwarded(Forwarding {
+      count: try Several.of(@count),
+      season_id: try @season_id,
+      from_site_id: try @from_site_id,
+      to_site_id: try @site_id,
     })
   }
 }
@@ -100,5 +116,9 @@ fn conflict(refusal: Refusal) -> error.Error {
     )
     :too_few_in(place) =>
       error.conflict("there wouldn't be enough plants in {place} {on}", code: "too_few_plants")
+    :too_few_held_by(Holder { site_id, season_id }) => error.conflict(
+      "site {site_id} would forward more plants than it holds for season {season_id} {on}",
+      code: "too_few_plants",
+    )
   }
 }

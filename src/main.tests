@@ -2,7 +2,7 @@
 import server/access_test { Customer }
 import server/request_search
 import server/scenarios { anonymous }
-import ./core/samples { bagged, died, dispatched, sampled, sprouted }
+import ./core/samples { bagged, died, dispatched, forwarded, sampled, sprouted }
 import ./scenes { add_worker, created, forester, with_server }
 
 with scenarios, Keys, KeyChecks = scenes.test_keys()
@@ -43,6 +43,7 @@ fn set_up(name: Str) -> Customer {
     sampled(-9, :bags, 2, 3),
     died(-8, :bags, 1),
     dispatched(0, 2, site, season),
+    forwarded(0, 1, site, scenes.add_site("beyond {name}", 2300), season),
   ]
   for entry in entries { _ = created(scenes.record(worker, batch, entry)) }
   _ = created(scenes.sow(worker, source, 20))

@@ -69,7 +69,7 @@ fn with_needs(edit tx: Tx, season: Season) -> planning.Season {
         from {access.entries()}
           join {access.batches()} on batch.id = entry.batch_id
           join {access.sources()} on source.id = batch.source_id
-        where entry.season_id = {season.id}
+        where entry.season_id = {season.id} and entry.kind = 'dispatched'
         group by entry.site_id, source.species_id
       ) sent on sent.site_id = need.site_id and sent.species_id = need.species_id
     where need.season_id = {season.id}

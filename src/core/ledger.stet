@@ -20,12 +20,17 @@ pub data Sample { place: Place, count: Several, alive: Count }
 
 pub data Dispatch { count: Several, site_id: Int, season_id: Int }
 
+// Plants that had already left the nursery were taken on to another site.
+pub data Forwarding { count: Several, season_id: Int, from_site_id: Int, to_site_id: Int }
+  where from_site_id != to_site_id, "from_site_id and to_site_id have to differ"
+
 pub type Event =
   | sprouted(Sprouts)
   | died(Deaths)
   | bagged(Bagging)
   | sampled(Sample)
   | dispatched(Dispatch)
+  | forwarded(Forwarding)
 
 pub Event is Json { tag = :member("kind") }
 
@@ -53,7 +58,14 @@ pub fn Tally.plants_in(self, place: Place) -> Count {
   }
 }
 
-pub type Problem = before_sowing | more_sprouts_than_seeds | too_few_in(Place)
+// A site holds a batch's plants for the season that they were dispatched for.
+pub data Holder { site_id: Int, season_id: Int }
+
+pub type Problem =
+  | before_sowing
+  | more_sprouts_than_seeds
+  | too_few_in(Place)
+  | too_few_held_by(Holder)
 
 // Says which day's entry doesn't fit the ones before it.
 pub data Refusal { date: Date, problem: Problem }
@@ -70,6 +82,7 @@ fn Tally.problem_with(self, event: Event, seeds: Count) -> Problem? {
     :bagged(bagging) => (Place.trays, bagging.count)
     :sampled(sample) => (sample.place, sample.count)
     :dispatched(dispatch) => (Place.bags, dispatch.count)
+    :forwarded(_) => return none
   }
 
   if count > @plants_in(place) { :too_few_in(place) } else { none }
@@ -96,7 +109,7 @@ pub fn Tally.record(edit self, entry: Entry, seeds: Count) {
       @in_trays -= bagging.count
       @in_bags += bagging.count
     }
-    :sampled(_) => {}
+    :sampled(_) | :forwarded(_) => {}
     :dispatched(dispatch) => {
       @in_bags -= dispatch.count
       @dispatched += dispatch.count
@@ -109,7 +122,7 @@ pub data History { sown_on: Date, seeds: Several, entries: List<Entry> }
 
 // Fails if the books wouldn't have added up at any point, and not only at the end.
 pub fn History.tally(self) -> Tally {
-  claim succeeds == @adds_up()
+  claim succeeds == (@adds_up() and @forwards_only_what_is_held())
   claim if succeeds { is_total_of(result, @entries) and result.sprouted <= @seeds }
 
   var tally = Tally {}
@@ -120,7 +133,32 @@ pub fn History.tally(self) -> Tally {
     tally.record(entry, @seeds)
   }
 
+  _ = @holdings()
   tally
+}
+
+// Returns the plants that each site is left with. Fails if one forwards more than it then holds.
+fn History.holdings(self) -> Map<Holder, Int> {
+  var held = Map<Holder, Int>()
+  for entry in @entries {
+    match entry.event.value {
+      :dispatched(Dispatch { count, site_id, season_id }) =>
+        held.get_or_insert(Holder { site_id, season_id }, 0) += count
+      :forwarded(Forwarding { count, season_id, from_site_id, to_site_id }) => {
+        sender = Holder { site_id: from_site_id, season_id }
+        there = held.get(sender) else 0
+        if count > there {
+          fail Refusal { date: entry.date, problem: :too_few_held_by(sender) }
+        }
+
+        held[sender] = there - count
+        held.get_or_insert(Holder { site_id: to_site_id, season_id }, 0) += count
+      }
+      else => {}
+    }
+  }
+
+  held
 }
 
 // No entry is before the sowing, or needs more seeds or plants than the ones before it leave.
@@ -133,6 +171,37 @@ pub spec fn History.adds_up(self) -> Bool {
       and if entry.event.value is :sampled(sample) {
         sample.count <= left_in(sample.place, @entries[..at])
       }
+  }
+}
+
+pub spec fn History.forwards_only_what_is_held(self) -> Bool {
+  every at, entry in @entries {
+    if entry.event.value is :forwarded(it) {
+      it.count
+        <= held_by(Holder { site_id: it.from_site_id, season_id: it.season_id }, @entries[..at])
+    }
+  }
+}
+
+// What was dispatched or forwarded to a site, less what was forwarded from it.
+spec fn held_by(holder: Holder, entries: [Entry]) -> Int {
+  entries.sum(entry => arrivals(holder, entry) - departures(holder, entry))
+}
+
+spec fn arrivals(holder: Holder, entry: Entry) -> Int {
+  Holder { site_id, season_id } = holder
+  match entry.event.value {
+    :dispatched(it) if it.site_id == site_id and it.season_id == season_id => it.count
+    :forwarded(it) if it.to_site_id == site_id and it.season_id == season_id => it.count
+    else => 0
+  }
+}
+
+spec fn departures(holder: Holder, entry: Entry) -> Int {
+  Holder { site_id, season_id } = holder
+  match entry.event.value {
+    :forwarded(it) if it.from_site_id == site_id and it.season_id == season_id => it.count
+    else => 0
   }
 }
 

@@ -1,4 +1,4 @@
-import ./samples { bagged, day, died, dispatched, sampled, sown, sprouted }
+import ./samples { bagged, day, died, dispatched, forwarded, sampled, sown, sprouted }
 
 test "a batch is followed from its trays to the truck" {
   entries: List<Entry> = [
@@ -44,3 +44,39 @@ expect sown(9, [sprouted(-1, 9)]).tally() fails Refusal { problem: :before_sowin
 
 // These would add up in the end, but not on day 5.
 expect sown(9, [bagged(5, 9), sprouted(6, 9)]).tally() fails Refusal { .. }
+
+// Site 1 has had 30 plants for season 1, and 20 for season 2. None is left in bags.
+fn after_dispatches(more: [Entry]) -> Tally {
+  sent: List<Entry> = [dispatched(40, 10), dispatched(41, 20), dispatched(41, 20, season_id: 2)]
+  sown(100, [sprouted(10, 80), bagged(30, 50)] + sent + more).tally()
+}
+
+test "a site may forward all that it holds for a season, and no more" {
+  expect after_dispatches([
+    forwarded(50, 30, 1, 2),
+    forwarded(50, 30, 2, 1),
+    forwarded(51, 30, 1, 3),
+  ]) == after_dispatches([])
+
+  expect after_dispatches([forwarded(50, 31, 1, 2)]) fails Refusal {
+    problem: :too_few_held_by(_),
+    ..,
+  }
+
+  for entry in [
+    forwarded(51, 11, 1, 3),
+    forwarded(51, 21, 2, 3),
+    forwarded(51, 1, 2, 3, season_id: 2),
+  ] {
+    expect after_dispatches([forwarded(50, 20, 1, 2), entry]) fails Refusal {
+      problem: :too_few_held_by(_),
+      ..,
+    }
+  }
+
+  // These would leave no site short in the end.
+  expect after_dispatches([forwarded(50, 5, 2, 3), forwarded(50, 5, 1, 2)]) fails Refusal {
+    problem: :too_few_held_by(_),
+    ..,
+  }
+}

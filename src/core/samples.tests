@@ -2,7 +2,9 @@
 import format { Flat }
 import time { Date }
 import ./counts { Count, Several }
-import ./ledger { Bagging, Deaths, Dispatch, Entry, Event, History, Place, Sample, Sprouts }
+import ./ledger {
+  Bagging, Deaths, Dispatch, Entry, Event, Forwarding, History, Place, Sample, Sprouts,
+}
 
 pub fn day(number: Int) -> Date {
   Date { year: 2027, month: 3, day: 1 }.plus_days(number) else panic("a test's day is in range")
@@ -23,6 +25,16 @@ pub fn sampled(on: Int, place: Place, alive: Count, count: Several) -> Entry {
 
 pub fn dispatched(on: Int, count: Several, site_id: Int = 1, season_id: Int = 1) -> Entry {
   entry(on, :dispatched(Dispatch { count, site_id, season_id }))
+}
+
+pub fn forwarded(
+  on: Int,
+  count: Several,
+  from_site_id: Int,
+  to_site_id: Int,
+  season_id: Int = 1,
+) -> Entry {
+  entry(on, :forwarded(Forwarding { count, season_id, from_site_id, to_site_id }))
 }
 
 // A batch that's sown on day 0.

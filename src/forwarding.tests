@@ -1,0 +1,165 @@
+// Plants that are taken on to another site. Days are counted from today.
+import json
+import keys { Keys }
+import tasks
+import server/scenarios { Reply, TestClient, anonymous }
+import ./core/ledger { Entry }
+import ./core/samples { dispatched, forwarded, sampled }
+import ./deliveries { add_batch, add_pine, add_season, need }
+import ./scenes { add_site, add_worker, created, record, with_server }
+
+with scenarios, Keys, KeyChecks = scenes.test_keys()
+
+// The ids of the sites, and of the entry that sends site A its plants.
+const a = 1
+const b = 2
+const c = 3
+const first_dispatch = 3
+
+// Batch 1 had 2,000 plants, of which 800 went to A on day -3. A and B each need 1,000.
+fn with_nursery(scene: fn(TestClient)) {
+  with_server(() => {
+    add_pine()
+    add_batch(2000, -10)
+    _ = add_season(-5, 10)
+    for name in ["A", "B", "C"] { _ = add_site(name, 2200) }
+    for site in [a, b] { need(site, 1000) }
+    ana = add_worker("ana")
+    expect created(record(ana, 1, dispatched(-3, 800, a))) == first_dispatch
+    scene(ana)
+  })
+}
+
+fn correct(by: TestClient, id: Int, entry: Entry) -> Reply {
+  by.put("/batches/1/entries/{id}", json.encode(entry))
+}
+
+fn delete(by: TestClient, id: Int) -> Reply { by.delete("/batches/1/entries/{id}") }
+
+test "forwarded plants are listed after their dispatch, and leave the tally alone" {
+  with_nursery(ana => {
+    reply = record(ana, 1, forwarded(-2, 300, a, b))
+    expect reply.status() == 201
+    expect reply.json_at("tally")
+      == `{"sprouted":2000,"in_trays":0,"in_bags":1200,"died_in_trays":0,"died_in_bags":0,"dispatched":800}`
+
+    entries = ana.get("/batches/1/entries")
+    expect entries.json_at("items.2")
+      == `{"kind":"dispatched","id":3,"date":"2027-02-26","count":800,"site_id":1,"season_id":1}`
+    expect entries.json_at("items.3")
+      == `{"kind":"forwarded","id":4,"date":"2027-02-27","count":300,`
+        + `"season_id":1,"from_site_id":1,"to_site_id":2}`
+  })
+}
+
+test "a site that has no need for plants can forward them again" {
+  with_nursery(ana => {
+    first = created(record(ana, 1, forwarded(-2, 300, a, c)))
+    _ = created(record(ana, 1, forwarded(-1, 300, c, b)))
+    expect delete(ana, first).status() == 409
+  })
+}
+
+test "a site only forwards what it holds by then, of that batch and for that season" {
+  with_nursery(ana => {
+    add_batch(100, 50)  // It's too young for the first season.
+    other_season = add_season(100, 110)
+    for entry in [
+      forwarded(0, 801, a, b),
+      forwarded(-4, 1, a, b),
+      forwarded(0, 1, b, a),
+      forwarded(0, 1, a, b, other_season),
+    ] {
+      expect record(ana, 1, entry).status() == 409
+    }
+
+    refused = record(ana, 2, forwarded(0, 1, a, b))
+    expect refused.status() == 409 and refused.text_at("code") == "too_few_plants"
+    expect refused.text_at("error")
+      == "site 1 would forward more plants than it holds for season 1 on 2027-03-01"
+
+    _ = created(record(ana, 1, forwarded(-3, 800, a, b)))
+  })
+}
+
+test "a change to a dispatch has to leave its site the plants that it forwarded" {
+  with_nursery(ana => {
+    _ = created(record(ana, 1, forwarded(-2, 300, a, b)))
+    before = ana.get("/batches/1/entries").body
+    for entry in [
+      dispatched(-3, 299, a),
+      dispatched(-1, 800, a),
+      dispatched(-3, 800, c),
+      dispatched(-3, 800, a, add_season(100, 110)),
+      sampled(-3, :bags, 800, 800),
+    ] {
+      expect correct(ana, first_dispatch, entry).status() == 409
+    }
+
+    expect delete(ana, first_dispatch).status() == 409
+    expect ana.get("/batches/1/entries").body == before
+
+    expect correct(ana, first_dispatch, dispatched(-3, 300, a)).status() == 200
+  })
+}
+
+test "a forwarding can be corrected and deleted" {
+  with_nursery(ana => {
+    id = created(record(ana, 1, forwarded(-2, 300, a, b)))
+    expect correct(ana, id, forwarded(-2, 801, a, b)).status() == 409
+    expect correct(ana, id, forwarded(-2, 500, a, b)).status() == 200
+    expect delete(ana, id).status() == 204
+  })
+}
+
+test "a forwarding with a bad field or no token records nothing" {
+  with_nursery(ana => {
+    good = json.encode(forwarded(0, 300, a, b))
+    for body in [
+      good.replace(`"count":300`, `"count":0`),
+      good.replace(`"to_site_id":2`, `"to_site_id":1`),
+      good.replace(`,"to_site_id":2`, ""),
+      good.replace(`"to_site_id":2`, `"to_site_id":2,"site_id":2`),
+    ] {
+      expect ana.post("/batches/1/entries", body).status() == 400
+    }
+
+    for (field, entry) in [
+      ("from_site_id", forwarded(0, 300, 9, b)),
+      ("to_site_id", forwarded(0, 300, a, 9)),
+      ("season_id", forwarded(0, 300, a, b, 9)),
+      ("date", forwarded(1, 300, a, b)),
+    ] {
+      for reply in [record(ana, 1, entry), correct(ana, first_dispatch, entry)] {
+        expect reply.status() == 400 and reply.text_at("field") == field
+      }
+    }
+
+    expect anonymous().post("/batches/1/entries", good).status() == 401
+    expect ana.get("/batches/1/entries").int_at("items.size") == 3
+  })
+}
+
+test "forwarding changes neither the losses nor a projection" {
+  with_nursery(ana => {
+    expect scenes.forester().patch("/species/1", `{"survival_percent":{"bags":85}}`).status() == 200
+    _ = created(record(ana, 1, sampled(-40, :bags, 90, 100)))
+    reports = ["/losses", "/seasons/1/projection"]
+    before = reports.map(path => ana.get(path).json_at("sources"))
+    _ = created(record(ana, 1, forwarded(-2, 300, a, b)))
+    expect reports.map(path => ana.get(path).json_at("sources")) == before
+  })
+}
+
+test "when workers forward or take back the same plants at once, only one can" {
+  with_nursery(ana => {
+    (beto, cruz) = (add_worker("beto"), add_worker("cruz"))
+    statuses = tasks.map_index(3, i => match i {
+      0 => record(ana, 1, forwarded(0, 500, a, b)).status()
+      1 => record(beto, 1, forwarded(-1, 500, a, c)).status()
+      else => correct(cruz, first_dispatch, dispatched(-3, 400, a)).status()
+    })
+
+    expect statuses is [201, 409, 409] | [409, 201, 409] | [409, 409, 200]
+  })
+}
