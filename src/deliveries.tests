@@ -41,7 +41,7 @@ pub fn need(site: Int, plants: Int, priority: Int = 3, season: Int = 1) {
   expect forester().put("/seasons/{season}/sites/{site}/needs/1", body).status() == 200
 }
 
-fn set_crew(plants_per_day: Int? = none, days_off: [Int] = []) {
+pub fn set_crew(plants_per_day: Int? = none, days_off: [Int] = []) {
   var body = json.object().put("days_off", days_off.map(on => day(on)))
   if plants_per_day is some(most) { body = body.put("plants_per_day", most) }
   expect forester().put("/seasons/1/crew", body.finish()).status() == 200
@@ -50,7 +50,7 @@ fn set_crew(plants_per_day: Int? = none, days_off: [Int] = []) {
 fn deliveries(season: Int = 1) -> Reply { forester().get("/seasons/{season}/deliveries") }
 
 // The day, site, batch and plants of each line.
-fn lines(season: Int = 1) -> List<(Int, Int, Int, Int)> {
+pub fn lines(season: Int = 1) -> List<(Int, Int, Int, Int)> {
   reply = deliveries(season)
   List.filled_by(
     reply.int_at("deliveries.size"),
@@ -74,7 +74,7 @@ fn unplanted(season: Int = 1) -> List<(Int, Int)> {
 fn needed() -> Int { deliveries().int_at("plants_per_day_needed") }
 
 // The plan's first need at one of its sites.
-fn planned(site: Int, field: Str, season: Int = 1) -> Text {
+pub fn planned(site: Int, field: Str, season: Int = 1) -> Text {
   forester().get("/seasons/{season}/plan").json_at("sites.{site - 1}.needs.0.{field}")
 }
 

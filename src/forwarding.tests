@@ -5,8 +5,8 @@ import tasks
 import server/scenarios { Reply, TestClient, anonymous }
 import ./core/ledger { Entry }
 import ./core/samples { dispatched, forwarded, sampled }
-import ./deliveries { add_batch, add_pine, add_season, need }
-import ./scenes { add_site, add_worker, created, record, with_server }
+import ./deliveries { add_batch, add_pine, add_season, lines, need, planned, set_crew }
+import ./scenes { add_site, add_worker, created, forester, record, with_server }
 
 with scenarios, Keys, KeyChecks = scenes.test_keys()
 
@@ -36,7 +36,15 @@ fn correct(by: TestClient, id: Int, entry: Entry) -> Reply {
 
 fn delete(by: TestClient, id: Int) -> Reply { by.delete("/batches/1/entries/{id}") }
 
-test "forwarded plants are listed after their dispatch, and leave the tally alone" {
+// The plan's `dispatched` and `from_stock`, for A and then for B.
+fn cover() -> List<(Int, Int)> {
+  plan = forester().get("/seasons/1/plan")
+  ["sites.0.needs.0", "sites.1.needs.0"].map(
+    at => (plan.int_at("{at}.dispatched"), plan.int_at("{at}.from_stock"))
+  )
+}
+
+test "forwarded plants count for the second site, and leave the dispatch and the tally alone" {
   with_nursery(ana => {
     reply = record(ana, 1, forwarded(-2, 300, a, b))
     expect reply.status() == 201
@@ -49,13 +57,30 @@ test "forwarded plants are listed after their dispatch, and leave the tally alon
     expect entries.json_at("items.3")
       == `{"kind":"forwarded","id":4,"date":"2027-02-27","count":300,`
         + `"season_id":1,"from_site_id":1,"to_site_id":2}`
+    expect cover() == [(500, 500), (300, 700)]
+    expect lines() == [(0, a, 1, 500), (0, b, 1, 700)]
+  })
+}
+
+test "forwarding neither uses up nor gives back any of the crew's limit" {
+  with_nursery(ana => {
+    set_crew(600)
+    for entry in [dispatched(0, 400, a), forwarded(0, 300, a, b)] {
+      _ = created(record(ana, 1, entry))
+    }
+
+    expect cover() == [(900, 100), (300, 700)]
+    expect lines() == [(0, a, 1, 100), (0, b, 1, 100), (1, b, 1, 600)]
   })
 }
 
 test "a site that has no need for plants can forward them again" {
   with_nursery(ana => {
     first = created(record(ana, 1, forwarded(-2, 300, a, c)))
+    expect cover() == [(500, 500), (0, 700)] and planned(b, "uncovered") == "300"
+
     _ = created(record(ana, 1, forwarded(-1, 300, c, b)))
+    expect cover() == [(500, 500), (300, 700)] and planned(b, "uncovered") == "0"
     expect delete(ana, first).status() == 409
   })
 }
@@ -79,6 +104,7 @@ test "a site only forwards what it holds by then, of that batch and for that sea
       == "site 1 would forward more plants than it holds for season 1 on 2027-03-01"
 
     _ = created(record(ana, 1, forwarded(-3, 800, a, b)))
+    expect cover() == [(0, 1000), (800, 200)]
   })
 }
 
@@ -100,6 +126,7 @@ test "a change to a dispatch has to leave its site the plants that it forwarded"
     expect ana.get("/batches/1/entries").body == before
 
     expect correct(ana, first_dispatch, dispatched(-3, 300, a)).status() == 200
+    expect cover() == [(0, 1000), (300, 700)]
   })
 }
 
@@ -108,7 +135,10 @@ test "a forwarding can be corrected and deleted" {
     id = created(record(ana, 1, forwarded(-2, 300, a, b)))
     expect correct(ana, id, forwarded(-2, 801, a, b)).status() == 409
     expect correct(ana, id, forwarded(-2, 500, a, b)).status() == 200
+    expect cover() == [(300, 700), (500, 500)]
+
     expect delete(ana, id).status() == 204
+    expect cover() == [(800, 200), (0, 1000)]
   })
 }
 
@@ -142,7 +172,7 @@ test "a forwarding with a bad field or no token records nothing" {
 
 test "forwarding changes neither the losses nor a projection" {
   with_nursery(ana => {
-    expect scenes.forester().patch("/species/1", `{"survival_percent":{"bags":85}}`).status() == 200
+    expect forester().patch("/species/1", `{"survival_percent":{"bags":85}}`).status() == 200
     _ = created(record(ana, 1, sampled(-40, :bags, 90, 100)))
     reports = ["/losses", "/seasons/1/projection"]
     before = reports.map(path => ana.get(path).json_at("sources"))
@@ -161,5 +191,65 @@ test "when workers forward or take back the same plants at once, only one can" {
     })
 
     expect statuses is [201, 409, 409] | [409, 201, 409] | [409, 409, 200]
+  })
+}
+
+// ## A slow model, which follows each plant
+
+type OneOrTwo = Int where 1 <= it <= 2
+type OneToThree = Int where 1 <= it <= 3
+data Plant { batch: Int, season: Int, site: Int }
+
+// If both sites are the same, it's a dispatch.
+data Move { batch: OneOrTwo, season: OneOrTwo, from: OneToThree, to: OneToThree, count: OneToThree }
+
+// Batch 1 is of species 1, and batch 2 of species 2. Each site needs two of each, in two seasons.
+fn start_with_two_species() {
+  add_pine()
+  add_batch(2000, -10)
+  add_batch(2000, -10, scenes.add_source(scenes.add_species("oak"), "La Cumbre", 2000, 2400))
+  seasons = [add_season(-5, 10), add_season(100, 110)]
+  for name in ["A", "B", "C"] {
+    site = add_site(name, 2200)
+    for season in seasons {
+      for species in 1..=2 { expect scenes.need(season, site, species, 2).status() == 200 }
+    }
+  }
+}
+
+test "a plan shows each plant at the site that it was last taken to" (moves: [Move; 40]) {
+  with_server(() => {
+    start_with_two_species()
+    var plants = List<Plant>()
+    for move in moves {
+      Move { batch, season, from, to, count } = move
+      if from == to {
+        _ = created(record(forester(), batch, dispatched(0, count, to, season)))
+        plants.grow_by(count, Plant { batch, season, site: to })
+        continue
+      }
+
+      var after = copy plants, moved = 0
+      for edit plant in after {
+        if moved < count and plant == (Plant { batch, season, site: from }) {
+          plant.site = to
+          moved += 1
+        }
+      }
+
+      status = record(forester(), batch, forwarded(0, count, from, to, season)).status()
+      expect status == if moved == count { 201 } else { 409 }
+      if status == 201 { plants = after }
+    }
+
+    for season in 1..=2 {
+      plan = forester().get("/seasons/{season}/plan")
+      for site in [a, b, c] {
+        for batch in 1..=2 {
+          expect plan.int_at("sites.{site - 1}.needs.{batch - 1}.dispatched")
+            == plants.count(plant => plant == Plant { batch, season, site })
+        }
+      }
+    }
   })
 }

@@ -58,20 +58,24 @@ pub fn load(edit tx: Tx, id: Int, today: Date) -> Inputs {
   }
 }
 
+// A need's `dispatched` is what its site holds. A dispatch has no from_site_id, so no site loses
+// it.
 fn with_needs(edit tx: Tx, season: Season) -> planning.Season {
   needs = tx.all<Need>("""
     select need.site_id, need.species_id, site.elevation_m as elevation, need.priority, need.plants,
-      coalesce(sent.plants, 0) as dispatched
+      coalesce(held.plants, 0) as dispatched
     from {access.needs()}
       join {access.sites()} on site.id = need.site_id
       left join (
-        select entry.site_id, source.species_id, sum(entry.count) as plants
+        select moved.site_id, source.species_id, sum(moved.plants) as plants
         from {access.entries()}
           join {access.batches()} on batch.id = entry.batch_id
           join {access.sources()} on source.id = batch.source_id
-        where entry.season_id = {season.id} and entry.kind = 'dispatched'
-        group by entry.site_id, source.species_id
-      ) sent on sent.site_id = need.site_id and sent.species_id = need.species_id
+          cross join lateral (values (entry.site_id, entry.count), (entry.from_site_id, -entry.count))
+            moved (site_id, plants)
+        where entry.season_id = {season.id}
+        group by moved.site_id, source.species_id
+      ) held on held.site_id = need.site_id and held.species_id = need.species_id
     where need.season_id = {season.id}
     order by need.site_id, need.species_id
     """)
