@@ -271,5 +271,22 @@ pub Migrations is db.Schema {
           validate constraint entry_from_site_id_fkey
         """,
     ),
+
+    // Like books_add_up, this has no message, since the routes check it first.
+    db_rules.always(
+      "sites_hold_what_they_forward",
+      "batch",
+      """
+        not exists (
+          select 1 from (
+            select sum(moved.plants)
+              over (partition by entry.season_id, moved.site_id order by entry.date, entry.id) as held
+            from entry
+              cross join lateral (values (entry.site_id, entry.count), (entry.from_site_id, -entry.count))
+                moved (site_id, plants)
+            where entry.batch_id = batch.id and moved.site_id is not null) holdings
+          where holdings.held < 0)
+        """,
+    ),
   ]
 }

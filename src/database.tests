@@ -15,11 +15,13 @@ import ./scenes {
 
 with scenarios, Keys, KeyChecks = scenes.test_keys()
 
+const rules: List<Text> = ["books_add_up", "sites_hold_what_they_forward", "elevation range"]
+
 // Sends the statements in one transaction, which only a rule may refuse.
 fn is_saved(statements: [sql.Statement]) -> Bool {
   with Pool = db.new_pool(), Db = test_db.of_scene() {
     db.transaction(tx => for statement in statements { tx.execute(statement) }) catch e {
-      expect ["books_add_up", "elevation range"].any(rule => "{e}".contains(rule))
+      expect rules.any(rule => "{e}".contains(rule))
       return false
     }
   }
@@ -61,6 +63,17 @@ test "the database refuses a correction after which the books wouldn't add up" {
   })
 }
 
+fn ledger_takes(made: [Entry]) -> Bool {
+  history = ledger.History {
+    sown_on: samples.day(-120),
+    seeds: 10,
+    entries: made.sorted_by(it => it.date),
+  }
+
+  _ = history.tally() catch _ { return false }
+  true
+}
+
 test "the database takes just the entries that the ledger does" {
   set_time_limit(120s)
   with_server(() => {
@@ -78,20 +91,66 @@ test "the database takes just the entries that the ledger does" {
           sampled(on, :bags, 0, count),
           dispatched(on, count),
         ] {
-          entries = (saved + [entry]).sorted_by(it => it.date)
-          history = ledger.History { sown_on: samples.day(-120), seeds: 10, entries }
-          adds_up = {
-            _ = history.tally()
-            true
-          } catch _ {
-            false
-          }
-
+          adds_up = ledger_takes(saved + [entry])
           expect is_saved([insert(entry)]) == adds_up
           if adds_up { expect is_saved(["delete from entry where id > 3"]) }
         }
       }
     }
+  })
+}
+
+// Entry 4 takes both of site 1's plants on to site 2, and entry 5 takes one of them to site 3.
+fn start_forwarding() -> List<Entry> {
+  saved = start_batch()
+  _ = (add_site("Loma", 2300), add_site("Cerro", 2400), add_season("2028-06-15", "2028-08-15"))
+  entries: List<Entry> = [forwarded(-8, 2, 1, 2), forwarded(-6, 1, 2, 3)]
+  for entry in entries { _ = created(record(forester(), 1, entry)) }
+  saved + entries
+}
+
+test "the database takes just the forwardings that the ledger does" {
+  set_time_limit(120s)
+  with_server(() => {
+    saved = start_forwarding()
+    for on in [-11, -10, -8, -6] {
+      for (from, to) in [(1, 2), (1, 3), (2, 1), (2, 3), (3, 1), (3, 2)] {
+        for (count, season) in [(1, 1), (2, 1), (1, 2)] {
+          entry = forwarded(on, count, from, to, season)
+          is_held = ledger_takes(saved + [entry])
+          expect is_saved([insert(entry)]) == is_held
+          if is_held { expect is_saved(["delete from entry where id > 5"]) }
+        }
+      }
+    }
+  })
+}
+
+test "the database refuses a correction after which a site would forward what it doesn't hold" {
+  with_server(() => {
+    _ = start_forwarding()
+    other = created(sow(forester(), 1, 10))
+    expect not is_saved(["update entry set count = 1 where id = 3"])
+    expect not is_saved(["update entry set date = '2027-02-22' where id = 3"])
+    expect not is_saved(["update entry set site_id = 3 where id = 3"])
+    expect not is_saved(["update entry set season_id = 2 where id = 3"])
+    expect not is_saved(["update entry set from_site_id = 3 where id = 4"])
+    expect not is_saved(["update entry set batch_id = {other} where id = 5"])
+    expect not is_saved(["delete from entry where id = 4"])
+
+    expect is_saved(["update entry set date = '2027-02-21' where id >= 3"])
+    expect is_saved(["update entry set season_id = 2 where id >= 3"])
+    expect is_saved(["delete from entry where id = 4", "delete from entry where id = 5"])
+  })
+}
+
+test "a batch can't be passed to a source that doesn't suit where it was forwarded" {
+  with_server(() => {
+    _ = start_forwarding()
+    low = add_source(1, "low", 2000, 2300)
+    _ = created(collect(forester(), low, 100))
+    expect not is_saved(["update batch set source_id = {low}"])
+    expect is_saved(["delete from entry where id = 5", "update batch set source_id = {low}"])
   })
 }
 
