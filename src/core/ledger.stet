@@ -139,8 +139,21 @@ pub fn History.tally(self) -> Tally {
 
 // Returns the plants that each site is left with. Fails if one forwards more than it then holds.
 fn History.holdings(self) -> Map<Holder, Int> {
+  claim succeeds == @forwards_only_what_is_held()
+  claim if succeeds { are_holdings_after(result, @entries) }
+
+  // No site owes plants, and forwarding neither makes nor loses one.
+  claim if succeeds {
+    every _, plants in result { plants >= 0 }
+  }
+
+  claim if succeeds { add_up_to_dispatches(result, @entries) }
+
   var held = Map<Holder, Int>()
-  for entry in @entries {
+  for at, entry in @entries {
+    invariant are_holdings_after(held, @entries[..at])
+    invariant add_up_to_dispatches(held, @entries[..at])
+
     match entry.event.value {
       :dispatched(Dispatch { count, site_id, season_id }) =>
         held.get_or_insert(Holder { site_id, season_id }, 0) += count
@@ -174,12 +187,23 @@ pub spec fn History.adds_up(self) -> Bool {
   }
 }
 
-pub spec fn History.forwards_only_what_is_held(self) -> Bool {
+spec fn History.forwards_only_what_is_held(self) -> Bool {
   every at, entry in @entries {
     if entry.event.value is :forwarded(it) {
       it.count
         <= held_by(Holder { site_id: it.from_site_id, season_id: it.season_id }, @entries[..at])
     }
+  }
+}
+
+spec fn are_holdings_after(held: Map<Holder, Int>, entries: [Entry]) -> Bool {
+  every holder: Holder { (held.get(holder) else 0) == held_by(holder, entries) }
+}
+
+spec fn add_up_to_dispatches(held: Map<Holder, Int>, entries: [Entry]) -> Bool {
+  every season_id: Int {
+    held.entry_list().sum(it => if it.key.season_id == season_id { it.value } else { 0 })
+      == entries.sum(entry => dispatches_for(season_id, entry))
   }
 }
 
@@ -238,4 +262,8 @@ pub spec fn baggings(entry: Entry) -> Int {
 
 spec fn dispatches(entry: Entry) -> Int {
   if entry.event.value is :dispatched(dispatch) { dispatch.count } else { 0 }
+}
+
+spec fn dispatches_for(season_id: Int, entry: Entry) -> Int {
+  if entry.event.value is :dispatched(it) and it.season_id == season_id { it.count } else { 0 }
 }
