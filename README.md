@@ -1,10 +1,10 @@
 # Seedlings for the Rainy Season
 
 An HTTP service on Postgres for a community forest's nursery. Workers record seed, sowings, sprouts,
-deaths, bagging, samples and dispatches. The service learns the losses at each stage, and projects
-how many plants of each species and origin will be ready for the rains. It then gives the forester
-allocations by site, a sowing schedule for the shortfalls that fits on the benches, and which batch
-goes to which site on which day.
+deaths, bagging, samples, dispatches and plants that are taken on to another site. The service learns
+the losses at each stage, and projects how many plants of each species and origin will be ready for
+the rains. It then gives the forester allocations by site, a sowing schedule for the shortfalls that
+fits on the benches, and which batch goes to which site on which day.
 
 ## Running it
 `stet build` writes the server to tmp/main. It needs Postgres 14 or later, and creates its tables.
@@ -74,6 +74,15 @@ and are worked out again on each request. Plants that are still to be sown have 
 smallest limit that would leave none. It's 0 if there's nothing to deliver, and is left out if no
 limit would do, as when some plants are only ready after the last working day.
 
+If the crew takes plants on to another site, leave their dispatch as it is, and record that too:
+
+    call POST /sites '{"name": "El Mirador", "elevation_m": 2700}'
+    call POST /batches/1/entries '{"kind": "forwarded", "date": "2027-07-16", "count": 300,
+      "season_id": 1, "from_site_id": 1, "to_site_id": 2}'
+
+A need's `dispatched` is what its site holds, so Llano Verde's is then 500. A site can only forward
+what it holds of that batch for that season, and only to a site in the seed source's range.
+
 ## Routes
 Every route but `/healthz` needs a bearer token. Anyone who has one can read all but the accounts.
 
@@ -101,6 +110,7 @@ An entry has a `kind`, a `date` and a `count`:
 | `bagged` | the seedlings moved from trays into bags | |
 | `sampled` | the plants that were looked at | `place`, and how many were `alive` |
 | `dispatched` | the bags that were sent | `site_id`, `season_id` |
+| `forwarded` | the plants taken on from one site to another | `season_id`, `from_site_id`, `to_site_id` |
 
 **Take a sample after a frost, or after a full count of the dead.** A `died` entry can't say whether
 all the dead were counted, so they're taken to be among the expected losses. It can lower a
@@ -119,8 +129,8 @@ only tested.
 
 **Proved.**
 - (1) A batch's plants, deaths and dispatches add up to the number that sprouted, and are the sums of
-  its entries. The ledger accepts a history if it adds up after every entry, and only then. The
-  reports never turn down one that does.
+  its entries. The ledger accepts a history if it adds up after every entry and keeps rule 13, and
+  only then. The reports never turn down one that does.
 - (2) A plan only gives a site the species that it needs, from sources whose recorded range it's in.
 - (3) A sowing's days to bag and to be ready follow from its species' recorded days. It's never in
   the past, and is ready before the last day of planting. Its seeds fit in its trays.
@@ -141,6 +151,11 @@ only tested.
 - (12) Each need's deliveries and unplanted plants add up to what the plan covers. It's delivered no
   more of a source's stock, or of its sowings, than the plan gives it. That a source has those
   plants to hand out is checked on every call.
+- (13) In a history that the ledger accepts, no site forwards more of a batch than the earlier
+  entries leave it for that season.
+- (14) By the ledger's count, no site holds less than nothing, and what all sites hold of a batch for
+  a season adds up to what was dispatched for it. A plan gets what they hold from a query, which is
+  only tested.
 
 **Proved, given a check on every plan.** The matching comes from a library's flow solver, which isn't
 proved. So its answer is checked, and a request gets 500 if the check fails.
@@ -155,17 +170,21 @@ Rules 4, 5 and 10 hold across seasons for any number of replies that are made fr
 on the same day. A plan reserves nothing, so two that are made at different times may overlap.
 
 **Checked by the database,** at each commit, whichever route or program writes.
-- (1) A batch's books add up after every entry. The routes check that first, to say what's wrong.
-- (2) A dispatch goes to a site in its source's range. That's checked again if the dispatch is
-  raised, or moved to another site or batch, or if its batch is moved to another source. A proof
-  can't see what a statement does, so this rule isn't proved of dispatches.
+- (1, 13) A batch's books add up after every entry, and no site forwards more than it holds. The
+  routes check those first, to say what's wrong.
+- (2) Plants are dispatched or forwarded to a site in their source's range. That's checked again if
+  the entry is raised, or moved to another site or batch, or if its batch is moved to another source.
+  A proof can't see what a statement does, so this rule isn't proved of entries.
 - (5) No more seed is recorded as sown than was collected.
 
 **Only tested.**
-- That the database's rules refuse what they should and accept the rest, and that its rule on the
-  books agrees with the ledger.
-- Which seasons come before a plan's own, each need's elevation, and what has been sent toward it,
-  or for the season today.
+- That the database's rules refuse what they should and accept the rest, and that its rules on the
+  books and on forwarding agree with the ledger.
+- Which seasons come before a plan's own, each need's elevation, and what has been sent for the
+  season today.
+- That a need's `dispatched` is what its site holds. That's compared with a slow model, which follows
+  each plant.
+- That forwarding changes neither the losses nor a projection.
 - That a plan covers anything at all, since an empty one would meet the claims. The matching is
   compared with a slow model. On generated nurseries, no site is short while there's seed for it and
   an idle tray, or room in one that's offered. The checks above never fail on those.

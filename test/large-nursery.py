@@ -89,10 +89,12 @@ def raise_batch(source_id, age):
             add(f"/batches/{batch['id']}/entries", date=day(after - age), **entry)
 
 
-def check_plan(plan, sources):
+def check_plan(plan, sources, held):
     for site in plan["sites"]:
         for need in site["needs"]:
-            assert need["from_stock"] + need["from_sowings"] + need["uncovered"] == need["plants"]
+            assert need["dispatched"] == held.get((site["id"], need["species_id"]), 0)
+            wanted = max(need["plants"] - need["dispatched"], 0)
+            assert need["from_stock"] + need["from_sowings"] + need["uncovered"] == wanted
             for allocation in need["allocations"]:
                 source = sources[allocation["source_id"]]
                 assert source["species_id"] == need["species_id"]
@@ -181,6 +183,34 @@ def check_crew(season, plan):
     assert deliveries_by(needed - 1)["unplanted"] and not deliveries_by(needed)["unplanted"]
 
 
+def pass_along(batch, season, stops):
+    """Dispatches a plant for each stop to the first. Each keeps one, and forwards the rest."""
+    path, shared = f"/batches/{batch['id']}/entries", {"date": day(0), "season_id": season["id"]}
+    add(path, kind="dispatched", count=len(stops), site_id=stops[0], **shared)
+    for at in range(1, len(stops)):
+        add(path, kind="forwarded", count=len(stops) - at, from_site_id=stops[at - 1], to_site_id=stops[at], **shared)
+
+
+def check_forwarding(season, sources, sites):
+    """The first batch goes to every site that suits it, and each of the others to three."""
+    held, journeys = collections.Counter(), []
+    for batch in all_items("/batches"):
+        if batch["tally"]["in_bags"]:
+            source = sources[batch["source_id"]]
+            low, high = source["elevation_m"]["min"], source["elevation_m"]["max"]
+            suited = [site["id"] for site in sites if low <= site["elevation_m"] <= high]
+            stops = rng.sample(suited, 3) if journeys else suited[:batch["tally"]["in_bags"]]
+            held.update((site_id, source["species_id"]) for site_id in stops)
+            journeys.append((batch, season, stops))
+    with ThreadPoolExecutor(4) as pool:
+        list(pool.map(lambda journey: pass_along(*journey), journeys))
+
+    del local.connection
+    plan = timed_get(f"/seasons/{season['id']}/plan")
+    check_plan(plan, sources, held)
+    check_crew(season, plan)
+
+
 def main():
     wait_for_server()
     call("PUT", "/benches", {"trays": BENCH_TRAYS})
@@ -211,7 +241,7 @@ def main():
 
     plans = [timed_get(f"/seasons/{season['id']}/plan") for season in seasons]
     for plan in plans:
-        check_plan(plan, sources)
+        check_plan(plan, sources, {})
     sowings = [sowing for plan in plans for sowing in plan["sowings"]]
     check_benches(sowings)
     check_seed(sowings)
@@ -222,6 +252,8 @@ def main():
     # The longest season there can be has the most working days.
     call("PATCH", f"/seasons/{seasons[-1]['id']}", {"planting": {"starts": day(0)}})
     check_crew(seasons[-1], timed_get(f"/seasons/{seasons[-1]['id']}/plan"))
+
+    check_forwarding(seasons[0], sources, sites)
 
 
 with open("server.log", "w") as log:

@@ -1,4 +1,4 @@
-import ./samples { Step, Tenths, bagged, day, died, dispatched, sampled, sown, sprouted }
+import ./samples { Step, Tenths, bagged, day, died, dispatched, forwarded, sampled, sown, sprouted }
 
 const days = Days { germination: 10, trays: 20, bags: 60 }
 const rates = Rates { germination: 5000, trays: 8000, bags: 9000 }
@@ -263,4 +263,19 @@ test "a place teaches what its last sample did, or the outcome once no living pl
     } else {
       survival.learn(8000, [])
     }
+}
+
+// ## Forwarding
+
+// The tally, the losses and the projections are all worked out from a batch's progress.
+test "no forwarding changes a batch's progress, wherever it is among the entries" (
+  steps: List<Step>,
+) {
+  history = busy_history([Step { days_later: 0, action: :dispatch, share: 5 }] + steps)
+  for at in 3..=history.entries.size {
+    entry = Entry { ..forwarded(0, 100, 1, 2), date: history.entries[at - 1].date }
+    noted = history.with_entries(history.entries[..at] + [entry] + history.entries[at..])
+    expect noted.tally() == history.tally()
+    expect Progress.of(noted, days) == Progress.of(history, days)
+  }
 }
