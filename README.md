@@ -213,5 +213,5 @@ Each sowing's plants are rounded down, so sowing a source in turns can take anot
 plant or two fewer if its seed runs out. A more urgent need never gives those up, even if a less
 urgent one is then far short. Giving those needs one priority avoids it.
 
-A plan for 5,000 sites, 10,000 batches and three seasons takes from half a second to three seconds,
+A plan for 5,000 sites, 10,000 batches and three seasons takes from half a second to four seconds,
 and so do its deliveries. slow/largest-nursery.sh tries that size.
