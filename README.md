@@ -122,79 +122,84 @@ twice. An error is `{"error": …}`, with 400 for a bad field and 409 for a clas
 NOTES.md has the finer rules.
 
 ## How sure it is
-The numbers are those of the rules in NOTES.md. The proofs about a plan and its deliveries start from
-the records as they were loaded, with each source and batch listed once, and end at the reply's
-fields. They cover the requests that get an answer. Loading the records and writing the JSON are
-only tested.
+The numbers are those of the rules in NOTES.md. The proofs start from today's date and the records as
+they were loaded, with each source and batch listed once. Finding the date, loading the records and
+writing the JSON are only tested. The proofs are about the answers that are given, and don't rule out
+a 500.
 
-**Proved.**
-- (1) A batch's plants, deaths and dispatches add up to the number that sprouted, and are the sums of
-  its entries. The ledger accepts a history if it adds up after every entry and keeps rule 13, and
-  only then. The reports never turn down one that does.
-- (2) A plan only gives a site the species that it needs, from sources whose recorded range it's in.
+They say what a reply never does, and not that it's the best there is. A plan that covered nothing
+would meet them, and so would deliveries that left everything unplanted.
+
+**Proved of a batch.**
+- (1) Its plants, deaths and dispatches add up to the number that sprouted, and are the sums of its
+  entries.
+- (13) No site forwards more of it than the earlier entries leave that site for that season.
+- Its entries pass the check on the books just when they keep rules 1 and 13 at every point. The
+  reports accept any entries that pass.
+- (14) In its books, no site holds less than nothing, and what all sites hold for a season adds up to
+  what was dispatched for it. A plan counts its `dispatched` separately, and that's only tested.
+- Its projection is never more than its plants on record, plus the seeds that may yet sprout. It
+  counts no plant that won't have had all of its days, and it's never lower for a later day.
+- (8) Once its bagging is overdue, its projection is never more than its plants on record.
+- (9) At the same learned losses, recording a death never raises its projection, for any day, even if
+  the death is backdated.
+
+**Proved of a plan.**
+- (2) A site only gets the species that it needs, from sources whose recorded range it's in.
 - (3) A sowing's days to bag and to be ready follow from its species' recorded days. It's never in
   the past, and is ready before the last day of planting. Its seeds fit in its trays.
 - (4) On every day, the sowings of all open seasons fit on the benches, beside the trays that the
-  recorded batches hold. The claim works those out from the entries, by a definition of its own.
+  recorded batches hold. Batches are taken to be bagged when that's due, or today if it's overdue.
 - (5) All open seasons together sow no more of a source's seed than is left.
-- A batch's projection is never more than its plants on record, plus the seeds that may yet sprout.
-  It counts no plant that won't have had all of its days, and it's never lower for a later day.
-- (8) Once its bagging is overdue, a batch's projection is never more than its plants on record.
-- (9) At the same learned losses, recording a death never raises a batch's projection, for any day,
-  even if it's backdated.
-- Pooling alike needs loses no plant and adds none, and keeps each one's priority and choice of
-  sources.
+
+**Proved of a plan, given a check on every call.** A library that isn't proved matches plants to
+sites. So its answer is checked, and a request gets 500 if the check fails.
+- (5) A season and those before it are promised no more of a source's stock than is projected to be
+  ready. A season is promised no more from sowings than its own are to give, and no site gets more
+  than it needs.
+- (7) A season's plan is never worse than with all needs of its least urgent priorities left out.
+  Plans are compared by the total covered at priority 1, then at 2 and so on, and not site by site.
+  This doesn't say that urgent needs get all that they could: see "The schedule's limit". Nor does it
+  cover leaving out just some of a priority's needs, or those of another season.
+
+**Proved of deliveries.**
 - (10) By no day have all open seasons together delivered more of a batch than its projection counts
   by then. A season delivers no more from its sowings than they give, and none before they're ready.
-- (11) Deliveries fall only on working days. A day's never exceed the crew's limit, less what was
-  dispatched if it's today.
+- (11) Deliveries fall only on working days. No day has more than the crew's limit, and what has been
+  dispatched today counts against today's.
 - (12) Each need's deliveries and unplanted plants add up to what the plan covers. It's delivered no
   more of a source's stock, or of its sowings, than the plan gives it. That a source has those
   plants to hand out is checked on every call.
-- (13) In a history that the ledger accepts, no site forwards more of a batch than the earlier
-  entries leave it for that season.
-- (14) By the ledger's count, no site holds less than nothing, and what all sites hold of a batch for
-  a season adds up to what was dispatched for it. A plan gets what they hold from a query, which is
-  only tested.
 
-**Proved, given a check on every plan.** The matching comes from a library's flow solver, which isn't
-proved. So its answer is checked, and a request gets 500 if the check fails.
-- (5) A season and those before it are promised no more of a source's stock than is projected to be
-  ready, and no more from sowings than the season's own are to give. No site gets more than it
-  needs. The check is that each matching stays within its supplies and needs.
-- (7) A season's plan is never worse than with all needs of its least urgent priorities left out.
-  The check is that the sites are covered just as far, at each priority, as the search found for
-  their pools. Leaving out just some of a priority's needs can give a better plan.
-
-Rules 4, 5 and 10 hold across seasons for any number of replies that are made from the same records
-on the same day. A plan reserves nothing, so two that are made at different times may overlap.
+Rules 4, 5 and 10 hold across seasons for replies that are made from the same records on the same
+day. A plan reserves nothing, so two that are made at different times may overlap.
 
 **Checked by the database,** at each commit, whichever route or program writes.
 - (1, 13) A batch's books add up after every entry, and no site forwards more than it holds. The
   routes check those first, to say what's wrong.
 - (2) Plants are dispatched or forwarded to a site in their source's range. That's checked again if
   the entry is raised, or moved to another site or batch, or if its batch is moved to another source.
-  A proof can't see what a statement does, so this rule isn't proved of entries.
+  It isn't checked again for any other correction, or when an elevation or a range changes.
 - (5) No more seed is recorded as sown than was collected.
 
 **Only tested.**
 - That the database's rules refuse what they should and accept the rest, and that its rules on the
-  books and on forwarding agree with the ledger.
+  books and on forwarding agree with the proved ones.
 - Which seasons come before a plan's own, each need's elevation, and what has been sent for the
   season today.
 - That a need's `dispatched` is what its site holds. That's compared with a slow model, which follows
   each plant.
 - That forwarding changes neither the losses nor a projection.
-- That a plan covers anything at all, since an empty one would meet the claims. The matching is
+- That a plan covers what it can, and that scarce plants go to the better priority. The matching is
   compared with a slow model. On generated nurseries, no site is short while there's seed for it and
   an idle tray, or room in one that's offered. The checks above never fail on those.
 - That no need is short if everything fits by hand. That's compared with a slow model, on generated
-  nurseries with plenty of seed.
+  nurseries with plenty of seed. It can fail where a source has only a few seeds: see REVIEWS.md.
 - That early plants are given before late ones, and to the better priorities, and that this doesn't
   change how far a need is covered. Both are tried on generated nurseries.
-- That the crew takes all that it can, since leaving everything unplanted would meet the claims.
-  That, which batch a need gets, the order of the lines and `plants_per_day_needed` are compared with
-  a slow model, which goes a day and a plant at a time. The names on a line are only tested too.
+- That the crew takes all that it can, which batch a need gets, the order of the lines and
+  `plants_per_day_needed`. Those are compared with a slow model, which goes a day and a plant at a
+  time. The names on a line are only tested too.
 - Which obstacle is named, and which batches are listed as overdue.
 - The learned losses, and how many plants a projection expects to survive, which are estimates.
   Adding up the batches for a season's days is only tested too. Rule 5 takes the result as it is.
