@@ -142,6 +142,41 @@ test "a forwarding can be corrected and deleted" {
   })
 }
 
+fn set_elevation(site: Int, meters: Int) {
+  body = json.object().put("elevation_m", meters).finish()
+  expect forester().patch("/sites/{site}", body).status() == 200
+}
+
+test "last year's forwarding can't become a dispatch to a site that's now out of range" {
+  with_server(() => {
+    add_pine()
+    add_batch(2000, -420)
+    (last_year, this_year) = (add_season(-370, -340), add_season(170, 200))
+    for name in ["A", "B"] { _ = add_site(name, 2200) }
+    ana = add_worker("ana")
+    _ = created(record(ana, 1, dispatched(-365, 800, a, last_year)))
+    forwarding = created(record(ana, 1, forwarded(-364, 300, a, b, last_year)))
+    dispatch = created(record(ana, 1, dispatched(-364, 300, b, last_year)))
+    set_elevation(b, 3500)
+
+    for (id, entry) in [
+      (forwarding, dispatched(0, 300, b, this_year)),
+      (forwarding, dispatched(-364, 300, b, last_year)),
+      (dispatch, forwarded(-364, 300, a, b, last_year)),
+    ] {
+      expect correct(ana, id, entry).status() == 409
+      expect ana.get("/batches/1").int_at("tally.in_bags") == 900
+    }
+
+    expect correct(ana, forwarding, forwarded(-363, 299, a, b, last_year)).status() == 200
+    expect correct(ana, dispatch, dispatched(-364, 300, b, this_year)).status() == 200
+
+    set_elevation(b, 2200)
+    reply = correct(ana, forwarding, dispatched(0, 300, b, this_year))
+    expect reply.status() == 200 and reply.int_at("tally.in_bags") == 600
+  })
+}
+
 test "a forwarding with a bad field or no token records nothing" {
   with_nursery(ana => {
     good = json.encode(forwarded(0, 300, a, b))
