@@ -3,8 +3,9 @@ import json
 import keys { Keys }
 import tasks
 import server/scenarios { Reply, TestClient, anonymous }
+import ./core/counts { Several }
 import ./core/ledger { Entry }
-import ./core/samples { dispatched, forwarded, sampled }
+import ./core/samples { died, dispatched, forwarded, sampled }
 import ./deliveries { add_batch, add_pine, add_season, lines, need, planned, set_crew }
 import ./scenes { add_site, add_worker, created, forester, record, with_server }
 
@@ -174,6 +175,53 @@ test "last year's forwarding can't become a dispatch to a site that's now out of
     set_elevation(b, 2200)
     reply = correct(ana, forwarding, dispatched(0, 300, b, this_year))
     expect reply.status() == 200 and reply.int_at("tally.in_bags") == 600
+  })
+}
+
+// Each kind of entry that bagged plants can have, by its name, to each of B and C.
+fn entries_of(count: Several) -> List<(Text, Entry)> {
+  [
+    ("died", died(0, :bags, count)),
+    ("sampled", sampled(0, :bags, count, count)),
+    ("dispatched", dispatched(0, count, b)),
+    ("dispatched", dispatched(0, count, c)),
+    ("forwarded", forwarded(0, count, a, b)),
+    ("forwarded", forwarded(0, count, a, c)),
+  ]
+}
+
+fn dispatched_to(site: Int) -> Int {
+  entries = forester().get("/batches/1/entries")
+  var plants = 0
+  for at in 0..entries.int_at("items.size") {
+    if entries.text_at("items.{at}.kind") != "dispatched" { continue }
+    if entries.int_at("items.{at}.site_id") == site { plants += entries.int_at("items.{at}.count") }
+  }
+
+  plants
+}
+
+test "no correction sends more plants out of range, and one of kind is judged as a new entry" {
+  set_time_limit(120s)
+  with_nursery(ana => {
+    for (old_kind, old_entry) in entries_of(2) {
+      for (kind, entry) in entries_of(1) + entries_of(2) + entries_of(3) {
+        id = created(record(ana, 1, old_entry))
+        set_elevation(b, 3500)
+        before = dispatched_to(b)
+        status = correct(ana, id, entry).status()
+        expect dispatched_to(b) <= before
+        expect delete(ana, id).status() == 204
+
+        if kind != old_kind {
+          reply = record(ana, 1, entry)
+          expect (status, reply.status()) is (200, 201) | (409, 409)
+          if status == 200 { expect delete(ana, created(reply)).status() == 204 }
+        }
+
+        set_elevation(b, 2200)
+      }
+    }
   })
 }
 
