@@ -1,9 +1,7 @@
 # Notes
 
 ## Open questions about the spec
-- **May plants be forwarded to a site outside their seed source's elevation range?** The ticket on
-  forwarding doesn't say, but SPEC.md has seedlings go only to sites in that range. So it's taken as
-  no, and gets 409, as a dispatch does. If a crew has already done it, that can't be recorded.
+None.
 
 ## Rules that must always hold
 1. A batch's recorded plants, deaths and dispatches add up to the number that sprouted, and none of
@@ -45,6 +43,8 @@ Records
   record. If a site is no longer in a source's range, a past dispatch to it can be lowered but
   not raised. Its date and season can still be corrected. The same goes for plants that were
   forwarded to it. It can still forward what it holds, and that entry can be lowered or deleted.
+- A dispatch or a forwarding to a site outside the source's range gets 409, even if a crew has already
+  made it. So does a correction that changes an entry's kind to one of those, whatever its count.
 - Plants can be forwarded to a site that needs fewer or none, which can forward them again. They stay
   with the season that they were dispatched for, even if it has ended.
 - A source has at most a billion seeds, a stage lasts at most 1,095 days, and a season has to end

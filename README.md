@@ -178,8 +178,9 @@ day. A plan reserves nothing, so two that are made at different times may overla
 - (1, 13) A batch's books add up after every entry, and no site forwards more than it holds. The
   routes check those first, to say what's wrong.
 - (2) Plants are dispatched or forwarded to a site in their source's range. That's checked again if
-  the entry is raised, or moved to another site or batch, or if its batch is moved to another source.
-  It isn't checked again for any other correction, or when an elevation or a range changes.
+  the entry is raised, changes its kind or is moved to another site or batch, or if its batch is moved
+  to another source. It isn't checked again for any other correction, or when an elevation or a range
+  changes.
 - (5) No more seed is recorded as sown than was collected.
 
 **Only tested.**

@@ -288,5 +288,19 @@ pub Migrations is db.Schema {
           where holdings.held < 0)
         """,
     ),
+
+    // A dispatch's count and a forwarding's are of different plants, so a correction between those
+    // kinds sends new ones even if corrected_dispatch_suits_site sees no more.
+    db_rules.on_update(
+      "changed_kind_suits_site",
+      "entry",
+      """
+        new.site_id is null or new.kind = old.kind or exists (
+          select 1 from batch, source, site
+          where batch.id = new.batch_id and source.id = batch.source_id and site.id = new.site_id
+            and site.elevation_m between source.min_elevation_m and source.max_elevation_m)
+        """,
+      message: "that site is outside the elevation range of the batch's seed source",
+    ),
   ]
 }
