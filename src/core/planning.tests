@@ -227,15 +227,25 @@ fn tree(id: Int, days: Days, estimates: Estimates, seeds: [Count]) -> List<Outlo
   outlook.assess(SpeciesRecords { id, days, seeds_per_tray: 200, estimates, sources })
 }
 
-// Planting starts on day 150. Each need is a species, a priority and a number of plants.
-fn on_ten_trays(outlooks: [Outlook], ends: Int, wanted: [(Int, Priority, Several)]) -> Plan {
+// Each need is a species, a priority and a number of plants.
+fn plan_for(
+  outlooks: [Outlook],
+  trays: Count,
+  starts: Int,
+  ends: Int,
+  wanted: [(Int, Priority, Several)],
+) -> Plan {
   needs = List.filled_by(wanted.size, site_id => {
     (species_id, priority, plants) = wanted[site_id]
     Need { site_id, species_id, elevation: 2200, priority, plants, dispatched: 0 }
   })
 
-  planting = Window { starts: day(150), ends: day(ends) }
-  plan(outlooks, 10, [], Season { planting, needs }, day(0))
+  planting = Window { starts: day(starts), ends: day(ends) }
+  plan(outlooks, trays, [], Season { planting, needs }, day(0))
+}
+
+fn on_ten_trays(outlooks: [Outlook], ends: Int, wanted: [(Int, Priority, Several)]) -> Plan {
+  plan_for(outlooks, 10, 150, ends, wanted)
 }
 
 test "the species with the most days in bags goes first if everything then fits" {
@@ -284,4 +294,18 @@ test "if either species could go first, being ready as planting starts decides" 
     + tree(2, Days { ..oak_days, bags: 131 }, no_losses, [20_000])
   expect on_ten_trays(others, 260, [(1, 1, 2000), (2, 3, 2000)]).sown()
     == [(10, 0, 2000), (20, 101, 2000)]
+}
+
+// ## Rounding
+
+test "a source that's sown to its last seed can go in turns, and leave room for another species" {
+  cedar_days = Days { germination: 21, trays: 39, bags: 238 }
+  quick_days = Days { germination: 33, trays: 67, bags: 129 }
+  outlooks = tree(1, cedar_days, Estimates { ..some_losses, germination: 78 }, [50_000])
+    + tree(2, quick_days, Estimates { ..some_losses, germination: 73 }, [6400])
+
+  expect plan_for(outlooks, 22, 337, 397, [(1, 4, 2496), (2, 1, 3674)]).gaps()
+    == [(0, none), (101, :not_enough_seed)]
+  expect plan_for(outlooks, 22, 337, 397, [(1, 4, 2496), (2, 1, 3565)]).gaps()
+    == [(0, none), (0, none)]
 }
