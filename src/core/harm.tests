@@ -171,6 +171,17 @@ test "four seasons' plans can all be carried out" (drawn: Drawn) {
   }
 }
 
+test "a source's turns give the plants and take the trays that one sowing would" (drawn: Drawn) {
+  outlooks = drawn.records().flat_map(species => outlook.assess(species))
+  made = planning.plan(outlooks, drawn.benches, [], drawn.seasons[0].season(40), day(40))
+  for source in outlooks {
+    sowings = made.sowings.filter(sowing => sowing.source_id == source.source_id)
+    seeds = sowings.sum(it => it.seeds)
+    expect sowings.sum(it => it.plants) == source.rates().plants_from(seeds)
+    expect sowings.sum(it => it.trays) == seeds.ceil_div(source.seeds_per_tray)
+  }
+}
+
 test "benches aren't blamed when there's plenty of room" (drawn: Drawn) {
   outlooks = drawn.records().flat_map(species => outlook.assess(species))
   made = planning.plan(outlooks, counts.most, [], drawn.seasons[0].season(0), day(0))

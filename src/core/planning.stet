@@ -46,6 +46,9 @@ pub fn plan(
   // Each sowing takes its source's days, and has enough trays and seeds for what it promises.
   claim are_from(result.sowings, outlooks)
 
+  // A source's sowings together promise just what their seeds would give in one sowing.
+  claim if has_each_source_once(outlooks) { promise_what_seeds_give(result.sowings, outlooks) }
+
   // A site only gets plants of the species that it needs, from sources whose range it's in.
   claim meets(result.outcomes, season.needs, outlooks)
 

@@ -13,6 +13,14 @@ pub spec fn are_from(sowings: [Sowing], outlooks: [Outlook]) -> Bool {
   }
 }
 
+pub spec fn promise_what_seeds_give(sowings: [Sowing], outlooks: [Outlook]) -> Bool {
+  every source in outlooks {
+    0 <= seeds_sown(sowings, source.source_id) <= source.seeds_left
+      and plants_sown(sowings, source.source_id)
+        == source.rates().plants_from(seeds_sown(sowings, source.source_id))
+  }
+}
+
 // Each need has its outcome, which accounts for every plant that hasn't been sent yet.
 pub spec fn meets(outcomes: [Outcome], needs: [Need], outlooks: [Outlook]) -> Bool {
   outcomes.size == needs.size
