@@ -28,6 +28,8 @@ None.
     dispatched or forwarded to it, less what was forwarded from it, by that point in the entries.
 14. What all sites hold of a batch for a season adds up to what was dispatched from it for that
     season.
+15. A source's sowings for a season together promise just what their seeds would give in one sowing.
+16. No correction sends more plants from the nursery to a site outside their source's range.
 
 ## Other rules that a user would notice
 Records
@@ -102,6 +104,9 @@ Plans
 - A season's trays of one source are filled up before it's offered more, whatever the priorities.
   When the benches are full, a site may get a source with a worse yield whose trays have room. A
   tray never mixes sources or seasons.
+- A sowing can show up to three plants more than its seeds alone would give, since a source's
+  plants are rounded down once for the season. Once it's recorded, it's projected by itself. A
+  sowing that wouldn't add a whole plant isn't offered.
 - Sowings aim to be ready as planting starts. They move earlier or later if the benches require it.
   Of the schedules that are tried and cover as much, the one with the most ready by then is chosen.
 - A batch holds all of its trays through the day its bagging is due, unless they're emptied sooner.

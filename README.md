@@ -151,6 +151,8 @@ would meet them, and so would deliveries that left everything unplanted.
 - (4) On every day, the sowings of all open seasons fit on the benches, beside the trays that the
   recorded batches hold. Batches are taken to be bagged when that's due, or today if it's overdue.
 - (5) All open seasons together sow no more of a source's seed than is left.
+- (15) A source's sowings for a season together promise just what their seeds would give in one
+  sowing, at the learned losses.
 
 **Proved of a plan, given a check on every call.** A library that isn't proved matches plants to
 sites. So its answer is checked, and a request gets 500 if the check fails.
@@ -214,10 +216,6 @@ with the most days in bags goes first (on a tie, the slower to mature), and each
 early as there's room. If all that a season wants sown fits that way, none of its needs is left
 short for bench space, rounding aside. If it doesn't, a better schedule may exist, even where a need
 says `no_bench_space`. Among attempts that cover as much, being ready as planting starts decides.
-
-Each sowing's plants are rounded down, so sowing a source in turns can take another tray, or give a
-plant or two fewer if its seed runs out. A more urgent need never gives those up, even if a less
-urgent one is then far short. Giving those needs one priority avoids it.
 
 A plan for 5,000 sites, 10,000 batches and three seasons takes from half a second to four seconds,
 and so do its deliveries. slow/largest-nursery.sh tries that size.

@@ -74,13 +74,12 @@ fn fits_by_hand(outlooks: [Outlook], take free: List<Int>, earlier: Plan, season
     wanted = needs.sum(it => it.plants) - stock
     stay = source.days.germination + source.days.trays
 
-    // The trays of one day are one sowing, whose plants are rounded down.
-    var seeds_by_day = Map<Int, Int>(), on = today
-    while seeds_by_day.values().sum(seeds => source.rates().plants_from(seeds)) < wanted {
+    var seeds = 0, on = today
+    while source.rates().plants_from(seeds) < wanted {
       while free[on..on + stay + 1].any(trays => trays <= 0) { on += 1 }
       if day(on + stay + source.days.bags).day_number() >= ends { return false }
       for at in on..on + stay + 1 { free[at] -= 1 }
-      seeds_by_day.get_or_insert(on, 0) += source.seeds_per_tray
+      seeds += source.seeds_per_tray
     }
   }
 

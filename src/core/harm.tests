@@ -110,7 +110,8 @@ fn check_sowings(
     expect today <= sowing.sow_on < planting.ends.day_number() - germination - trays - bags
     expect sowing.seeds <= sowing.trays * species.seeds_per_tray
 
-    // Once it's sown, the projection has to bear the offer out.
+    // Once it's sown, the projection has to bear the offer out. The source's other sowings can
+    // leave it a plant at each of the three stages that are rounded down.
     history = ledger.History {
       sown_on: time.Date.from_day_number(sowing.sow_on),
       seeds: sowing.seeds,
@@ -118,8 +119,8 @@ fn check_sowings(
     }
 
     sown = progress.Progress.of(history, species.days)
-    expect sown.ready_by(planting.ends.day_number() - 1, source.rates(), sowing.sow_on)
-      == sowing.plants
+    alone = sown.ready_by(planting.ends.day_number() - 1, source.rates(), sowing.sow_on)
+    expect alone <= sowing.plants <= alone + if sowings.size > 1 { 3 } else { 0 }
   }
 }
 

@@ -10,7 +10,9 @@ import time { Date, DayNumber }
 import ./counts { Count, Several }
 import ./matching { Allocation, Basis, Need, Priority, Supply }
 import ./outlook { Outlook }
-import ./schedule { Bookings, Request, Sowing, is_in_time, seeds_sown, trays_taken }
+import ./schedule {
+  Bookings, Request, Seed, Sowing, is_in_time, plants_sown, seeds_sown, trays_taken,
+}
 import ./window { Window }
 import ./survival
 
@@ -43,7 +45,7 @@ pub fn plan(
   // No sowing is offered that's in the past, or that can't mature before planting ends.
   claim every sowing in result.sowings { is_in_time(sowing, date.day_number(), season.planting) }
 
-  // Each sowing takes its source's days, and has enough trays and seeds for what it promises.
+  // Each sowing takes its source's days, and has enough trays for its seeds.
   claim are_from(result.sowings, outlooks)
 
   // A source's sowings together promise just what their seeds would give in one sowing.
@@ -116,6 +118,7 @@ fn plan_after(
 
   claim if has_each_source_once(outlooks) {
     has_seed_for(sowings_of(earlier) + result.sowings, outlooks)
+      and promise_what_seeds_give(result.sowings, outlooks)
   }
 
   claim if has_each_source_once(outlooks) {

@@ -100,7 +100,7 @@ test "on the last day of planting, mature plants are still allocated" {
     == [(10, :too_late_to_sow)]
 }
 
-test "what rounding costs one source is made up from another" {
+test "rounding costs a source no plant when two priorities share its seed" {
   outlooks = pine([source(1, 2000, 2400, 1000), source(2, 2000, 2400, 1000)])
   var wanted = season(200, 260, [(2100, 1), (2200, 359)])
   wanted.needs[0].priority = 1
@@ -108,10 +108,10 @@ test "what rounding costs one source is made up from another" {
   expect made.sown() == [(1, 110, 36), (1, 110, 324)]
   expect made.gaps() == [(0, none), (0, none)]
 
-  // A tray of 10 seeds gives 3.6 plants, which count as 3.
+  // A tray of 10 seeds gives 3.6 plants, which count as 3. The next sowing shows the rest.
   in_small_trays =
     plan(outlooks.map(it => Outlook { ..it, seeds_per_tray: 10 }), 999, [], wanted, day(0))
-  expect in_small_trays.sown() == [(1, 110, 3), (1, 110, 356), (2, 110, 1)]
+  expect in_small_trays.sown() == [(1, 110, 3), (1, 110, 357)]
   expect in_small_trays.gaps() == [(0, none), (0, none)]
 }
 
@@ -268,20 +268,18 @@ test "needs of two priorities don't take the extra tray that would cost another 
   expect made.sown() == [(20, 0, 1071), (10, 21, 2000)]
 }
 
-test "a turn isn't given up for a plant that rounding costs, if another source makes it up" {
-  // The first fir's seed gives 589 plants in one sowing, but 588 in two.
+test "a source gives all of its plants in two turns, before another source is used" {
+  // The first fir's seed gives 589 plants, though each turn's seeds alone would give 107 and 481.
   outlooks = tree(1, fir_days, some_losses, [1100, 200]) + tree(2, oak_days, no_losses, [20_000])
   made = on_ten_trays(outlooks, 182, [(1, 1, 640), (2, 3, 1800)])
   expect made.gaps() == [(0, none), (0, none)]
-  expect made.sown() == [(20, 0, 1800), (10, 0, 107), (10, 21, 481), (11, 21, 52)]
+  expect made.sown() == [(20, 0, 1800), (10, 0, 107), (10, 21, 482), (11, 21, 51)]
 }
 
 test "an urgent need doesn't lose its last plant to rounding for the sake of one that can wait" {
   outlooks = tree(1, fir_days, some_losses, [1100]) + tree(2, oak_days, no_losses, [20_000])
-  expect on_ten_trays(outlooks, 182, [(1, 1, 589), (2, 3, 1800)]).gaps()
-    == [(0, none), (200, :no_bench_space)]
-  expect on_ten_trays(outlooks, 182, [(1, 3, 589), (2, 3, 1800)]).gaps()
-    == [(1, :not_enough_seed), (0, none)]
+  expect on_ten_trays(outlooks, 182, [(1, 1, 589), (2, 3, 1800)]).gaps() == [(0, none), (0, none)]
+  expect on_ten_trays(outlooks, 182, [(1, 3, 589), (2, 3, 1800)]).gaps() == [(0, none), (0, none)]
 }
 
 test "if either species could go first, being ready as planting starts decides" {

@@ -11,7 +11,6 @@ pub data Request {
   source_id: Int,
   days: Days,
   seeds_per_tray: SeedsPerTray,
-  rates: Rates,
   priority: Priority,
   plants: Count,
 }
@@ -28,19 +27,33 @@ pub data Sowing {
 
 pub fn Sowing.ready_on(self) -> Int { @sow_on + @days.to_mature() }
 
+// The seed that one source has for a season.
+pub data Seed { count: Count, rates: Rates }
+
 // What a season has to sow with, and the sowings that have been given some of it.
 pub type Bookings {
   pub readonly today: DayNumber,
   // The trays that were free each day, from today on, at the start.
   pub readonly room: List<Count>,
-  free: List<Count>,                    // Those that still are.
-  pub readonly seeds: Map<Int, Count>,  // What's left, by source.
+  free: List<Count>,                   // Those that still are.
+  pub readonly seeds: Map<Int, Seed>,  // What there was at the start, by source.
+  sown: Map<Int, Count>,               // How many of those seeds the sowings have.
   pub readonly sowings: List<Sowing>,
 }
   claim @free.size == @room.size
 
   // On no day do the sowings take more trays than were free.
   claim every at in 0..@room.size { trays_taken(@sowings, @today + at) + @free[at] == @room[at] }
+
+  // A source's plants are rounded down once, however many sowings share its seed.
+  claim every source_id: Int {
+    seeds_sown(@sowings, source_id) == (@sown.get(source_id) else 0)
+  }
+
+  claim every source_id, seed in @seeds {
+    (@sown.get(source_id) else 0) <= seed.count
+      and plants_sown(@sowings, source_id) == seed.rates.plants_from(@sown.get(source_id) else 0)
+  }
 
 pub spec fn trays_taken(sowings: [Sowing], day: Int) -> Int {
   sowings.sum(sowing => trays_on(day, sowing))
@@ -60,21 +73,37 @@ pub spec fn seeds_sown(sowings: [Sowing], source_id: Int) -> Int {
   sowings.sum(sowing => if sowing.source_id == source_id { sowing.seeds } else { 0 })
 }
 
-// The sowing takes the request's days, has trays for its seeds, and has seeds for its plants.
+pub spec fn plants_sown(sowings: [Sowing], source_id: Int) -> Int {
+  sowings.sum(sowing => if sowing.source_id == source_id { sowing.plants } else { 0 })
+}
+
+// The sowing takes the request's days, and has trays for its seeds.
 pub spec fn Sowing.answers(self, request: Request) -> Bool {
   @source_id == request.source_id
     and @days == request.days
     and @seeds <= @trays * request.seeds_per_tray
-    and @plants <= request.rates.plants_from(@seeds)
 }
 
 // `room` has to reach to the end of the season that's scheduled.
-pub fn Bookings.new(today: DayNumber, room: [Count], take seeds: Map<Int, Count>) -> Bookings {
-  Bookings { today, room: copy room, free: copy room, seeds, sowings: [] }
+pub fn Bookings.new(today: DayNumber, room: [Count], take seeds: Map<Int, Seed>) -> Bookings {
+  Bookings { today, room: copy room, free: copy room, seeds, sown: Map(), sowings: [] }
 }
 
-pub fn Bookings.seeds_left(self, source_id: Int) -> Count {
+pub fn Bookings.seed(self, source_id: Int) -> Seed {
   @seeds.get(source_id) else panic("each source has a stock of seed")
+}
+
+// Returns the plants that this many more of a source's seeds would add, as far as it has them.
+pub fn Bookings.plants_from(self, source_id: Int, seeds: Size) -> Count {
+  Seed { count, rates } = @seed(source_id)
+  sown = @sown.get(source_id) else 0
+  rates.plants_from(min(sown + seeds, count)) - rates.plants_from(sown)
+}
+
+// Returns the fewest seeds that add this many plants, which have to be within reach.
+fn Bookings.seeds_for(self, source_id: Int, plants: Several) -> Several {
+  (rates, sown) = (@seed(source_id).rates, @sown.get(source_id) else 0)
+  rates.seeds_for(rates.plants_from(sown) + plants) - sown
 }
 
 // Returns the last day on which a species can be sown for a season.
@@ -87,25 +116,63 @@ fn Bookings.latest_for(self, request: Request) -> Size? {
   @sowings.find_last_where(it => it.source_id == request.source_id and it.days == request.days)
 }
 
-// Returns how many of the request's plants can be sown in trays that are booked already.
-pub fn Bookings.room_in_trays(self, request: Request) -> Count {
+// Returns how many more seeds fit in the trays that the request's source has already.
+pub fn Bookings.room_in_trays(self, request: Request) -> Size {
   sowing = @sowings[@latest_for(request) else return 0]
-  seeds = min(sowing.seeds + @seeds_left(request.source_id), sowing.trays * request.seeds_per_tray)
-  min(request.rates.plants_from(seeds) - sowing.plants, request.plants)
+  sowing.trays * request.seeds_per_tray - sowing.seeds
 }
 
-// Sows as much of a request as fits in trays that are booked already. Returns the plants.
-fn Bookings.top_up(edit self, request: Request, planting: Window) -> Count {
+// Puts as many of the seeds as fit in trays that are booked already, and returns the rest.
+fn Bookings.top_up(edit self, request: Request, seeds: Count, planting: Window) -> Count {
+  proved require @has_seeds(request.source_id, seeds)
+
+  claim @is_extension_of(old self, planting)
+  claim @has_only_added(old self, [request])
+  claim @has_seeds(request.source_id, result) and @free == old @free
+  claim result == max(seeds - (old self).room_in_trays(request), 0)
+
+  at = @latest_for(request) else return seeds
+  added = min(seeds, @room_in_trays(request))
+  plants = @plants_from(request.source_id, added)
+  sowing = @sowings[at]
+  @sowings[at] = Sowing { ..sowing, seeds: sowing.seeds + added, plants: sowing.plants + plants }
+  @sown.get_or_insert(request.source_id, 0) += added
+  seeds - added
+}
+
+// Sows as much of a request as fits in its source's trays, and in `new_trays` more on this day.
+// Returns the plants.
+fn Bookings.sow(
+  edit self,
+  request: Request,
+  day: Int,
+  new_trays: Count,
+  planting: Window,
+) -> Count {
+  proved require new_trays == 0 or @today <= day <= last_sowing_day(request.days, planting)
+  proved require every at, trays in @free {
+    if day <= @today + at <= day + request.days.on_benches() { new_trays <= trays }
+  }
+
   claim @is_extension_of(old self, planting)
   claim @has_only_added(old self, [request])
 
-  at = @latest_for(request) else return 0
-  more = Several.of(@room_in_trays(request)) else return 0
-  plants: Several = @sowings[at].plants + more
-  seeds: Several = request.rates.seeds_for(plants)
-  @seeds[request.source_id] = @seeds_left(request.source_id) + @sowings[at].seeds - seeds
-  @sowings[at] = Sowing { ..@sowings[at], seeds, plants }
-  more
+  Request { source_id, days, seeds_per_tray, .. } = request
+  most_seeds = @room_in_trays(request) + new_trays * seeds_per_tray
+  plants = Several.of(min(request.plants, @plants_from(source_id, most_seeds))) else return 0
+  if Several.of(@top_up(request, @seeds_for(source_id, plants), planting)) is some(seeds) {
+    trays = seeds.ceil_div(seeds_per_tray)
+    @book(Sowing {
+      source_id,
+      days,
+      sow_on: day,
+      trays,
+      seeds,
+      plants: @plants_from(source_id, seeds),
+    })
+  }
+
+  plants
 }
 
 // Sows as much of a request as fits, and returns the plants. What needs new trays is sown from
@@ -114,22 +181,15 @@ fn Bookings.place(edit self, request: Request, start: Int, planting: Window) -> 
   claim @is_extension_of(old self, planting)
   claim @has_only_added(old self, [request])
 
-  Request { source_id, days, seeds_per_tray, rates, .. } = request
-  var wanted: Count = request.plants - @top_up(request, planting), day = max(start, @today)
-  while wanted > 0 and day <= last_sowing_day(days, planting) {
-    (free_trays, days_to_fullest) = fullest(@free[day - @today..][..days.on_benches() + 1])
-    most_seeds = min(@seeds_left(source_id), free_trays * seeds_per_tray)
-    if Several.of(min(wanted, rates.plants_from(most_seeds))) is some(plants) {
-      seeds: Several = rates.seeds_for(plants)
-      trays = seeds.ceil_div(seeds_per_tray)
-      @book(Sowing { source_id, days, sow_on: day, trays, seeds, plants })
-      wanted -= plants
-    }
-
+  var rest = request, day = max(start, @today)
+  rest.plants -= @sow(rest, day, new_trays: 0, planting: planting)
+  while rest.plants > 0 and day <= last_sowing_day(request.days, planting) {
+    (free_trays, days_to_fullest) = fullest(@free[day - @today..][..request.days.on_benches() + 1])
+    if free_trays > 0 { rest.plants -= @sow(rest, day, free_trays, planting) }
     day += days_to_fullest + 1  // An earlier start would meet that day again.
   }
 
-  request.plants - wanted
+  request.plants - rest.plants
 }
 
 // Returns the fewest trays that are free on one of these days, and the last day with that few.
@@ -145,14 +205,16 @@ fn fullest(free: [Count]) -> (Count, Size) {
 }
 
 fn Bookings.book(edit self, sowing: Sowing) {
-  // So the subtractions below never have to stop a sowing that takes too much.
-  proved require sowing.seeds <= (@seeds.get(sowing.source_id) else 0)
+  proved require @has_seeds(sowing.source_id, sowing.seeds)
+  proved require sowing.plants == @plants_from(sowing.source_id, sowing.seeds)
+
+  // So the subtraction below never has to stop a sowing that takes too much.
   proved require every at, trays in @free { trays_on(@today + at, sowing) <= trays }
 
   claim @today == old @today and @room == old @room and @sowings == old @sowings + [sowing]
-  claim @has_all_seed_of(old self)
+  claim identical(@seeds, old @seeds)
 
-  @seeds[sowing.source_id] = @seeds_left(sowing.source_id) - sowing.seeds
+  @sown.get_or_insert(sowing.source_id, 0) += sowing.seeds
   first = sowing.sow_on - @today
   for at in first..first + sowing.days.on_benches() + 1 { @free[at] -= sowing.trays }
   @sowings.push(sowing)
@@ -237,7 +299,7 @@ fn Bookings.keep_best(edit self, orders: [List<Request>], planting: Window) -> I
 pub spec fn Bookings.is_extension_of(self, earlier: Bookings, planting: Window) -> Bool {
   @today == earlier.today
     and @room == earlier.room
-    and @has_all_seed_of(earlier)
+    and identical(@seeds, earlier.seeds)
     and if earlier.are_in_time(planting) { @are_in_time(planting) }
 }
 
@@ -245,12 +307,8 @@ spec fn Bookings.are_in_time(self, planting: Window) -> Bool {
   every sowing in @sowings { is_in_time(sowing, @today, planting) }
 }
 
-// Each seed is either left or sown.
-spec fn Bookings.has_all_seed_of(self, earlier: Bookings) -> Bool {
-  every source_id: Int {
-    (@seeds.get(source_id) else 0) + seeds_sown(@sowings, source_id)
-      == (earlier.seeds.get(source_id) else 0) + seeds_sown(earlier.sowings, source_id)
-  }
+spec fn Bookings.has_seeds(self, source_id: Int, seeds: Int) -> Bool {
+  @seeds.get(source_id) is some(seed) and (@sown.get(source_id) else 0) + seeds <= seed.count
 }
 
 // Each sowing that's new or has grown answers one of the requests.

@@ -5,8 +5,7 @@ const today = day(0).day_number()
 // A tray gives 36 plants. It's on the benches for 31 days, and they're ready 90 days after sowing.
 fn request(source_id: Int, plants: Count, priority: Priority = 3, bag_days: Int = 60) -> Request {
   days = Days { germination: 10, trays: 20, bags: bag_days }
-  rates = Rates { germination: 5000, trays: 8000, bags: 9000 }
-  Request { source_id, days, seeds_per_tray: 100, rates, priority, plants }
+  Request { source_id, days, seeds_per_tray: 100, priority, plants }
 }
 
 // Returns the source, the day and the trays of each sowing.
@@ -17,7 +16,8 @@ fn sowings(
   ends: Int,
   seeds: Count = 100_000,
 ) -> List<(Int, Int, Int)> {
-  var bookings = Bookings(today, room, Map.of_pairs([(1, seeds), (2, seeds)]))
+  seed = Seed { count: seeds, rates: Rates { germination: 5000, trays: 8000, bags: 9000 } }
+  var bookings = Bookings(today, room, Map.of_pairs([(1, seed), (2, seed)]))
   _ = bookings.schedule(requests, Window { starts: day(starts), ends: day(ends) })
   bookings.sowings.map(sowing => (sowing.source_id, sowing.sow_on - today, Int(sowing.trays)))
 }

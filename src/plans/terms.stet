@@ -86,7 +86,7 @@ spec fn add_up_to(planned: [PlannedSowing], sowings: [Sowing]) -> Bool {
       planned.sum(it => if it.source_id == id { it.seeds } else { 0 })
           == schedule.seeds_sown(sowings, id)
         and planned.sum(it => if it.source_id == id { it.plants } else { 0 })
-          == planning.plants_sown(sowings, id)
+          == schedule.plants_sown(sowings, id)
     }
 }
 

@@ -68,17 +68,18 @@ fn batches_on_benches(outlooks: [Outlook], today: Int) -> List<(Int, Several)> {
   held
 }
 
-fn unsown_seed(outlooks: [Outlook], booked: [Sowing]) -> Map<Int, Count> {
+fn unsown_seed(outlooks: [Outlook], booked: [Sowing]) -> Map<Int, Seed> {
   claim if has_each_source_once(outlooks) {
     every source in outlooks {
       result.get(source.source_id) is some(left)
-        and left + seeds_sown(booked, source.source_id) == source.seeds_left
+        and left.count + seeds_sown(booked, source.source_id) == source.seeds_left
+        and left.rates == source.rates()
     }
   }
 
   Map.of(outlooks, source => {
     sown = booked.sum(sowing => if sowing.source_id == source.source_id { sowing.seeds } else { 0 })
-    (source.source_id, Count(source.seeds_left - sown))
+    (source.source_id, Seed { count: source.seeds_left - sown, rates: source.rates() })
   })
 }
 

@@ -6,11 +6,12 @@ fn can_mature(source: Outlook, planting: Window, today: Int) -> Bool {
 }
 
 fn plants_from_seed(source: Outlook, bookings: Bookings) -> Count {
-  source.rates().plants_from(bookings.seeds_left(source.source_id))
+  bookings.plants_from(source.source_id, counts.most)
 }
 
 fn plants_in_booked_trays(source: Outlook, bookings: Bookings) -> Count {
-  bookings.room_in_trays(request_for(source, priority: 1, plants: counts.most))
+  room = bookings.room_in_trays(request_for(source, priority: 1, plants: counts.most))
+  bookings.plants_from(source.source_id, room)
 }
 
 // Matches the needs as if each source's seed could give its `most` plants, and asks for the part
@@ -56,7 +57,6 @@ fn request_for(source: Outlook, priority: Priority, plants: Count) -> Request {
     source_id: source.source_id,
     days: source.days,
     seeds_per_tray: source.seeds_per_tray,
-    rates: source.rates(),
     priority,
     plants,
   }
@@ -67,7 +67,6 @@ spec fn is_for_one_of(request: Request, outlooks: [Outlook]) -> Bool {
     request.source_id == source.source_id
       and request.days == source.days
       and request.seeds_per_tray == source.seeds_per_tray
-      and request.rates == source.rates()
   }
 }
 
@@ -173,7 +172,7 @@ fn rescheduled(
 }
 
 // Schedules all that the season wants as a nursery would by hand, without regard to priorities. A
-// source has one request, since two would round down twice, and might then take another tray.
+// source has one request, so that its trays of one day are one sowing.
 fn by_hand(unbooked: Bookings, outlooks: [Outlook], stock: [Supply], season: Season) -> Bookings {
   claim result.is_extension_of(unbooked, season.planting)
   claim if are_from(unbooked.sowings, outlooks) { are_from(result.sowings, outlooks) }
@@ -191,8 +190,7 @@ fn completed(start: Bookings, outlooks: [Outlook], stock: [Supply], season: Seas
   claim result.is_extension_of(start, season.planting)
   claim if are_from(start.sowings, outlooks) { are_from(result.sowings, outlooks) }
 
-  // Each sowing's plants are rounded down, so a source's seed can run out a little short. Another
-  // round then makes that up from the next source.
+  // A round's requests all start with the same lead, so another round may find room before it.
   var draft = copy start
   loop {
     wanted = requests(outlooks, draft, stock, season, plants_from_seed)

@@ -8,7 +8,6 @@ pub spec fn are_from(sowings: [Sowing], outlooks: [Outlook]) -> Bool {
       sowing.source_id == source.source_id
         and sowing.days == source.days
         and sowing.seeds <= sowing.trays * source.seeds_per_tray
-        and sowing.plants <= source.rates().plants_from(sowing.seeds)
     }
   }
 }
@@ -63,10 +62,6 @@ pub spec fn stock_promised(plans: [Plan], source_id: Int) -> Int {
 
 pub spec fn given(outcomes: [Outcome], source_id: Int, basis: Basis) -> Int {
   outcomes.sum(outcome => matching.given(outcome.allocations, source_id, basis))
-}
-
-pub spec fn plants_sown(sowings: [Sowing], source_id: Int) -> Int {
-  sowings.sum(sowing => if sowing.source_id == source_id { sowing.plants } else { 0 })
 }
 
 pub spec fn sowings_of(plans: [Plan]) -> [Sowing] { plans.flat_map(made => made.sowings) }
