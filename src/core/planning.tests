@@ -307,3 +307,79 @@ test "a source that's sown to its last seed can go in turns, and leave room for 
   expect plan_for(outlooks, 22, 337, 397, [(1, 4, 2496), (2, 1, 3565)]).gaps()
     == [(0, none), (0, none)]
 }
+
+// ## Which seed gets the trays
+
+// Its one batch had 10,000 seeds, and has left the nursery.
+fn tried_source(id: Int, sprouts: Several, seeds_left: Count) -> SourceRecords {
+  var history = samples.sown(10_000, [
+    samples.sprouted(-380, sprouts),
+    samples.bagged(-340, sprouts),
+    samples.dispatched(-200, sprouts),
+  ])
+  history.sown_on = day(-400)
+  source(id, 2000, 2400, seeds_left, [BatchRecords { id, trays: 50, history }])
+}
+
+const pine_days = Days { germination: 20, trays: 40, bags: 120 }
+
+fn Plan.trays_of(self, source_id: Int) -> Int {
+  @sowings.filter(it => it.source_id == source_id).sum(it => it.trays)
+}
+
+// Good seed yields 89.31%, and poor seed 20.69%. Either may have been added first. Returns the
+// trays of each, and the plants that are covered.
+fn good_and_poor(
+  good: Int,
+  trays: Count,
+  plants: Several,
+  good_seeds: Count = 1000,
+) -> (Int, Int, Int) {
+  poor = 1 - good
+  sources =
+    [tried_source(good, 9000, good_seeds), tried_source(poor, 2000, 10_000)].sorted_by(it => it.id)
+  pines = SpeciesRecords {
+    id: 1,
+    days: pine_days,
+    seeds_per_tray: 200,
+    estimates: no_losses,
+    sources,
+  }
+
+  made = plan_for(outlook.assess(pines), trays, 170, 200, [(1, 3, plants)])
+  (made.trays_of(good), made.trays_of(poor), plants - made.outcomes[0].uncovered)
+}
+
+test "the good seed gets the trays, whichever source was added first" {
+  good = each(0, 1)
+  for plants in [893, 894, 1000, 1100] { expect good_and_poor(good, 5, plants) == (5, 0, 893) }
+  expect good_and_poor(good, 6, 1100) == (5, 1, 934)
+  expect good_and_poor(good, 40, 1100) == (5, 6, 1100)
+  expect good_and_poor(good, 5, 1100, good_seeds: 10) == (0, 5, 206)
+}
+
+// Sources 10 to 14 have five seeds each, but for the `large` one.
+fn pine_with_leftovers(large: Int) -> List<Outlook> {
+  var seeds = List.filled(5, Count(5))
+  seeds[large - 10] = 10_000
+  tree(1, pine_days, no_losses, seeds)
+}
+
+test "leftover seeds only get trays if everything fits" {
+  large = each(10, 14)
+  for (trays, plants) in [(5, 1000), (6, 1200)] {
+    made = plan_for(pine_with_leftovers(large), trays, 170, 200, [(1, 1, plants)])
+    expect made.sown() == [(large, 0, plants)] and made.trays_of(large) == trays
+  }
+
+  expect plan_for(pine_with_leftovers(14), 9, 170, 200, [(1, 1, 1000)]).sown()
+    == [(10, 0, 5), (11, 0, 5), (12, 0, 5), (13, 0, 5), (14, 0, 980)]
+}
+
+test "leftover seeds don't take the trays that another need lacks" {
+  large = each(10, 14)
+  outlooks = pine_with_leftovers(large) + tree(2, pine_days, no_losses, [10_000])
+  made = plan_for(outlooks, 6, 170, 200, [(1, 1, 800), (2, 2, 400)])
+  expect made.sown().sorted() == [(large, 0, 800), (20, 0, 400)]
+  expect (made.trays_of(large), made.trays_of(20)) == (4, 2)
+}
