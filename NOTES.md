@@ -1,7 +1,9 @@
 # Notes
 
 ## Open questions about the spec
-None.
+- **Should a season give up its leftovers' trays for a later season's need?** The ticket on full
+  benches says "another need", but seasons are planned without regard to later ones. So it's taken
+  as no: a season in which everything fits still sows its leftovers.
 
 ## Rules that must always hold
 1. A batch's recorded plants, deaths and dispatches add up to the number that sprouted, and none of
@@ -30,6 +32,8 @@ None.
     season.
 15. A source's sowings for a season together promise just what their seeds would give in one sowing.
 16. No correction sends more plants from the nursery to a site outside their source's range.
+17. No need is short for bench space while a tray that's offered for it would cover more if it were
+    sown with spare seed from another source that suits all the same sites, rounding aside.
 
 ## Other rules that a user would notice
 Records
@@ -87,9 +91,13 @@ Plans
 - A need's `dispatched` is what its site holds of that species for that season.
 - Seasons that are still open are served in the order in which they end, each without regard to
   the later ones. So priorities only compare the needs of one season.
-- Stock is used before seed, and the seed with the best yield first. When plants are short, the
-  better priority is filled first, and then the site that was added first. When trays are short,
-  needs of one priority that take different sources get them in no set order.
+- Stock is used before seed. Where everything fits, the seed with the best yield goes first, leftovers
+  included. When plants are short, the better priority is filled first, and then the site that was
+  added first.
+- When trays are short, a need's trays go to the seed that gives it the most plants in a tray. It
+  takes no extra trays for leftovers while another need of its season goes short for lack of them, if
+  full trays of spare seed would do. Needs of one priority that take different sources get trays in
+  no set order.
 - Worse priorities get the stock, seed and benches that the better ones can do without. Stock goes
   to a site that no seed could serve, as far as there's room to sow for the site that gives it up.
 - A plant is early if it's ready by the start of planting, or by today if that's later. No need gets

@@ -4,6 +4,7 @@ part planning/drafts
 part planning/lemmas
 part planning/priorities
 part planning/seasons_together
+part planning/short_benches
 part planning/terms
 
 import time { Date, DayNumber }
@@ -14,6 +15,7 @@ import ./schedule {
   Bookings, Request, Seed, Sowing, is_in_time, plants_sown, seeds_sown, trays_taken,
 }
 import ./window { Window }
+import ./sharing
 import ./survival
 
 // It has one need at most for each site and species.

@@ -177,7 +177,7 @@ fn Bookings.sow(
 
 // Sows as much of a request as fits, and returns the plants. What needs new trays is sown from
 // `start` on, each part as early as there's room for it.
-fn Bookings.place(edit self, request: Request, start: Int, planting: Window) -> Count {
+pub fn Bookings.place(edit self, request: Request, start: Int, planting: Window) -> Count {
   claim @is_extension_of(old self, planting)
   claim @has_only_added(old self, [request])
 

@@ -70,6 +70,12 @@ spec fn is_for_one_of(request: Request, outlooks: [Outlook]) -> Bool {
   }
 }
 
+// It's made from the season's trays and seed, and only adds sowings of the recorded sources.
+spec fn is_draft(draft: Bookings, unbooked: Bookings, outlooks: [Outlook], season: Season) -> Bool {
+  draft.is_extension_of(unbooked, season.planting)
+    and if are_from(unbooked.sowings, outlooks) { are_from(draft.sowings, outlooks) }
+}
+
 // The best draft that has been found for some of a season's needs, and what it covers of them.
 data Choice { draft: Bookings, pools: List<Need>, covered: Coverage }
 
@@ -112,12 +118,8 @@ fn Choice.extended(
 ) -> Choice {
   claim result.covered >= old @covered
   claim if more.needs.is_empty() { identical(result, old self) }
-  claim if (old @draft).is_extension_of(unbooked, more.planting) {
-    result.draft.is_extension_of(unbooked, more.planting)
-  }
-
-  claim if are_from(unbooked.sowings, outlooks) and are_from(old @draft.sowings, outlooks) {
-    are_from(result.draft.sowings, outlooks)
+  claim if is_draft(old @draft, unbooked, outlooks, more) {
+    is_draft(result.draft, unbooked, outlooks, more)
   }
 
   if more.needs.all(need => need.outstanding() == 0) { return self }
@@ -134,14 +136,30 @@ fn Choice.extended(
     by_hand(unbooked, outlooks, stock, so_far),
   ]
 
-  // Being ready as planting starts settles a tie. Going backward, the first of them wins the rest.
-  var best = Choice { ..self, pools: so_far.needs }, best_ready = 0
-  for start in reverse starts {
-    draft = completed(start, outlooks, stock, so_far)
-    covered = coverage_by(draft, outlooks, stock, so_far)
-    ready = draft.ready_at_start(more.planting)
+  drafts = starts.map(start => completed(start, outlooks, stock, so_far))
+  best = Choice { ..self, pools: so_far.needs }.best_of(drafts, outlooks, stock, so_far)
+  if requests(outlooks, best.draft, stock, so_far, plants_from_seed).is_empty() { return best }
+  best.tightened(drafts, unbooked, outlooks, stock, so_far, priority)
+}
+
+// Takes the best of the drafts, unless they all cover less. Being ready as planting starts settles
+// a tie. Going backward, the first of them wins the rest.
+fn Choice.best_of(
+  self,
+  drafts: [Bookings],
+  outlooks: [Outlook],
+  stock: [Supply],
+  season: Season,
+) -> Choice {
+  claim result.covered >= @covered
+  claim identical(result.draft, @draft) or any draft in drafts { identical(result.draft, draft) }
+
+  var best = copy self, best_ready = 0
+  for draft in reverse drafts {
+    covered = coverage_by(draft, outlooks, stock, season)
+    ready = draft.ready_at_start(season.planting)
     if covered > best.covered or (covered == best.covered and ready >= best_ready) {
-      best = Choice { draft, pools: so_far.needs, covered }
+      best = Choice { draft, pools: @pools, covered }
       best_ready = ready
     }
   }
@@ -171,18 +189,25 @@ fn rescheduled(
   bookings
 }
 
-// Schedules all that the season wants as a nursery would by hand, without regard to priorities. A
-// source has one request, so that its trays of one day are one sowing.
+// Schedules all that the season wants as a nursery would by hand, without regard to priorities.
 fn by_hand(unbooked: Bookings, outlooks: [Outlook], stock: [Supply], season: Season) -> Bookings {
   claim result.is_extension_of(unbooked, season.planting)
   claim if are_from(unbooked.sowings, outlooks) { are_from(result.sowings, outlooks) }
 
   wanted = requests(outlooks, unbooked, stock, season, plants_from_seed)
+  var bookings = copy unbooked
+  bookings.schedule_by_hand(one_for_each_source(wanted, outlooks), season.planting)
+  bookings
+}
+
+// Joins each source's requests, whatever their priorities, so that its trays of a day are one
+// sowing.
+fn one_for_each_source(wanted: [Request], outlooks: [Outlook]) -> List<Request> {
+  claim every it in result { is_for_one_of(it, outlooks) }
+
+  wanted
     .group_by(it => it.source_id)
     .map((source_id, parts) => request(outlooks, source_id, 1, parts.sum(it => it.plants)))
-  var bookings = copy unbooked
-  bookings.schedule_by_hand(wanted, season.planting)
-  bookings
 }
 
 // Sows for the shortfalls, as far as they fit.

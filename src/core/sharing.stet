@@ -1,0 +1,178 @@
+// Shares one species' trays among its seed sources. Those all take the same days on the benches, so
+// a tray can go from one to another without upsetting a schedule.
+import ./counts { Count, Several }
+import ./elevation { Meters }
+import ./growth { SeedsPerTray }
+import ./matching { Need }
+import ./schedule { Seed }
+
+pub data Source { id: Int, range: elevation.Range, stock: Count, seed: Seed, trays: Count }
+
+// Looks for a use of the trays that covers more of the needs, or as much with fewer trays. Returns
+// the plants that each source's trays could then give, by its id.
+pub fn improve(sources: [Source], seeds_per_tray: SeedsPerTray, needs: [Need]) -> Map<Int, Count>? {
+  species = Species(sources, seeds_per_tray, needs)
+  first = species.layout(species.sources.map(source => source.trays))
+  var best = copy first
+  loop {
+    before = best.score
+    species.move_trays(edit best)
+    for source in species.weakest_first(best) { species.drop_idle_trays(edit best, source) }
+    species.save_trays(edit best)
+    if best.score == before { break }
+  }
+
+  if best.score.covered == first.score.covered and best.score.saved == 0 { return none }
+  Map.of_pairs(List.filled_by(sources.size, at => {
+    (species.sources[at].id, species.plants_in(at, best.trays[at]))
+  }))
+}
+
+// The sites that suit the same sources. `wanted` has their needs up to priority 1, up to 2 and so
+// on.
+data Band { elevation: Meters, wanted: [Int; 5] }
+
+// The sources are in the order in which their ranges end, and the bands go upward.
+data Species { sources: List<Source>, seeds_per_tray: SeedsPerTray, bands: List<Band> }
+
+fn Species.new(sources: [Source], seeds_per_tray: SeedsPerTray, needs: [Need]) -> Species {
+  var bands = List<Band>()
+  for alike in needs
+      .sorted_by(need => need.elevation)
+      .chunks_by(need => sources.map(source => source.range.includes(need.elevation))) {
+    var wanted = [0; 5]
+    for need in alike {
+      for at in need.priority - 1..5 { wanted[at] += need.outstanding() }
+    }
+
+    bands.push(Band { elevation: alike[0].elevation, wanted })
+  }
+
+  Species { sources: sources.sorted_by(source => source.range.max), seeds_per_tray, bands }
+}
+
+fn Species.plants_in(self, source: Size, trays: Int) -> Count {
+  Seed { count, rates } = @sources[source].seed
+  rates.plants_from(min(trays * @seeds_per_tray, count))
+}
+
+// The first difference decides. `covered` is counted as a band's `wanted` is, and `saved` is in
+// trays. More `plants` than are needed do no good yet, but can lead to a tray being saved.
+data Score { covered: [Int; 5] = [0; 5], saved: Int = 0, plants: Int = 0 }
+Score is Ordered
+
+// The trays that each source has.
+data Layout { trays: List<Int>, score: Score }
+
+// Each source serves the lowest sites that it suits. That covers as much as `matching.allocate`
+// does, and is quick enough to try for every pair of sources.
+fn Species.layout(self, take trays: List<Int>) -> Layout {
+  var score = Score {}, unfilled = copy @bands
+  for source_at, source in @sources {
+    sown = @plants_in(source_at, trays[source_at])
+    score.plants += sown
+    score.saved += source.trays - trays[source_at]
+
+    var left = [source.stock + sown; 5]
+    for edit band in unfilled {
+      if not source.range.includes(band.elevation) { continue }
+      for at in 0..5 {
+        given = min(left[at], band.wanted[at])
+        left[at] -= given
+        band.wanted[at] -= given
+        score.covered[at] += given
+      }
+    }
+  }
+
+  Layout { trays, score }
+}
+
+// Moves trays from one source to another wherever that covers more.
+fn Species.move_trays(self, edit best: Layout) {
+  for from in 0..@sources.size {
+    for to in 0..@sources.size {
+      if from == to { continue }
+      @repeat(
+        edit best,
+        it => min(it.trays[from], @spare_trays(it, to)),
+        (layout, count) => {
+          var trays = copy layout.trays
+          trays[from] -= count
+          trays[to] += count
+          moved = @layout(trays)
+          if moved.score.covered > layout.score.covered { some(moved) } else { none }
+        },
+      )
+    }
+  }
+}
+
+// Gives a source more trays wherever they can stand in for at least as many that give less.
+fn Species.save_trays(self, edit best: Layout) {
+  for to in 0..@sources.size {
+    @repeat(
+      edit best,
+      it => @spare_trays(it, to),
+      (layout, count) => {
+        var trays = copy layout.trays
+        trays[to] += count
+        var tried = @layout(trays)
+        for from in @weakest_first(layout).filter(from => from != to) + [to] {
+          @drop_idle_trays(edit tried, from)
+        }
+
+        is_better = tried.score.saved >= layout.score.saved and tried.score > layout.score
+        if is_better { some(tried) } else { none }
+      },
+    )
+  }
+}
+
+// Returns how many more trays the source has seed for.
+fn Species.spare_trays(self, layout: Layout, source: Size) -> Int {
+  @sources[source].seed.count.ceil_div(@seeds_per_tray) - layout.trays[source]
+}
+
+// Returns the sources that have trays, by the plants that their last one gives.
+fn Species.weakest_first(self, layout: Layout) -> List<Size> {
+  List
+    .filled_by(@sources.size, at => Size(at))
+    .filter(at => layout.trays[at] > 0)
+    .sorted_by(at => @plants_in(at, layout.trays[at]) - @plants_in(at, layout.trays[at] - 1))
+}
+
+fn Species.drop_idle_trays(self, edit best: Layout, source: Size) {
+  @repeat(
+    edit best,
+    it => it.trays[source],
+    (layout, count) => {
+      var trays = copy layout.trays
+      trays[source] -= count
+      fewer = @layout(trays)
+      if fewer.score.covered == layout.score.covered { some(fewer) } else { none }
+    },
+  )
+}
+
+// Rounding can hide what's gained by moving fewer seeds than this.
+const seeds_to_try = 100
+
+// Makes a change to as many trays as it suits. There may be millions, so after each success it
+// tries them all, and after each refusal half as many.
+fn Species.repeat(
+  self,
+  edit best: Layout,
+  most: fn(Layout) -> Int,
+  change: fn(Layout, Int) -> Layout?,
+) {
+  var count = min(seeds_to_try.ceil_div(@seeds_per_tray), most(best))
+  while count > 0 {
+    if change(best, count) is some(changed) {
+      best = changed
+      count = most(best)
+    } else {
+      count /= 2
+    }
+  }
+}
