@@ -294,6 +294,20 @@ test "if either species could go first, being ready as planting starts decides" 
     == [(10, 0, 2000), (20, 101, 2000)]
 }
 
+// Returns what's covered of 1,500 pines at priority 1, the oaks at 2, and 500 pines at 5.
+fn beside_pines(oaks: Several) -> List<Int> {
+  outlooks = tree(1, pine_days, no_losses, [50_000])
+    + tree(2, Days { ..pine_days, bags: 200 }, no_losses, [50_000])
+  in_smaller_trays = outlooks.map(it => Outlook { ..it, seeds_per_tray: 100 })
+  made = plan_for(in_smaller_trays, 10, 265, 325, [(1, 1, 1500), (2, 2, oaks), (1, 5, 500)])
+  made.outcomes.map(it => it.need.plants - it.uncovered)
+}
+
+test "a need that's too large still gets the part that fits by hand" {
+  expect beside_pines(each(1500, 1501, 5000)) == [1500, 1500, 0]
+  expect beside_pines(1300) == [1500, 1300, 200]
+}
+
 // ## Rounding
 
 test "a source that's sown to its last seed can go in turns, and leave room for another species" {
