@@ -1,7 +1,8 @@
 // Compares plans with the schedule that a nursery would try by hand, which is worked out here a
 // tray at a time.
 import random { Rng }
-import ./counts { Count }
+import time { Date }
+import ./counts { Count, Several }
 import ./elevation
 import ./growth { Days, Estimates }
 import ./matching { Need }
@@ -63,15 +64,20 @@ fn free_trays(outlooks: [Outlook], trays: Count, sowings: [Sowing]) -> List<Int>
   })
 }
 
+// Returns the plants that the season wants of a source, less its stock.
+fn to_sow(source: Outlook, earlier: Plan, season: Season) -> Int {
+  needs = season.needs.filter(it => it.species_id * 2 + it.elevation == source.source_id)
+  promised = earlier.outcomes
+    .flat_map(outcome => outcome.allocations)
+    .filter(it => it.supply.source_id == source.source_id and it.supply.basis is :stock)
+  ready = source.ready_by(season.planting.ends.day_number() - 1, day(today).day_number())
+  needs.sum(it => it.plants) - (ready - promised.sum(it => it.plants))
+}
+
 fn fits_by_hand(outlooks: [Outlook], take free: List<Int>, earlier: Plan, season: Season) -> Bool {
   ends = season.planting.ends.day_number()
   for source in outlooks.sorted_by(it => (-it.days.bags, -it.days.germination - it.days.trays)) {
-    needs = season.needs.filter(it => it.species_id * 2 + it.elevation == source.source_id)
-    promised = earlier.outcomes
-      .flat_map(outcome => outcome.allocations)
-      .filter(it => it.supply.source_id == source.source_id and it.supply.basis is :stock)
-    stock = source.ready_by(ends - 1, day(today).day_number()) - promised.sum(it => it.plants)
-    wanted = needs.sum(it => it.plants) - stock
+    wanted = to_sow(source, earlier, season)
     stay = source.days.germination + source.days.trays
 
     var seeds = 0, on = today
@@ -86,29 +92,86 @@ fn fits_by_hand(outlooks: [Outlook], take free: List<Int>, earlier: Plan, season
   true
 }
 
-test "no need is left short if all that the season wants sown fits by hand" (seed: u64) {
-  var rng = random.new(seed), outlooks = List<Outlook>()
+// `first` is the plan of the `earlier` season, and `free` the trays that it leaves.
+data Nursery {
+  outlooks: List<Outlook>,
+  trays: Count,
+  earlier: Season,
+  first: Plan,
+  free: List<Int>,
+}
+
+fn Nursery.new(edit rng: Rng) -> Nursery {
+  var outlooks = List<Outlook>()
   for id in 0..4 {
     outlooks.append(outlook.assess(random_species(edit rng, id)))
   }
 
-  (trays, starts) = (rng.between(4, 20), rng.between(150, 260))
+  (trays, ends) = (rng.between(4, 20), rng.between(150, 260))
   earlier = Season {
-    planting: Window { starts: day(starts - 30), ends: day(starts) },
+    planting: Window { starts: day(ends - 30), ends: day(ends) },
     needs: [random_need(edit rng, 0)],
   }
 
   first = planning.plan(outlooks, trays, [], earlier, day(today))
-  free = free_trays(outlooks, trays, first.sowings)
+  Nursery { outlooks, trays, earlier, first, free: free_trays(outlooks, trays, first.sowings) }
+}
 
-  // Keeping each need that still fits leaves the benches nearly full.
-  planting = Window { starts: day(starts), ends: day(starts + rng.between(1, 60)) }
-  var season = Season { planting, needs: [] }
-  for site_id in 0..20 {
+fn Nursery.fits(self, season: Season) -> Bool { fits_by_hand(@outlooks, @free, @first, season) }
+
+fn Nursery.plan(self, season: Season) -> Plan {
+  planning.plan(@outlooks, @trays, [@earlier], season, day(today))
+}
+
+// Draws a need for each site, and keeps those that still fit.
+fn Nursery.season_that_fits(self, edit rng: Rng, sites: Int) -> Season {
+  starts = @earlier.planting.ends
+  ends = Date.from_day_number(starts.day_number() + rng.between(1, 60))
+  var season = Season { planting: Window { starts, ends }, needs: [] }
+  for site_id in 0..sites {
     season.needs.push(random_need(edit rng, site_id))
-    if not fits_by_hand(outlooks, free, first, season) { _ = season.needs.pop() }
+    if not @fits(season) { _ = season.needs.pop() }
   }
 
-  made = planning.plan(outlooks, trays, [earlier], season, day(today))
+  season
+}
+
+test "no need is left short if all that the season wants sown fits by hand" (seed: u64) {
+  var rng = random.new(seed)
+  nursery = Nursery(edit rng)
+
+  // This many sites leave the benches nearly full.
+  made = nursery.plan(nursery.season_that_fits(edit rng, 20))
   expect made.outcomes.sum(outcome => outcome.uncovered) == 0
+}
+
+// Returns what the need gets by adding a tray at a time, until one doesn't fit.
+fn Nursery.part_that_fits(self, better: Season, need: Need) -> Int {
+  source = @outlooks[need.species_id * 2 + need.elevation]
+  var part = 0, seeds = 0
+  while part < need.plants {
+    spare = source.rates().plants_from(seeds) - to_sow(source, @first, better)
+    seeds += source.seeds_per_tray
+    plants = Several.of(min(spare, need.plants)) else continue
+    if not @fits(Season { ..better, needs: better.needs + [Need { ..need, plants }] }) { break }
+    part = plants
+  }
+
+  part
+}
+
+test "the next priority gets the part that fits by hand beside the better ones" (seed: u64) {
+  var rng = random.new(seed)
+  nursery = Nursery(edit rng)
+  var season = nursery.season_that_fits(edit rng, 6)
+  for edit need in season.needs { need.priority = rng.between(1, 3) }
+
+  next = Need { ..random_need(edit rng, 6), priority: 4, plants: rng.between(1, 4000) }
+  (at, part) = (season.needs.size, nursery.part_that_fits(season, next))
+  season.needs.push(next)
+  season.needs.push(Need { ..random_need(edit rng, 7), priority: 5 })
+
+  outcomes = nursery.plan(season).outcomes
+  expect outcomes[..at].all(outcome => outcome.uncovered == 0)
+  expect next.plants - outcomes[at].uncovered >= part
 }
