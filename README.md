@@ -213,9 +213,15 @@ day. A plan reserves nothing, so two that are made at different times may overla
 ## The schedule's limit
 The schedule is the best of a few attempts. One is what a nursery would try by hand: the species
 with the most days in bags goes first (on a tie, the slower to mature), and each tray is sown as
-early as there's room. If all that a season wants sown fits that way, none of its needs is left
-short for bench space, rounding aside. If it doesn't, a better schedule may exist, even where a need
-says `no_bench_space`. Among attempts that cover as much, being ready as planting starts decides.
+early as there's room. Among attempts that cover as much, being ready as planting starts decides.
+- If all that a season wants sown fits that way, none of its needs is left short for bench space.
+- If the better priorities fit that way, and the next wants just one species sown, it gets at least
+  the part that fits beside them. That's what adding a tray at a time gives, until one doesn't fit.
+
+Beyond that, a better schedule may exist, even where a need says `no_bench_space`. In particular,
+where a priority that doesn't fit wants several species sown, or a better one doesn't fit by hand,
+asking for more can still give less. The seed is improved by moving trays between two of a species'
+sources at a time. Where their ranges differ, changing several at once may cover more.
 
 A plan for 5,000 sites, 10,000 batches and three seasons takes from half a second to four seconds,
 and so do its deliveries. slow/largest-nursery.sh tries that size.

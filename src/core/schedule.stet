@@ -262,15 +262,29 @@ pub fn Bookings.schedule(edit self, requests: [Request], planting: Window) -> In
   @keep_best(orders, planting)
 }
 
-// Books the requests in the order that a nursery would try by hand. The species with the most days
-// in bags has to be off the benches soonest, so it goes first. The longest lead reaches back to
-// today, so one attempt sows each tray as early as there's room.
+// The order that a nursery would try by hand. The species with the most days in bags has to be off
+// the benches soonest, so it goes first.
+fn order_by_hand(requests: [Request]) -> List<Request> {
+  requests.sorted_by(request => (-request.days.bags, -request.days.to_mature()))
+}
+
+// Whether all of the requests fit in that order, with each tray sown as early as there's room.
+pub fn Bookings.fits_by_hand(self, requests: [Request], planting: Window) -> Bool {
+  var attempt = copy self
+  for request in order_by_hand(requests) {
+    if attempt.place(request, @today, planting) < request.plants { return false }
+  }
+
+  true
+}
+
+// Books the requests in that order. The longest lead reaches back to today, so it books them all if
+// they fit by hand.
 pub fn Bookings.schedule_by_hand(edit self, requests: [Request], planting: Window) {
   claim @is_extension_of(old self, planting)
   claim @has_only_added(old self, requests)
 
-  order = requests.sorted_by(request => (-request.days.bags, -request.days.to_mature()))
-  _ = @keep_best([order], planting)
+  _ = @keep_best([order_by_hand(requests)], planting)
 }
 
 // Tries each order with each lead, and returns how many plants the best attempt adds.

@@ -180,13 +180,20 @@ fn rescheduled(
   claim result.is_extension_of(unbooked, season.planting)
   claim if are_from(unbooked.sowings, outlooks) { are_from(result.sowings, outlooks) }
 
-  sown = sown_supplies(outlooks, draft.sowings).filter(supply => supply.plants > 0)
-  kept = sown.map(supply => request(outlooks, supply.source_id, 1, supply.plants))
+  kept = requests_for_sown(draft, outlooks)
   added =
     requests(outlooks, draft, stock, season, plants_from_seed).map(it => Request { ..it, priority })
   var bookings = copy unbooked
   _ = bookings.schedule(kept + added, season.planting)
   bookings
+}
+
+// Asks again for the plants that the draft has.
+fn requests_for_sown(draft: Bookings, outlooks: [Outlook]) -> List<Request> {
+  claim every it in result { is_for_one_of(it, outlooks) }
+
+  sown = sown_supplies(outlooks, draft.sowings).filter(supply => supply.plants > 0)
+  sown.map(supply => request(outlooks, supply.source_id, 1, supply.plants))
 }
 
 // Schedules all that the season wants as a nursery would by hand, without regard to priorities.

@@ -3,7 +3,7 @@
 // most.
 part of planning
 
-// Chooses the seed again, and sows in the trays that this saves, for as long as that covers more.
+// Chooses the seed again, and then sows what else will fit, for as long as that covers more.
 // This choice is the best of the `drafts`.
 fn Choice.tightened(
   self,
@@ -24,10 +24,8 @@ fn Choice.tightened(
   draft = @best_of(with_best_seed, outlooks, stock, season).draft
 
   // It's only rescheduled once, since doing that again and again can gain a single tray each time.
-  var starts: List<Bookings> = [
-    rescheduled(draft, unbooked, outlooks, stock, season, priority),
-    draft,
-  ]
+  var starts = starts_from(draft, unbooked, outlooks, stock, season)
+  starts.insert(0, rescheduled(draft, unbooked, outlooks, stock, season, priority))
   var best = copy self
   loop {
     invariant if are_drafts {
@@ -39,8 +37,71 @@ fn Choice.tightened(
     next = best.best_of(tried, outlooks, stock, season)
     if next.covered == best.covered { return best }
     best = next
-    starts = [resown(best.draft, unbooked, outlooks, stock, season)]
+    improved = resown(best.draft, unbooked, outlooks, stock, season)
+    starts = starts_from(improved, unbooked, outlooks, stock, season)
   }
+}
+
+// The draft's sowings can stay where they are, or be scheduled by hand if more then fits.
+fn starts_from(
+  draft: Bookings,
+  unbooked: Bookings,
+  outlooks: [Outlook],
+  stock: [Supply],
+  season: Season,
+) -> List<Bookings> {
+  claim if is_draft(draft, unbooked, outlooks, season) {
+    every start in result { is_draft(start, unbooked, outlooks, season) }
+  }
+
+  kept = requests_for_sown(draft, outlooks)
+  wanted = requests(outlooks, draft, stock, season, plants_from_seed).sorted_by(it => it.priority)
+
+  // Each species has its own search, since more of one may fit when no more of another does.
+  var fitting = copy kept
+  for _, alike in wanted.group_by(it => (it.priority, it.days)) {
+    fitting.append(part_that_fits(alike, fitting, unbooked, season.planting))
+  }
+
+  if fitting.size == kept.size { return [draft] }
+  var bookings = copy unbooked
+  bookings.schedule_by_hand(one_for_each_source(fitting, outlooks), season.planting)
+  [draft, bookings]
+}
+
+// Returns a part of what's wanted that fits by hand beside what's kept, where one more plant
+// wouldn't. Adding a tray at a time stops at the first such part, so this one is at least as large.
+fn part_that_fits(
+  wanted: [Request],
+  kept: [Request],
+  unbooked: Bookings,
+  planting: Window,
+) -> List<Request> {
+  if not unbooked.fits_by_hand(kept + first_plants(wanted, 1), planting) { return [] }
+
+  var fitting = 1, too_many = wanted.sum(it => it.plants) + 1
+  while too_many - fitting > 1 {
+    middle = (fitting + too_many) / 2
+    if unbooked.fits_by_hand(kept + first_plants(wanted, middle), planting) {
+      fitting = middle
+    } else {
+      too_many = middle
+    }
+  }
+
+  first_plants(wanted, fitting)
+}
+
+// Returns the requests as far as they add up to this many plants.
+fn first_plants(wanted: [Request], total: Int) -> List<Request> {
+  var first = List<Request>(), left = total
+  for it in wanted {
+    plants = Several.of(min(it.plants, left)) else break
+    first.push(Request { ..it, plants })
+    left -= plants
+  }
+
+  first
 }
 
 // Gives each species' trays to the seed that covers most, and frees those that it then doesn't
