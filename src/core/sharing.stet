@@ -158,8 +158,9 @@ fn Species.drop_idle_trays(self, edit best: Layout, source: Size) {
 // Rounding can hide what's gained by moving fewer seeds than this.
 const seeds_to_try = 100
 
-// Makes a change to as many trays as it suits. There may be millions, so after each success it
-// tries them all, and after each refusal half as many.
+// Makes a change to as many trays as it suits, which may be millions. It tries a few, and if that
+// helps, the `most` that it can, half of that and so on. It takes the best of those and not the
+// first, since going too far has to be undone, and a round may then gain just a tray or two.
 fn Species.repeat(
   self,
   edit best: Layout,
@@ -167,12 +168,14 @@ fn Species.repeat(
   change: fn(Layout, Int) -> Layout?,
 ) {
   var count = min(seeds_to_try.ceil_div(@seeds_per_tray), most(best))
-  while count > 0 {
-    if change(best, count) is some(changed) {
-      best = changed
-      count = most(best)
-    } else {
+  loop {
+    var found = List<Layout>()
+    while count > 0 {
+      if change(best, count) is some(changed) { found.push(changed) }
       count /= 2
     }
+
+    best = copy found.max_by(it => it.score) else return
+    count = most(best)
   }
 }

@@ -30,6 +30,28 @@ test "a billion trays of one seed each go to the better source" {
   expect improve(sources, 1, [need(1, 5, counts.most)])?.get(2) == 300_000_000
 }
 
+fn Source.within(self, min: Meters, max: Meters) -> Source {
+  Source { ..self, range: elevation.Range { min, max } }
+}
+
+// Source 1's trays can all go to source 4. They could also go by way of 2 or 3, a few at a time.
+test "millions of trays reach an urgent need without running out of time" {
+  sources = [
+    source(1, 4782, counts.most, trays: 5_000_000).within(0, 1),
+    source(2, 1792, counts.most, trays: 0).within(2, 3),
+    source(3, 4625, counts.most, trays: 1000).within(2, 4),
+    source(4, 2255, counts.most, trays: 0).within(5, 6),
+  ]
+
+  // Site 2 is 40 short, which is less than a tray of source 4 gives site 3.
+  needs = [
+    need(1, 0, counts.most),
+    need(2, 2, 92_540, priority: 1),
+    need(3, 5, counts.most, priority: 1),
+  ]
+  expect improve(sources, 200, needs)?.get(4) == 225_500_000
+}
+
 type Small = Int where 0 <= it <= 5
 
 test "a layout covers as much at each priority as the matching does" (
