@@ -92,16 +92,32 @@ fn fits_by_hand(outlooks: [Outlook], take free: List<Int>, earlier: Plan, season
   true
 }
 
+// Gives each source a second one for the same sites. That has a few leftover seeds, or else plenty
+// that yield less, so by hand it's never sown.
+fn worse_sources(edit rng: Rng, outlooks: [Outlook]) -> List<Outlook> {
+  outlooks.map(source => {
+    var worse = Outlook { ..source, source_id: -1 - source.source_id, batches: [] }
+    if rng.chance(0.5) {
+      worse.seeds_left = rng.below(50)
+    } else {
+      worse.survival.germination.survival /= 2
+    }
+
+    worse
+  })
+}
+
 // `first` is the plan of the `earlier` season, and `free` the trays that it leaves.
 data Nursery {
   outlooks: List<Outlook>,
+  worse: List<Outlook>,
   trays: Count,
   earlier: Season,
   first: Plan,
   free: List<Int>,
 }
 
-fn Nursery.new(edit rng: Rng) -> Nursery {
+fn Nursery.new(edit rng: Rng, has_worse_seed: Bool) -> Nursery {
   var outlooks = List<Outlook>()
   for id in 0..4 {
     outlooks.append(outlook.assess(random_species(edit rng, id)))
@@ -113,14 +129,22 @@ fn Nursery.new(edit rng: Rng) -> Nursery {
     needs: [random_need(edit rng, 0)],
   }
 
-  first = planning.plan(outlooks, trays, [], earlier, day(today))
-  Nursery { outlooks, trays, earlier, first, free: free_trays(outlooks, trays, first.sowings) }
+  worse = if has_worse_seed { worse_sources(edit rng, outlooks) } else { List<Outlook>() }
+  first = planning.plan(worse + outlooks, trays, [], earlier, day(today))
+  Nursery {
+    outlooks,
+    worse,
+    trays,
+    earlier,
+    first,
+    free: free_trays(outlooks, trays, first.sowings),
+  }
 }
 
 fn Nursery.fits(self, season: Season) -> Bool { fits_by_hand(@outlooks, @free, @first, season) }
 
 fn Nursery.plan(self, season: Season) -> Plan {
-  planning.plan(@outlooks, @trays, [@earlier], season, day(today))
+  planning.plan(@worse + @outlooks, @trays, [@earlier], season, day(today))
 }
 
 // Draws a need for each site, and keeps those that still fit.
@@ -138,7 +162,7 @@ fn Nursery.season_that_fits(self, edit rng: Rng, sites: Int) -> Season {
 
 test "no need is left short if all that the season wants sown fits by hand" (seed: u64) {
   var rng = random.new(seed)
-  nursery = Nursery(edit rng)
+  nursery = Nursery(edit rng, has_worse_seed: each(false, true))
 
   // This many sites leave the benches nearly full.
   made = nursery.plan(nursery.season_that_fits(edit rng, 20))
@@ -162,7 +186,7 @@ fn Nursery.part_that_fits(self, better: Season, need: Need) -> Int {
 
 test "the next priority gets the part that fits by hand beside the better ones" (seed: u64) {
   var rng = random.new(seed)
-  nursery = Nursery(edit rng)
+  nursery = Nursery(edit rng, has_worse_seed: each(false, true))
   var season = nursery.season_that_fits(edit rng, 6)
   for edit need in season.needs { need.priority = rng.between(1, 3) }
 
