@@ -372,6 +372,18 @@ test "the good seed gets the trays, whichever source was added first" {
   expect good_and_poor(good, 5, 1100, good_seeds: 10) == (0, 5, 206)
 }
 
+test "the good seed gets the trays even if it takes several of them to give a plant" {
+  var outlooks = tree(1, pine_days, no_losses, [10_000, 200])
+  for at, edit it in outlooks {
+    it.seeds_per_tray = 1
+    it.survival.germination.survival = [1000, 3500][at]
+  }
+
+  // There are two turns. The last tray of each would add no plant.
+  made = plan_for(outlooks, 50, 200, 250, [(1, 1, 500)])
+  expect made.sown() == [(11, 6, 17), (11, 67, 17)]
+}
+
 // Sources 10 to 14 have five seeds each, but for the `large` one.
 fn pine_with_leftovers(large: Int) -> List<Outlook> {
   var seeds = List.filled(5, Count(5))

@@ -134,13 +134,17 @@ fn resown(
       _ = changed.place(kept, sowing.sow_on, season.planting)
     }
 
-    // They fit where the old trays were, unless a turn there is too small to give a plant.
     var unplaced = 0
     for it in one_for_each_source(wanted, outlooks) {
       unplaced += it.plants - changed.place(it, start, season.planting)
     }
 
-    if unplaced == 0 { bookings = changed }
+    // They all fit where the old trays were, unless a tray is too small to give a whole plant.
+    if unplaced == 0
+        or coverage_by(changed, outlooks, stock, season)
+          > coverage_by(bookings, outlooks, stock, season) {
+      bookings = changed
+    }
   }
 
   bookings
