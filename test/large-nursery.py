@@ -255,6 +255,13 @@ def main():
 
     check_forwarding(seasons[0], sources, sites)
 
+    # Short benches take the most work, since the plan then chooses its seed again.
+    call("PUT", "/benches", {"trays": BENCH_TRAYS // 40})
+    plan = timed_get(f"/seasons/{seasons[1]['id']}/plan")
+    check_plan(plan, sources, {})
+    assert any(need.get("obstacle") == "no_bench_space" for site in plan["sites"] for need in site["needs"])
+    check_crew(seasons[1], plan)
+
 
 with open("server.log", "w") as log:
     settings = dict(os.environ, ADMIN_TOKEN=TOKEN, TIME_ZONE="UTC")
