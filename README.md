@@ -44,7 +44,8 @@ its `allocations` say which origins to send. What's uncovered has an `obstacle`,
 `no_source_for_elevation`, `too_late_to_sow`, `not_enough_seed` or `no_bench_space`. Each of the
 `sowings` has its trays, seeds and expected plants, and the days to sow, to bag and to expect them.
 List every need, with its priority: a plan is never worse than it would be with the least urgent
-priorities left out.
+priorities left out. The seed with the best yield is sown first, but when trays are short they go to
+the seed that gives the most plants in a tray.
 
 `overdue_batch_ids` lists the batches that should have been bagged by now. They expect no more
 sprouts, so such a batch is undercounted until its sprouts are recorded. If it failed, record 0.
@@ -179,7 +180,7 @@ day. A plan reserves nothing, so two that are made at different times may overla
 **Checked by the database,** at each commit, whichever route or program writes.
 - (1, 13) A batch's books add up after every entry, and no site forwards more than it holds. The
   routes check those first, to say what's wrong.
-- (2) Plants are dispatched or forwarded to a site in their source's range. That's checked again if
+- (2, 16) Plants are dispatched or forwarded to a site in their source's range. That's checked again if
   the entry is raised, changes its kind or is moved to another site or batch, or if its batch is moved
   to another source. It isn't checked again for any other correction, or when an elevation or a range
   changes.
@@ -197,7 +198,11 @@ day. A plan reserves nothing, so two that are made at different times may overla
   compared with a slow model. On generated nurseries, no site is short while there's seed for it and
   an idle tray, or room in one that's offered. The checks above never fail on those.
 - That no need is short if everything fits by hand. That's compared with a slow model, on generated
-  nurseries with plenty of seed. It can fail where a source has only a few seeds: see REVIEWS.md.
+  nurseries, some with leftovers and poor seed. So is the part that the next priority gets.
+- (17) That no tray would cover more with other seed, which is tried for each source on generated
+  nurseries. That leftovers take no trays that another need lacks is compared with a slow model, where
+  all sources suit all sites. That the best yield goes first where everything fits is tested there too.
+- That no sowing shows more than three plants above what its seeds alone give.
 - That early plants are given before late ones, and to the better priorities, and that this doesn't
   change how far a need is covered. Both are tried on generated nurseries.
 - That the crew takes all that it can, which batch a need gets, the order of the lines and
@@ -221,7 +226,8 @@ early as there's room. Among attempts that cover as much, being ready as plantin
 Beyond that, a better schedule may exist, even where a need says `no_bench_space`. In particular,
 where a priority that doesn't fit wants several species sown, or a better one doesn't fit by hand,
 asking for more can still give less. The seed is improved by moving trays between two of a species'
-sources at a time. Where their ranges differ, changing several at once may cover more.
+sources at a time. Where their ranges differ, changing several at once may cover more. And if a full
+tray gives less than one plant, each turn can lose a plant to rounding.
 
 A plan for 5,000 sites, 10,000 batches and three seasons takes from half a second to four seconds,
 and so do its deliveries. slow/largest-nursery.sh tries that size.
