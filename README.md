@@ -229,5 +229,5 @@ asking for more can still give less. The seed is improved by moving trays betwee
 sources at a time. Where their ranges differ, changing several at once may cover more. And if a full
 tray gives less than one plant, each turn can lose a plant to rounding.
 
-A plan for 5,000 sites, 10,000 batches and three seasons takes from half a second to four seconds,
-and so do its deliveries. slow/largest-nursery.sh tries that size.
+A plan for 5,000 sites, 10,000 batches and three seasons takes from one to five seconds, and so do
+its deliveries. Short benches take the longest. slow/largest-nursery.sh tries that size.
