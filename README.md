@@ -52,7 +52,8 @@ sprouts, so such a batch is undercounted until its sprouts are recorded. If it f
 
 ## From a plan to deliveries
 **The plan's cover takes no account of the crew.** A need can be covered in full by plants that
-there's no day left to plant. The deliveries show that, once the season's crew is set.
+there's no day left to plant. The deliveries show that, once the season's crew is set. A crew only
+affects its own season's deliveries.
 
     call PUT /seasons/1/crew '{"plants_per_day": 800, "days_off": ["2027-07-18"]}'
     call GET /seasons/1/deliveries
@@ -81,8 +82,9 @@ If the crew takes plants on to another site, leave their dispatch as it is, and 
     call POST /batches/1/entries '{"kind": "forwarded", "date": "2027-07-16", "count": 300,
       "season_id": 1, "from_site_id": 1, "to_site_id": 2}'
 
-A need's `dispatched` is what its site holds, so Llano Verde's is then 500. A site can only forward
-what it holds of that batch for that season, and only to a site in the seed source's range.
+A need's `dispatched` is what its site holds, so Llano Verde's is then 500. A forwarding only changes
+what the two sites hold, and not the batch's tally or what's left of the crew's day. A site can only
+forward what it holds of that batch for that season, and only to a site in the seed source's range.
 
 ## Routes
 Every route but `/healthz` needs a bearer token. Anyone who has one can read all but the accounts.
@@ -123,97 +125,97 @@ twice. An error is `{"error": …}`, with 400 for a bad field and 409 for a clas
 NOTES.md has the finer rules.
 
 ## How sure it is
-The numbers are those of the rules in NOTES.md. The proofs start from today's date and the records as
-they were loaded, with each source and batch listed once. Finding the date, loading the records and
-writing the JSON are only tested. The proofs are about the answers that are given, and don't rule out
-a 500.
+What's proved holds for every input, and `stet prove` checks it. What's only tested was tried on
+examples and on generated nurseries, by `stet test`.
 
-They say what a reply never does, and not that it's the best there is. A plan that covered nothing
-would meet them, and so would deliveries that left everything unplanted.
+The proofs start from today's date and the records as they were loaded, with each source and batch
+listed once. They're about the answers that are given, and don't rule out a 500. They say what a
+reply never does, and not that it's the best there is. A plan that covered nothing would meet them,
+and so would deliveries that left everything unplanted.
 
-**Proved of a batch.**
-- (1) Its plants, deaths and dispatches add up to the number that sprouted, and are the sums of its
+**This is proved of a batch.**
+- Its plants, deaths and dispatches add up to the number that sprouted, and are the sums of its
   entries.
-- (13) No site forwards more of it than the earlier entries leave that site for that season.
-- Its entries pass the check on the books just when they keep rules 1 and 13 at every point. The
-  reports accept any entries that pass.
-- (14) In its books, no site holds less than nothing, and what all sites hold for a season adds up to
-  what was dispatched for it. A plan counts its `dispatched` separately, and that's only tested.
+- No site forwards more of it than the earlier entries leave that site for that season. So in its
+  books, what all sites hold for a season adds up to what was dispatched for that season.
+- Its entries are accepted just when, at every point, its books add up and each site holds what it
+  forwards. The reports can use any entries that are accepted.
 - Its projection is never more than its plants on record, plus the seeds that may yet sprout. It
   counts no plant that won't have had all of its days, and it's never lower for a later day.
-- (8) Once its bagging is overdue, its projection is never more than its plants on record.
-- (9) At the same learned losses, recording a death never raises its projection, for any day, even if
+- Once its bagging is overdue, its projection is never more than its plants on record.
+- At the same learned losses, recording a death never raises its projection, for any day, even if
   the death is backdated.
 
-**Proved of a plan.**
-- (2) A site only gets the species that it needs, from sources whose recorded range it's in.
-- (3) A sowing's days to bag and to be ready follow from its species' recorded days. It's never in
-  the past, and is ready before the last day of planting. Its seeds fit in its trays.
-- (4) On every day, the sowings of all open seasons fit on the benches, beside the trays that the
+**This is proved of a plan.**
+- A site only gets the species that it needs, from sources whose recorded range it's in.
+- A sowing's days to bag and to be ready follow from its species' recorded days. It's never in the
+  past, and is ready before the last day of planting. Its seeds fit in its trays.
+- On every day, the sowings of all open seasons fit on the benches, beside the trays that the
   recorded batches hold. Batches are taken to be bagged when that's due, or today if it's overdue.
-- (5) All open seasons together sow no more of a source's seed than is left.
-- (15) A source's sowings for a season together promise just what their seeds would give in one
-  sowing, at the learned losses.
+- All open seasons together sow no more of a source's seed than is left.
+- A source's sowings for a season together promise just what their seeds would give in one sowing,
+  at the learned losses.
 
-**Proved of a plan, given a check on every call.** A library that isn't proved matches plants to
-sites. So its answer is checked, and a request gets 500 if the check fails.
-- (5) A season and those before it are promised no more of a source's stock than is projected to be
+**This is proved of a plan, given a check on every call.** A library that isn't proved matches plants
+to sites. So its answer is checked, and a request gets 500 if the check fails.
+- A season and those before it are promised no more of a source's stock than is projected to be
   ready. A season is promised no more from sowings than its own are to give, and no site gets more
   than it needs.
-- (7) A season's plan is never worse than with all needs of its least urgent priorities left out.
-  Plans are compared by the total covered at priority 1, then at 2 and so on, and not site by site.
-  This doesn't say that urgent needs get all that they could: see "The schedule's limit". Nor does it
-  cover leaving out just some of a priority's needs, or those of another season.
+- A season's plan is never worse than with all needs of its least urgent priorities left out. Plans
+  are compared by the total covered at priority 1, then at 2 and so on, and not site by site. This
+  doesn't say that urgent needs get all that they could. Leaving out just some of a priority's
+  needs, or those of another season, can still give a better plan.
 
-**Proved of deliveries.**
-- (10) By no day have all open seasons together delivered more of a batch than its projection counts
-  by then. A season delivers no more from its sowings than they give, and none before they're ready.
-- (11) Deliveries fall only on working days. No day has more than the crew's limit, and what has been
+**This is proved of deliveries.**
+- By no day have all open seasons together delivered more of a batch than its projection counts by
+  then. A season delivers no more from its sowings than they give, and none before they're ready.
+- Deliveries fall only on working days. No day has more than the crew's limit, and what has been
   dispatched today counts against today's.
-- (12) Each need's deliveries and unplanted plants add up to what the plan covers. It's delivered no
-  more of a source's stock, or of its sowings, than the plan gives it. That a source has those
-  plants to hand out is checked on every call.
+- Each need's deliveries and unplanted plants add up to what the plan covers. It's delivered no more
+  of a source's stock, or of its sowings, than the plan gives it. That a source has those plants to
+  hand out is checked on every call.
 
-Rules 4, 5 and 10 hold across seasons for replies that are made from the same records on the same
+What's proved of several seasons holds for replies that are made from the same records on the same
 day. A plan reserves nothing, so two that are made at different times may overlap.
 
-**Checked by the database,** at each commit, whichever route or program writes.
-- (1, 13) A batch's books add up after every entry, and no site forwards more than it holds. The
-  routes check those first, to say what's wrong.
-- (2, 16) Plants are dispatched or forwarded to a site in their source's range. That's checked again if
-  the entry is raised, changes its kind or is moved to another site or batch, or if its batch is moved
-  to another source. It isn't checked again for any other correction, or when an elevation or a range
+**The database checks this** at each commit, whichever route or program writes.
+- A batch's books add up after every entry, and no site forwards more than it holds. The routes check
+  those first, to say what's wrong.
+- Plants are dispatched or forwarded to a site in their source's range. That's checked again if the
+  entry is raised, changes its kind or is moved to another site or batch, or if its batch is moved to
+  another source. It isn't checked again for any other correction, or when an elevation or a range
   changes.
-- (5) No more seed is recorded as sown than was collected.
+- No more seed is recorded as sown than was collected.
 
-**Only tested.**
-- That the database's rules refuse what they should and accept the rest, and that its rules on the
-  books and on forwarding agree with the proved ones.
-- Which seasons come before a plan's own, each need's elevation, and what has been sent for the
-  season today.
-- That a need's `dispatched` is what its site holds. That's compared with a slow model, which follows
-  each plant.
-- That forwarding changes neither the losses nor a projection.
-- That a plan covers what it can, and that scarce plants go to the better priority. The matching is
-  compared with a slow model. On generated nurseries, no site is short while there's seed for it and
-  an idle tray, or room in one that's offered. The checks above never fail on those.
-- That no need is short if everything fits by hand. That's compared with a slow model, on generated
-  nurseries, some with leftovers and poor seed. So is the part that the next priority gets.
-- (17) That no tray would cover more with other seed, which is tried for each source on generated
-  nurseries. That leftovers take no trays that another need lacks is compared with a slow model, where
-  all sources suit all sites. That the best yield goes first where everything fits is tested there too.
-- That no sowing shows more than three plants above what its seeds alone give.
-- That early plants are given before late ones, and to the better priorities, and that this doesn't
-  change how far a need is covered. Both are tried on generated nurseries.
-- That the crew takes all that it can, which batch a need gets, the order of the lines and
-  `plants_per_day_needed`. Those are compared with a slow model, which goes a day and a plant at a
-  time. The names on a line are only tested too.
-- Which obstacle is named, and which batches are listed as overdue.
-- The learned losses, and how many plants a projection expects to survive, which are estimates.
-  Adding up the batches for a season's days is only tested too. Rule 5 takes the result as it is.
-- That a death lowers a projection only as far as a full check would, and when it starts to teach.
-- (6) Who may call each route, though a write to a forester's table takes a forester as an argument.
-- Workers who write at the same time.
+**The rest is only tested.**
+- Requests are sent to the real server to test finding the date, loading the records and writing the
+  JSON. The loading includes which seasons come before a plan's own, each need's elevation, and what
+  has been sent for the season today.
+- Each route is tried with a worker's token and with none, and several workers write at the same time.
+- The database's rules refuse what they should and accept the rest. Those on the books and on
+  forwarding agree with the proved ones.
+- A need's `dispatched` is what its site holds. A plan counts that apart from the proved books, so
+  it's compared with a slow model, which follows each plant.
+- The learned losses, and how many plants a projection expects to survive, are estimates. They're
+  tested on examples, and so is adding up the batches for a season's days. The proofs about plans
+  take those numbers as they are.
+- A death lowers a projection only as far as a full check would, and teaches nothing before a sample
+  or an empty place. Forwarding changes neither the losses nor a projection.
+- A plan covers what it can, and scarce plants go to the better priority. The matching is compared
+  with a slow model. On generated nurseries, no site is short while there's seed for it and an idle
+  tray, or room in one that's offered, and the checks on every call never fail.
+- No need is short if everything fits by hand, and the next priority gets the part that does. Both
+  are compared with a slow model, on generated nurseries, some with leftovers and poor seed.
+- On short benches, no tray would cover more with other seed, which is tried for each source. Where
+  all sources suit all sites, leftovers take no trays that another need lacks, which is compared with
+  a slow model. There too, the best yield goes first if everything fits.
+- No sowing shows more than three plants above what its seeds alone give.
+- Early plants are given before late ones, and to the better priorities, and that doesn't change how
+  far a need is covered.
+- The crew takes all that it can. That's compared with a slow model, which goes a day and a plant at
+  a time. So are the batch that a need gets, the order of the lines and `plants_per_day_needed`.
+- The names on a line, the obstacle that's named and the list of overdue batches are tested on
+  examples.
 
 ## The schedule's limit
 The schedule is the best of a few attempts. One is what a nursery would try by hand: the species
