@@ -1,9 +1,12 @@
 import keys { Keys }
 import server/scenarios
+import ./core/counts { Several }
+import ./core/growth { Estimates }
 import ./core/ledger { Entry }
-import ./core/samples { bagged, day, died, sampled, sprouted }
+import ./core/samples { bagged, died, sampled, sprouted }
 import ./scenes {
-  add_season, add_source, add_species, created, forester, record, sow, stocked_source, with_server,
+  add_batch, add_season, add_slow_pine, add_source, add_species, created, date, forester, record,
+  sow, stocked_source, with_server,
 }
 
 with scenarios, Keys, KeyChecks = scenes.test_keys()
@@ -58,17 +61,13 @@ test "a projection counts what's ready when planting starts, and before its last
   })
 }
 
-// ## One batch of a slower pine
+// ## One batch of the slower pine
 
-// Sows batch 1, of a pine that takes 20, 40 and 120 days. Season 1 is 150 to 200 days away.
-fn start_batch(seeds: Int, sown_on: Int, entries: [Entry]) {
-  source = stocked_source(seeds)
-  slower = `{"days":{"germination":20,"trays":40,"bags":120},`
-    + `"survival_percent":{"germination":70,"trays":90,"bags":85}}`
-  expect forester().patch("/species/1", slower).status() == 200
-  _ = add_season("{day(150)}", "{day(200)}")
-  _ = created(sow(forester(), source, seeds, "{day(sown_on)}"))
-  for entry in entries { enter(entry) }
+// Sows batch 1. Season 1 is 150 to 200 days away.
+fn start_batch(seeds: Several, sown_on: Int, entries: [Entry]) {
+  add_slow_pine(survival: Estimates { germination: 70, trays: 90, bags: 85 })
+  _ = add_season(date(150), date(200))
+  add_batch(seeds, sown_on, entries)
 }
 
 fn enter(entry: Entry) { _ = created(record(forester(), 1, entry)) }

@@ -6,8 +6,10 @@ import server/scenarios { Reply, TestClient, anonymous }
 import ./core/counts { Several }
 import ./core/ledger { Entry }
 import ./core/samples { died, dispatched, forwarded, sampled }
-import ./deliveries { add_batch, add_pine, add_season, lines, need, planned, set_crew }
-import ./scenes { add_site, add_worker, created, forester, record, with_server }
+import ./scenes {
+  add_bagged_batch, add_season, add_site, add_slow_pine, add_worker, created, date, delivery_lines,
+  forester, need, planned, record, set_crew, with_server,
+}
 
 with scenarios, Keys, KeyChecks = scenes.test_keys()
 
@@ -20,9 +22,9 @@ const first_dispatch = 3
 // Batch 1 had 2,000 plants, of which 800 went to A on day -3. A and B each need 1,000.
 fn with_nursery(scene: fn(TestClient)) {
   with_server(() => {
-    add_pine()
-    add_batch(2000, -10)
-    _ = add_season(-5, 10)
+    add_slow_pine()
+    add_bagged_batch(2000, -10)
+    _ = add_season(date(-5), date(10))
     for name in ["A", "B", "C"] { _ = add_site(name, 2200) }
     for site in [a, b] { need(site, 1000) }
     ana = add_worker("ana")
@@ -59,7 +61,7 @@ test "forwarded plants count for the second site, and leave the dispatch and the
       == `{"kind":"forwarded","id":4,"date":"2027-02-27","count":300,`
         + `"season_id":1,"from_site_id":1,"to_site_id":2}`
     expect cover() == [(500, 500), (300, 700)]
-    expect lines() == [(0, a, 1, 500), (0, b, 1, 700)]
+    expect delivery_lines() == [(0, a, 1, 500), (0, b, 1, 700)]
   })
 }
 
@@ -71,7 +73,7 @@ test "forwarding neither uses up nor gives back any of the crew's limit" {
     }
 
     expect cover() == [(900, 100), (300, 700)]
-    expect lines() == [(0, a, 1, 100), (0, b, 1, 100), (1, b, 1, 600)]
+    expect delivery_lines() == [(0, a, 1, 100), (0, b, 1, 100), (1, b, 1, 600)]
   })
 }
 
@@ -88,8 +90,8 @@ test "a site that has no need for plants can forward them again" {
 
 test "a site only forwards what it holds by then, of that batch and for that season" {
   with_nursery(ana => {
-    add_batch(100, 50)  // It's too young for the first season.
-    other_season = add_season(100, 110)
+    add_bagged_batch(100, 50)  // It's too young for the first season.
+    other_season = add_season(date(100), date(110))
     for entry in [
       forwarded(0, 801, a, b),
       forwarded(-4, 1, a, b),
@@ -117,7 +119,7 @@ test "a change to a dispatch has to leave its site the plants that it forwarded"
       dispatched(-3, 299, a),
       dispatched(-1, 800, a),
       dispatched(-3, 800, c),
-      dispatched(-3, 800, a, add_season(100, 110)),
+      dispatched(-3, 800, a, add_season(date(100), date(110))),
       sampled(-3, :bags, 800, 800),
     ] {
       expect correct(ana, first_dispatch, entry).status() == 409
@@ -150,9 +152,9 @@ fn set_elevation(site: Int, meters: Int) {
 
 test "last year's forwarding can't become a dispatch to a site that's now out of range" {
   with_server(() => {
-    add_pine()
-    add_batch(2000, -420)
-    (last_year, this_year) = (add_season(-370, -340), add_season(170, 200))
+    add_slow_pine()
+    add_bagged_batch(2000, -420)
+    (last_year, this_year) = (add_season(date(-370), date(-340)), add_season(date(170), date(200)))
     for name in ["A", "B"] { _ = add_site(name, 2200) }
     ana = add_worker("ana")
     _ = created(record(ana, 1, dispatched(-365, 800, a, last_year)))
@@ -288,14 +290,14 @@ data Move { batch: OneOrTwo, season: OneOrTwo, from: OneToThree, to: OneToThree,
 
 // Batch 1 is of species 1, and batch 2 of species 2. Each site needs two of each, in two seasons.
 fn start_with_two_species() {
-  add_pine()
-  add_batch(2000, -10)
-  add_batch(2000, -10, scenes.add_source(scenes.add_species("oak"), "La Cumbre", 2000, 2400))
-  seasons = [add_season(-5, 10), add_season(100, 110)]
+  add_slow_pine()
+  add_bagged_batch(2000, -10)
+  add_bagged_batch(2000, -10, scenes.add_source(scenes.add_species("oak"), "La Cumbre", 2000, 2400))
+  seasons = [add_season(date(-5), date(10)), add_season(date(100), date(110))]
   for name in ["A", "B", "C"] {
     site = add_site(name, 2200)
     for season in seasons {
-      for species in 1..=2 { expect scenes.need(season, site, species, 2).status() == 200 }
+      for species in 1..=2 { need(site, 2, season: season, species: species) }
     }
   }
 }

@@ -32,7 +32,7 @@ fn set_up(name: Str) -> Customer {
   (source, site) = (scenes.add_source(kind, name, 2000, 2400), scenes.add_site(name, 2200))
   planting = `,"planting":{"starts":"2027-06-15","ends":"2027-08-15"}}`
   season = created(forester().post("/seasons", "\{\"name\":\"{name}\"" + planting))
-  _ = scenes.need(season, site, kind, 50)
+  scenes.need(site, 50, season: season, species: kind)
   _ = forester().put("/benches", `{"trays":2}`)
   for seeds in [300, 20] { _ = created(scenes.collect(worker, source, seeds)) }
 

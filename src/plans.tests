@@ -33,8 +33,8 @@ test "the plan allocates by site, and sowing what it offers closes the shortfall
   with_server(() => {
     start_nursery()
     season = add_season("2027-05-15", "2027-07-15")
-    _ = need(season, add_site("Llano", 2100), 1, 900)
-    _ = need(season, add_site("Cima", 3100), 1, 50)
+    need(add_site("Llano", 2100), 900, season: season)
+    need(add_site("Cima", 3100), 50, season: season)
     _ = add_site("Unplanted", 2200)
 
     plan = plan_of(season)
@@ -58,7 +58,7 @@ test "a dispatch counts toward its own site and season, and an open season comes
     (next, rains) = (add_season("2028-06-15", "2028-08-15"), add_season("2027-06-15", "2027-08-15"))
     past = add_season("2027-01-01", "2027-02-28")
     site = add_site("Llano", 2100)
-    for season in [past, rains, next] { _ = need(season, site, 1, 300) }
+    for season in [past, rains, next] { need(site, 300, season: season) }
     _ = created(record(forester(), 1, dispatched(0, 100, site, rains)))
     _ = created(record(forester(), 1, dispatched(0, 10, add_site("Other", 2100), rains)))
 
@@ -73,7 +73,7 @@ test "the plan keeps to the bench space, and names the batches that should have 
   with_server(() => {
     late = created(sow(forester(), stocked_source(5000), 100))
     season = add_season("2027-05-15", "2027-06-15")
-    _ = need(season, add_site("Llano", 2100), 1, 900)
+    need(add_site("Llano", 2100), 900, season: season)
     expect forester().get("/benches").int_at("trays") == 0
     expect plan_of(season).text_at("sites.0.needs.0.obstacle") == "no_bench_space"
 
@@ -101,7 +101,7 @@ test "seasons share the plants, the seed and the benches, even if they end on th
       add_season("2027-05-29", "2027-05-31"),
       add_season("2027-09-01", "2027-12-31"),
     ]
-    for season in seasons { _ = need(season, site, 1, 600) }
+    for season in seasons { need(site, 600, season: season) }
 
     plans = seasons.map(season => plan_of(season))
     expect plans.map(plan => split(plan))
@@ -116,7 +116,7 @@ test "a plan follows a corrected range, elevation and growing time" {
   with_server(() => {
     start_nursery()
     (season, site) = (add_season("2027-05-15", "2027-07-15"), add_site("Llano", 2401))
-    _ = need(season, site, 1, 900)
+    need(site, 900, season: season)
     expect split(plan_of(season)) == [0, 0, 0, 900]
 
     _ = forester().patch("/sources/1", `{"elevation_m":{"min":2401,"max":2401}}`)
@@ -140,7 +140,7 @@ test "seedlings that are doing well aren't promised to a season that ends before
     for entry in entries { _ = created(record(forester(), batch, entry)) }
 
     season = add_season("2027-03-05", "2027-03-15")
-    _ = need(season, add_site("Llano", 2100), 1, 50)
+    need(add_site("Llano", 2100), 50, season: season)
     expect split(plan_of(season)) == [0, 0, 0, 50]
     expect forester().get("/seasons/{season}/projection").int_at("sources.0.ready_before_end") == 0
   })

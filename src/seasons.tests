@@ -1,6 +1,6 @@
 import keys { Keys }
-import server/scenarios
-import ./scenes { add_season, add_site, add_species, forester, need, with_server }
+import server/scenarios { Reply }
+import ./scenes { add_season, add_site, add_species, forester, with_server }
 
 with scenarios, Keys, KeyChecks = scenes.test_keys()
 
@@ -17,15 +17,21 @@ test "planting ends after it starts, and within ten years" {
   })
 }
 
+// It leaves the priority out.
+fn put_need(season: Int, site: Int, species: Int, plants: Int) -> Reply {
+  body = json.object().put("plants", plants).finish()
+  forester().put("/seasons/{season}/sites/{site}/needs/{species}", body)
+}
+
 test "a site has one need for each species in a season" {
   with_server(() => {
     season = add_season("2027-06-15", "2027-08-15")
     (site, pine) = (add_site("Cerro", 2200), add_species("pine"))
-    expect need(season, site, pine, 500).status() == 200
-    expect need(season, site, pine, 700).status() == 200
-    expect need(9, site, pine, 1).status() == 404
-    expect need(season, 9, pine, 1).status() == 404
-    expect need(season, site, 9, 1).status() == 404
+    expect put_need(season, site, pine, 500).status() == 200
+    expect put_need(season, site, pine, 700).status() == 200
+    expect put_need(9, site, pine, 1).status() == 404
+    expect put_need(season, 9, pine, 1).status() == 404
+    expect put_need(season, site, 9, 1).status() == 404
     expect forester().get("/seasons/{season}/needs").json_at("items")
       == `[{"site_id":1,"species_id":1,"plants":700,"priority":3}]`
 

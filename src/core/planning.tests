@@ -2,7 +2,7 @@ import ./counts { Several }
 import ./elevation { Meters }
 import ./growth { Days, Estimates }
 import ./outlook { BatchRecords, SourceRecords, SpeciesRecords }
-import ./samples { day }
+import ./samples { day, no_losses }
 
 fn source(
   id: Int,
@@ -218,7 +218,6 @@ test "when the benches are full, a tray is filled up for a site that had another
 const fir_days = Days { germination: 30, trays: 70, bags: 60 }
 const oak_days = Days { germination: 10, trays: 10, bags: 130 }
 
-const no_losses = Estimates { germination: 100, trays: 100, bags: 100 }
 const some_losses = Estimates { germination: 70, trays: 90, bags: 85 }
 
 // It has a source for each of `seeds`, numbered from ten times its own id.

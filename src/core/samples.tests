@@ -1,7 +1,8 @@
-// Short ways to write dates and entries in tests. Days are counted from 2027-03-01.
+// Short ways to write dates, estimates and entries in tests. Days are counted from 2027-03-01.
 import format { Flat }
 import time { Date }
 import ./counts { Count, Several }
+import ./growth { Estimates }
 import ./ledger {
   Bagging, Deaths, Dispatch, Entry, Event, Forwarding, History, Place, Sample, Sprouts,
 }
@@ -9,6 +10,8 @@ import ./ledger {
 pub fn day(number: Int) -> Date {
   Date { year: 2027, month: 3, day: 1 }.plus_days(number) else panic("a test's day is in range")
 }
+
+pub const no_losses = Estimates { germination: 100, trays: 100, bags: 100 }
 
 fn entry(on: Int, event: Event) -> Entry { Entry { date: day(on), event: Flat(event) } }
 
