@@ -175,6 +175,13 @@ test "a dispatch can't be passed to a source or a site that doesn't suit it" {
   })
 }
 
+// Returns the migrations up to the one whose statement has these words, since a step's name can't
+// be read.
+fn steps_before(words: Str) -> List<db.Step> {
+  at = Migrations.steps.find_where(step => step.statement().with_placeholders().contains(words))
+  copy Migrations.steps[..at else panic("a migration has those words")]
+}
+
 test "plants that were dispatched before there was forwarding can be forwarded" {
   old_rows: Sql = """
     insert into species values (1, 'pine', 100, 10, 20, 60, 50, 80, 90);
@@ -191,8 +198,7 @@ test "plants that were dispatched before there was forwarding can be forwarded" 
       (1, '2027-02-19', 'dispatched', 2, null, null, 1, 1)
     """
 
-  // The last of these steps is create_crew.
-  test_db.run(main.main, Migrations.steps[..20], inserts: [old_rows], () => {
+  test_db.run(main.main, steps_before("add column from_site_id"), inserts: [old_rows], () => {
     expect record(forester(), 1, forwarded(0, 3, 1, 2)).status() == 409
     expect record(forester(), 1, forwarded(0, 2, 1, 2)).json_at("tally")
       == `{"sprouted":8,"in_trays":1,"in_bags":4,"died_in_trays":1,"died_in_bags":0,"dispatched":2}`

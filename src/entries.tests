@@ -1,7 +1,7 @@
 import keys { Keys }
 import tasks
 import server/scenarios { TestClient }
-import ./core/samples { bagged, died, dispatched, forwarded, sampled, sprouted }
+import ./core/samples { bagged, died, dispatched, sampled, sprouted }
 import ./scenes {
   add_season, add_site, add_worker, created, forester, record, sow, stocked_source, with_server,
 }
@@ -106,30 +106,5 @@ test "seedlings are only dispatched to a site in their source's range" {
     expect forester().patch("/sources/1", `{"elevation_m":{"max":2300}}`).status() == 200
     expect ana.put(sent, json.encode(dispatched(0, 6, site_id: 3))).status() == 409
     expect ana.put(sent, json.encode(dispatched(0, 4, site_id: 3))).int_at("tally.dispatched") == 24
-  })
-}
-
-test "seedlings are only forwarded to a site in their source's range" {
-  with_server(() => {
-    (ana, _) = (add_worker("ana"), add_season("2027-06-15", "2027-08-15"))
-    start_batch(ana)
-    all_sites = [1999, 2000, 2400, 2401].map(meters => add_site("at {meters}", meters))
-    first = add_site("first", 2200)
-    _ = created(record(ana, 1, dispatched(-5, 50, first)))
-    expect all_sites.map(site => record(ana, 1, forwarded(-4, 10, first, site)).status())
-      == [409, 201, 201, 409]
-
-    // Nor can a correction send them there.
-    sent = "/batches/1/entries/{created(record(ana, 1, forwarded(-3, 5, first, 3)))}"
-    expect ana.put(sent, json.encode(forwarded(-3, 5, first, 4))).status() == 409
-
-    // Once the range leaves a site out, it gets no more, but can pass on what it holds.
-    expect forester().patch("/sources/1", `{"elevation_m":{"max":2300}}`).status() == 200
-    expect ana.put(sent, json.encode(forwarded(-3, 6, first, 3))).status() == 409
-    expect ana.put(sent, json.encode(forwarded(-2, 4, first, 3))).status() == 200
-    back = "/batches/1/entries/{created(record(ana, 1, forwarded(-1, 14, 3, first)))}"
-    expect record(ana, 1, forwarded(0, 1, first, 3)).status() == 409
-    expect ana.put(back, json.encode(forwarded(-1, 14, first, 3))).status() == 409
-    expect ana.delete(back).status() == 204
   })
 }

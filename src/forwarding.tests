@@ -145,6 +145,82 @@ test "a forwarding can be corrected and deleted" {
   })
 }
 
+test "a forwarding with a bad field or no token records nothing" {
+  with_nursery(ana => {
+    good = json.encode(forwarded(0, 300, a, b))
+    for body in [
+      good.replace(`"count":300`, `"count":0`),
+      good.replace(`"to_site_id":2`, `"to_site_id":1`),
+      good.replace(`,"to_site_id":2`, ""),
+      good.replace(`"to_site_id":2`, `"to_site_id":2,"site_id":2`),
+    ] {
+      expect ana.post("/batches/1/entries", body).status() == 400
+    }
+
+    for (field, entry) in [
+      ("from_site_id", forwarded(0, 300, 9, b)),
+      ("to_site_id", forwarded(0, 300, a, 9)),
+      ("season_id", forwarded(0, 300, a, b, 9)),
+      ("date", forwarded(1, 300, a, b)),
+    ] {
+      for reply in [record(ana, 1, entry), correct(ana, first_dispatch, entry)] {
+        expect reply.status() == 400 and reply.text_at("field") == field
+      }
+    }
+
+    expect anonymous().post("/batches/1/entries", good).status() == 401
+    expect ana.get("/batches/1/entries").int_at("items.size") == 3
+  })
+}
+
+test "forwarding changes neither the losses nor a projection" {
+  with_nursery(ana => {
+    expect forester().patch("/species/1", `{"survival_percent":{"bags":85}}`).status() == 200
+    _ = created(record(ana, 1, sampled(-40, :bags, 90, 100)))
+    reports = ["/losses", "/seasons/1/projection"]
+    before = reports.map(path => ana.get(path).json_at("sources"))
+    _ = created(record(ana, 1, forwarded(-2, 300, a, b)))
+    expect reports.map(path => ana.get(path).json_at("sources")) == before
+  })
+}
+
+test "when workers forward or take back the same plants at once, only one can" {
+  with_nursery(ana => {
+    (beto, cruz) = (add_worker("beto"), add_worker("cruz"))
+    statuses = tasks.map_index(3, i => match i {
+      0 => record(ana, 1, forwarded(0, 500, a, b)).status()
+      1 => record(beto, 1, forwarded(-1, 500, a, c)).status()
+      else => correct(cruz, first_dispatch, dispatched(-3, 400, a)).status()
+    })
+
+    expect statuses is [201, 409, 409] | [409, 201, 409] | [409, 409, 200]
+  })
+}
+
+// ## Where plants may be forwarded
+
+test "seedlings are only forwarded to a site in their source's range" {
+  with_nursery(ana => {
+    all_sites = [1999, 2000, 2400, 2401].map(meters => add_site("at {meters}", meters))
+    expect all_sites.map(site => record(ana, 1, forwarded(-3, 10, a, site)).status())
+      == [409, 201, 201, 409]
+
+    // Nor can a correction send them there.
+    (highest, too_high) = (all_sites[2], all_sites[3])
+    sent = created(record(ana, 1, forwarded(-3, 5, a, highest)))
+    expect correct(ana, sent, forwarded(-3, 5, a, too_high)).status() == 409
+
+    // Once the range leaves a site out, it gets no more, but can pass on what it holds.
+    expect forester().patch("/sources/1", `{"elevation_m":{"max":2300}}`).status() == 200
+    expect correct(ana, sent, forwarded(-3, 6, a, highest)).status() == 409
+    expect correct(ana, sent, forwarded(-2, 4, a, highest)).status() == 200
+    back = created(record(ana, 1, forwarded(-1, 14, highest, a)))
+    expect record(ana, 1, forwarded(0, 1, a, highest)).status() == 409
+    expect correct(ana, back, forwarded(-1, 14, a, highest)).status() == 409
+    expect delete(ana, back).status() == 204
+  })
+}
+
 fn set_elevation(site: Int, meters: Int) {
   body = json.object().put("elevation_m", meters).finish()
   expect forester().patch("/sites/{site}", body).status() == 200
@@ -224,58 +300,6 @@ test "no correction sends more plants out of range, and one of kind is judged as
         set_elevation(b, 2200)
       }
     }
-  })
-}
-
-test "a forwarding with a bad field or no token records nothing" {
-  with_nursery(ana => {
-    good = json.encode(forwarded(0, 300, a, b))
-    for body in [
-      good.replace(`"count":300`, `"count":0`),
-      good.replace(`"to_site_id":2`, `"to_site_id":1`),
-      good.replace(`,"to_site_id":2`, ""),
-      good.replace(`"to_site_id":2`, `"to_site_id":2,"site_id":2`),
-    ] {
-      expect ana.post("/batches/1/entries", body).status() == 400
-    }
-
-    for (field, entry) in [
-      ("from_site_id", forwarded(0, 300, 9, b)),
-      ("to_site_id", forwarded(0, 300, a, 9)),
-      ("season_id", forwarded(0, 300, a, b, 9)),
-      ("date", forwarded(1, 300, a, b)),
-    ] {
-      for reply in [record(ana, 1, entry), correct(ana, first_dispatch, entry)] {
-        expect reply.status() == 400 and reply.text_at("field") == field
-      }
-    }
-
-    expect anonymous().post("/batches/1/entries", good).status() == 401
-    expect ana.get("/batches/1/entries").int_at("items.size") == 3
-  })
-}
-
-test "forwarding changes neither the losses nor a projection" {
-  with_nursery(ana => {
-    expect forester().patch("/species/1", `{"survival_percent":{"bags":85}}`).status() == 200
-    _ = created(record(ana, 1, sampled(-40, :bags, 90, 100)))
-    reports = ["/losses", "/seasons/1/projection"]
-    before = reports.map(path => ana.get(path).json_at("sources"))
-    _ = created(record(ana, 1, forwarded(-2, 300, a, b)))
-    expect reports.map(path => ana.get(path).json_at("sources")) == before
-  })
-}
-
-test "when workers forward or take back the same plants at once, only one can" {
-  with_nursery(ana => {
-    (beto, cruz) = (add_worker("beto"), add_worker("cruz"))
-    statuses = tasks.map_index(3, i => match i {
-      0 => record(ana, 1, forwarded(0, 500, a, b)).status()
-      1 => record(beto, 1, forwarded(-1, 500, a, c)).status()
-      else => correct(cruz, first_dispatch, dispatched(-3, 400, a)).status()
-    })
-
-    expect statuses is [201, 409, 409] | [409, 201, 409] | [409, 409, 200]
   })
 }
 
