@@ -3,7 +3,8 @@ import tasks
 import server/scenarios { TestClient }
 import ./core/samples { bagged, died, dispatched, sampled, sprouted }
 import ./scenes {
-  add_season, add_site, add_worker, created, forester, record, sow, stocked_source, with_server,
+  add_batch, add_season, add_site, add_slow_pine, add_worker, created, forester, record, sow,
+  stocked_source, with_server,
 }
 
 with scenarios, Keys, KeyChecks = scenes.test_keys()
@@ -71,6 +72,19 @@ test "a correction has to leave the later entries their plants" {
       "/batches/1",
     ]
     expect paths.map(path => ana.delete(path).status()) == [409, 409, 204, 204, 204]
+  })
+}
+
+test "a corrected entry keeps its place among those of its day, and a new one comes last" {
+  with_server(() => {
+    add_slow_pine(seeds_per_tray: 200)
+    add_batch(100, -70, [sprouted(-50, 100), sampled(-5, :trays, 100, 100), bagged(-5, 100)])
+    sample = sampled(-5, :trays, 90, 100)
+    expect forester().put("/batches/1/entries/2", json.encode(sample)).status() == 200
+
+    listed = forester().get("/batches/1/entries")
+    expect listed.int_at("items.1.alive") == 90 and listed.text_at("items.2.kind") == "bagged"
+    expect record(forester(), 1, sample).status() == 409
   })
 }
 

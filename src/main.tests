@@ -3,7 +3,7 @@ import server/access_test { Customer }
 import server/request_search
 import server/scenarios { anonymous }
 import ./core/samples { bagged, died, dispatched, forwarded, sampled, sprouted }
-import ./scenes { add_worker, created, forester, with_server }
+import ./scenes { add_worker, created, forester, with_server, with_token }
 
 with scenarios, Keys, KeyChecks = scenes.test_keys()
 
@@ -23,6 +23,20 @@ test "someone who has left loses their token" {
     expect forester().get("/accounts").json_at("items.1") == `{"id":2,"name":"ana","role":"worker"}`
     expect forester().delete("/accounts/2/token").status() == 204
     expect ana.get("/species").status() == 401
+  })
+}
+
+test "a token is renewed even under a used idempotency key, and ADMIN_TOKEN can't be revoked" {
+  with_server(() => {
+    id = created(forester().post("/accounts", `{"name":"eva","role":"forester"}`))
+    asker = forester().with_header("idempotency-key", "k")
+    first = with_token("eva", asker.post("/accounts/{id}/token", "").text_at("token"))
+    second = with_token("eva", asker.post("/accounts/{id}/token", "").text_at("token"))
+    expect first.put("/benches", `{"trays":5}`).status() == 401
+    expect second.put("/benches", `{"trays":5}`).status() == 200
+
+    expect second.delete("/accounts/1/token").status() == 204
+    expect forester().get("/accounts").status() == 200
   })
 }
 

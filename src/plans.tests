@@ -2,7 +2,8 @@ import keys { Keys }
 import server/scenarios { Reply }
 import ./core/samples { bagged, dispatched, sampled, sprouted }
 import ./scenes {
-  add_season, add_site, created, forester, need, record, sow, stocked_source, with_server,
+  add_batch, add_season, add_site, add_slow_pine, collect, created, date, forester, need, record,
+  sow, stocked_source, with_server,
 }
 
 with scenarios, Keys, KeyChecks = scenes.test_keys()
@@ -143,5 +144,42 @@ test "seedlings that are doing well aren't promised to a season that ends before
     need(add_site("Llano", 2100), 50, season: season)
     expect split(plan_of(season)) == [0, 0, 0, 50]
     expect forester().get("/seasons/{season}/projection").int_at("sources.0.ready_before_end") == 0
+  })
+}
+
+test "two seasons' projections count the same plants, but only the first one's plan gets them" {
+  with_server(() => {
+    add_slow_pine(seeds_per_tray: 200)
+    add_batch(1000, -200, [sprouted(-180, 1000), bagged(-140, 1000)])
+    (first, second) = (add_season(date(0), date(20)), add_season(date(10), date(30)))
+    site = add_site("Llano", 2200)
+    for season in [first, second] { need(site, 700, season: season) }
+
+    for season in [first, second] {
+      projection = forester().get("/seasons/{season}/projection")
+      expect projection.int_at("sources.0.ready_before_end") == 1000
+    }
+
+    expect split(plan_of(first)) == [0, 700, 0, 0] and split(plan_of(second)) == [0, 300, 0, 400]
+    expect plan_of(second).text_at("sites.0.needs.0.obstacle") == "too_late_to_sow"
+  })
+}
+
+test "one seedling holds all of its batch's trays, until it's recorded as bagged" {
+  with_server(() => {
+    add_slow_pine(seeds_per_tray: 200)
+    add_batch(1000, -50, [sprouted(-30, 1000), bagged(-1, 999)])
+    expect forester().patch("/batches/1", `{"trays":5}`).status() == 200
+    expect forester().put("/benches", `{"trays":5}`).status() == 200
+    _ = created(collect(forester(), 1, 4000))
+    season = add_season(date(170), date(185))
+    need(add_site("Llano", 2200), 1999)
+    expect split(plan_of(season)) == [0, 1000, 0, 999]
+    expect plan_of(season).text_at("sites.0.needs.0.obstacle") == "no_bench_space"
+
+    _ = created(record(forester(), 1, bagged(0, 1)))
+    plan = plan_of(season)
+    expect split(plan) == [0, 1000, 999, 0] and plan.int_at("sowings.size") == 1
+    expect plan.text_at("sowings.0.sow_on") == date(0) and plan.int_at("sowings.0.trays") == 5
   })
 }

@@ -22,7 +22,7 @@ pub fn test_keys() -> FakeKeys {
 
 pub fn with_server(scene: fn()) { test_db.run(main.main, database.Migrations.steps, scene) }
 
-fn with_token(name: Str, token: Str) -> TestClient {
+pub fn with_token(name: Str, token: Str) -> TestClient {
   as_user(name).with_header("authorization", "Bearer {token}")
 }
 
@@ -120,8 +120,13 @@ pub fn record(by: TestClient, batch_id: Int, entry: Entry) -> Reply {
 // ## A slower pine
 
 // It takes 20, 40 and 120 days. Its first source suits 2,000 to 2,400 m, and has no seed yet.
-pub fn add_slow_pine(origin: Str = "La Cumbre", survival: Estimates = no_losses) {
-  body = species_body("pine", Days { germination: 20, trays: 40, bags: 120 }, survival)
+pub fn add_slow_pine(
+  origin: Str = "La Cumbre",
+  survival: Estimates = no_losses,
+  seeds_per_tray: Int = 100,
+) {
+  days = Days { germination: 20, trays: 40, bags: 120 }
+  body = species_body("pine", days, survival, seeds_per_tray)
   _ = add_source(created(forester().post("/species", body)), origin, 2000, 2400)
 }
 
