@@ -370,3 +370,16 @@ test "leftover seeds don't take the trays that another need lacks" {
   expect made.sown().sorted() == [(large, 0, 800), (20, 0, 400)]
   expect (made.trays_of(large), made.trays_of(20)) == (4, 2)
 }
+
+test "a season keeps its leftovers' trays, whatever a later one needs" {
+  outlooks = pine_with_leftovers(14) + species(2, pine, [source(20, 10_000)])
+  (less_urgent, urgent) = (need(800, priority: 5), need(400, priority: 1, of: 2))
+  first = season(170, 200, [less_urgent])
+  made = plan(outlooks, 8, [], first, day(0))
+  expect made.sowings.sum(it => it.trays) == 8 and made.covered() == [800]
+  expect plan(outlooks, 8, [first], season(171, 201, [urgent]), day(0)).gaps()
+    == [(400, :no_bench_space)]
+
+  together = plan(outlooks, 8, [], season(170, 200, [less_urgent, urgent]), day(0))
+  expect together.sowings.sum(it => it.trays) == 6 and together.covered() == [800, 400]
+}
