@@ -3,10 +3,10 @@
 import random { Rng }
 import time { Date }
 import ./counts { Count, Several }
+import ./drawing { SpeciesChoices, between, exactly, random_species }
 import ./elevation
-import ./growth { Days, Estimates }
 import ./matching { Need }
-import ./outlook { BatchRecords, Outlook, SourceRecords, SpeciesRecords }
+import ./outlook { BatchRecords, Outlook, SourceRecords }
 import ./planning { Plan, Season }
 import ./samples { day }
 import ./schedule { Sowing }
@@ -15,31 +15,26 @@ import ./window { Window }
 // Batches were sown on day 0.
 const today = 10
 
-// Source n of a species only suits sites at n meters, and has plenty of seed. So there's no choice
-// of what to sow. Some have a tray on the benches, and species often tie on their days in bags.
-fn random_species(edit rng: Rng, id: Int) -> SpeciesRecords {
-  var sources = List<SourceRecords>()
-  for at in 0..2 {
-    var batches = List<BatchRecords>()
-    if rng.chance(0.2) {
-      batches.push(BatchRecords { id: at, trays: 1, history: samples.sown(50, []) })
-    }
-
-    range = elevation.Range { min: at, max: at }
-    sources.push(SourceRecords { id: id * 2 + at, range, seeds_left: 1_000_000, batches })
+// A species' first source only suits sites at 0 m, and its second those at 1 m. Both have plenty of
+// seed, so there's no choice of what to sow. Some have a tray on the benches.
+fn random_source(edit rng: Rng, id: Int) -> SourceRecords {
+  var batches = List<BatchRecords>()
+  if rng.chance(0.2) {
+    batches.push(BatchRecords { id: id % 2, trays: 1, history: samples.sown(50, []) })
   }
 
-  SpeciesRecords {
-    id,
-    days: Days {
-      germination: rng.between(5, 30),
-      trays: rng.between(5, 70),
-      bags: 30 * rng.between(1, 5),
-    },
-    seeds_per_tray: rng.between(50, 200),
-    estimates: Estimates { germination: rng.between(50, 100), trays: 90, bags: 85 },
-    sources,
-  }
+  range = elevation.Range { min: id % 2, max: id % 2 }
+  SourceRecords { id, range, seeds_left: 1_000_000, batches }
+}
+
+const species_choices = SpeciesChoices {
+  sources_each: 2,
+  germination_days: between(5, 30),
+  tray_days: between(5, 70),
+  bag_days: between(30, 150, step: 30),  // So that species often tie on these.
+  seeds_per_tray: between(50, 200),
+  germination_percent: between(50, 100),
+  bag_percent: exactly(85),
 }
 
 fn random_need(edit rng: Rng, site_id: Int) -> Need {
@@ -108,7 +103,7 @@ fn worse_sources(edit rng: Rng, outlooks: [Outlook]) -> List<Outlook> {
 }
 
 // `first` is the plan of the `earlier` season, and `free` the trays that it leaves.
-data Nursery {
+data Trial {
   outlooks: List<Outlook>,
   worse: List<Outlook>,
   trays: Count,
@@ -117,12 +112,8 @@ data Nursery {
   free: List<Int>,
 }
 
-fn Nursery.new(edit rng: Rng, has_worse_seed: Bool) -> Nursery {
-  var outlooks = List<Outlook>()
-  for id in 0..4 {
-    outlooks.append(outlook.assess(random_species(edit rng, id)))
-  }
-
+fn Trial.new(edit rng: Rng, has_worse_seed: Bool) -> Trial {
+  outlooks = random_species(edit rng, 4, species_choices, random_source)
   (trays, ends) = (rng.between(4, 20), rng.between(150, 260))
   earlier = Season {
     planting: Window { starts: day(ends - 30), ends: day(ends) },
@@ -131,24 +122,17 @@ fn Nursery.new(edit rng: Rng, has_worse_seed: Bool) -> Nursery {
 
   worse = if has_worse_seed { worse_sources(edit rng, outlooks) } else { List<Outlook>() }
   first = planning.plan(worse + outlooks, trays, [], earlier, day(today))
-  Nursery {
-    outlooks,
-    worse,
-    trays,
-    earlier,
-    first,
-    free: free_trays(outlooks, trays, first.sowings),
-  }
+  Trial { outlooks, worse, trays, earlier, first, free: free_trays(outlooks, trays, first.sowings) }
 }
 
-fn Nursery.fits(self, season: Season) -> Bool { fits_by_hand(@outlooks, @free, @first, season) }
+fn Trial.fits(self, season: Season) -> Bool { fits_by_hand(@outlooks, @free, @first, season) }
 
-fn Nursery.plan(self, season: Season) -> Plan {
+fn Trial.plan(self, season: Season) -> Plan {
   planning.plan(@worse + @outlooks, @trays, [@earlier], season, day(today))
 }
 
 // Draws a need for each site, and keeps those that still fit.
-fn Nursery.season_that_fits(self, edit rng: Rng, sites: Int) -> Season {
+fn Trial.season_that_fits(self, edit rng: Rng, sites: Int) -> Season {
   starts = @earlier.planting.ends
   ends = Date.from_day_number(starts.day_number() + rng.between(1, 60))
   var season = Season { planting: Window { starts, ends }, needs: [] }
@@ -162,15 +146,15 @@ fn Nursery.season_that_fits(self, edit rng: Rng, sites: Int) -> Season {
 
 test "no need is left short if all that the season wants sown fits by hand" (seed: u64) {
   var rng = random.new(seed)
-  nursery = Nursery(edit rng, has_worse_seed: each(false, true))
+  trial = Trial(edit rng, has_worse_seed: each(false, true))
 
   // This many sites leave the benches nearly full.
-  made = nursery.plan(nursery.season_that_fits(edit rng, 20))
+  made = trial.plan(trial.season_that_fits(edit rng, 20))
   expect made.outcomes.sum(outcome => outcome.uncovered) == 0
 }
 
 // Returns what the need gets by adding a tray at a time, until one doesn't fit.
-fn Nursery.part_that_fits(self, better: Season, need: Need) -> Int {
+fn Trial.part_that_fits(self, better: Season, need: Need) -> Int {
   source = @outlooks[need.species_id * 2 + need.elevation]
   var part = 0, seeds = 0
   while part < need.plants {
@@ -186,16 +170,16 @@ fn Nursery.part_that_fits(self, better: Season, need: Need) -> Int {
 
 test "the next priority gets the part that fits by hand beside the better ones" (seed: u64) {
   var rng = random.new(seed)
-  nursery = Nursery(edit rng, has_worse_seed: each(false, true))
-  var season = nursery.season_that_fits(edit rng, 6)
+  trial = Trial(edit rng, has_worse_seed: each(false, true))
+  var season = trial.season_that_fits(edit rng, 6)
   for edit need in season.needs { need.priority = rng.between(1, 3) }
 
   next = Need { ..random_need(edit rng, 6), priority: 4, plants: rng.between(1, 4000) }
-  (at, part) = (season.needs.size, nursery.part_that_fits(season, next))
+  (at, part) = (season.needs.size, trial.part_that_fits(season, next))
   season.needs.push(next)
   season.needs.push(Need { ..random_need(edit rng, 7), priority: 5 })
 
-  outcomes = nursery.plan(season).outcomes
+  outcomes = trial.plan(season).outcomes
   expect outcomes[..at].all(outcome => outcome.uncovered == 0)
   expect next.plants - outcomes[at].uncovered >= part
 }

@@ -1,7 +1,7 @@
 // Compares deliveries with a slow model, which goes a day and a plant at a time.
 import random { Rng }
+import ./each_plant { Plant, plants_for, small_nursery, today }
 import ./matching { Need }
-import ./origins { Drawn, Plant, today }
 import ./samples { day }
 import ./counts
 
@@ -56,10 +56,10 @@ fn is_enough(limit: counts.Several, plants: [Plant], labor: Labor) -> Bool {
 
 test "the deliveries are those of a crew that goes a day and a plant at a time" (seed: u64) {
   var rng = random.new(seed)
-  drawn = Drawn(edit rng)
+  drawn = small_nursery(edit rng)
   for at, season in drawn.seasons {
     labor = random_labor(edit rng, season.planting)
-    plants = drawn.plants_for(at).filter(it => it.need is not none)
+    plants = plants_for(drawn, at).filter(it => it.need is not none)
     (lines, left) = plant_by_hand(plants, labor)
     unplanted = season.needs.map(need => Unplanted {
       site_id: need.site_id,

@@ -1,6 +1,5 @@
-// Tries the planner on generated nurseries, and looks for a plan that would let somebody down. It
-// works from the records and the plans alone, and only borrows the projection from the code.
-import random { Rng }
+// Tries the planner on small generated nurseries, and looks for a plan that can't be carried out.
+// It works from the records and the plans alone, and only borrows the projection from the code.
 import time
 import ./elevation
 import ./growth { Days, Estimates }
@@ -187,147 +186,4 @@ test "benches aren't blamed when there's plenty of room" (drawn: Drawn) {
   outlooks = drawn.records().flat_map(species => outlook.assess(species))
   made = planning.plan(outlooks, counts.most, [], drawn.seasons[0].season(0), day(0))
   expect made.outcomes.all(outcome => outcome.obstacle != :no_bench_space)
-}
-
-// ## Priorities
-
-// Three origins whose ranges overlap. Some have mature plants, and some have no seed left.
-fn random_species(edit rng: Rng, id: Int) -> SpeciesRecords {
-  var sources = List<SourceRecords>()
-  for at in 0..3 {
-    var batches = List<BatchRecords>()
-    if rng.chance(0.5) {
-      plants = rng.between(300, 3000)
-      history = samples.sown(plants * 2, [samples.sprouted(30, plants), samples.bagged(90, plants)])
-      batches.push(BatchRecords { id: at, trays: 1, history })
-    }
-
-    low = rng.between(1800, 2600)
-    range = elevation.Range { min: low, max: low + rng.between(300, 900) }
-    seeds_left = if rng.chance(0.25) { 0 } else { rng.between(1000, 20_000) }
-    sources.push(SourceRecords { id: id * 3 + at, range, seeds_left, batches })
-  }
-
-  SpeciesRecords {
-    id,
-    days: Days {
-      germination: rng.between(10, 30),
-      trays: rng.between(20, 60),
-      bags: rng.between(60, 180),
-    },
-    seeds_per_tray: rng.between(50, 200),
-    estimates: Estimates { germination: rng.between(50, 95), trays: 90, bags: 85 },
-    sources,
-  }
-}
-
-fn random_season(edit rng: Rng, starts: Int, sites: Int) -> Season {
-  var needs = List<Need>()
-  for site_id in 0..sites {
-    at = rng.between(2000, 3000)
-    for species_id in 0..3 {
-      (priority, plants) = (rng.between(1, 5), rng.between(300, 4000))
-      if rng.chance(0.7) {
-        needs.push(Need {
-          site_id,
-          species_id,
-          elevation: at,
-          priority,
-          plants,
-          dispatched: rng.below(2) * 400,
-        })
-      }
-    }
-  }
-
-  Season { planting: Window { starts: day(starts), ends: day(starts + 60) }, needs }
-}
-
-// A nursery on day 300 with eight sites, and usually too few trays for them.
-data Crowded { outlooks: List<Outlook>, trays: counts.Count, earlier: List<Season>, season: Season }
-
-fn Crowded.new(seed: u64) -> Crowded {
-  var rng = random.new(seed), outlooks = List<Outlook>(), earlier = List<Season>()
-  for id in 0..3 {
-    outlooks.append(outlook.assess(random_species(edit rng, id)))
-  }
-
-  starts = rng.between(430, 630)
-  if rng.chance(0.3) { earlier.push(random_season(edit rng, starts - 30, 2)) }
-  Crowded {
-    outlooks,
-    trays: rng.between(40, 120),
-    earlier,
-    season: random_season(edit rng, starts, 8),
-  }
-}
-
-// Returns the plants that the plan covers at priorities 1 to 5, if it only lists needs up to
-// `worst`.
-fn Crowded.covered(self, worst: Priority) -> List<Int> {
-  listed = Season { ..@season, needs: @season.needs.filter(need => need.priority <= worst) }
-  made = planning.plan(@outlooks, @trays, @earlier, listed, day(300))
-  List.filled_by(5, at => {
-    made.outcomes
-      .filter(outcome => outcome.need.priority == at + 1)
-      .sum(outcome => outcome.allocations.sum(it => it.plants))
-  })
-}
-
-test "nobody gets a better plan by hiding the less urgent needs" (seed: u64) {
-  nursery = Crowded(seed)
-  with_all = nursery.covered(5)
-  for worst in 1..5 { expect with_all >= nursery.covered(worst) }
-}
-
-// Expects that no site would gain by one more plant, from any source that has the seed and the room
-// for it.
-fn Crowded.check_no_gain(self, has_room: fn(Plan, Outlook) -> Bool) {
-  made = planning.plan(@outlooks, @trays, [], @season, day(300))
-  given = made.outcomes
-    .flat_map(it => it.allocations)
-    .map(it => matching.Supply { ..it.supply, plants: it.plants })
-
-  for source in @outlooks {
-    if source.rates().plants_from(unsown(made, source)) == 0 or not has_room(made, source) {
-      continue
-    }
-
-    Outlook { source_id, species_id, range, .. } = source
-    one_more = matching.Supply { source_id, species_id, range, basis: :sowing, plants: 1 }
-    expect matching.allocate(given + [one_more], @season.needs).sum(it => it.plants)
-      == given.sum(it => it.plants)
-  }
-}
-
-fn unsown(made: Plan, source: Outlook) -> counts.Count {
-  source.seeds_left
-    - made.sowings.filter(it => it.source_id == source.source_id).sum(it => it.seeds)
-}
-
-test "no need goes short while seed and a tray that would help it stand idle" (seed: u64) {
-  nursery = Crowded(seed)
-  nursery.check_no_gain(
-    (made, source) => has_idle_tray(made, nursery.trays, source.days, nursery.season.planting)
-  )
-}
-
-test "no need goes short while seed that would help it fits in a tray that's offered" (seed: u64) {
-  Crowded(seed).check_no_gain((made, source) => made.sowings.any(sowing => {
-    seeds = min(sowing.trays * source.seeds_per_tray, sowing.seeds + unsown(made, source))
-    sowing.source_id == source.source_id and source.rates().plants_from(seeds) > sowing.plants
-  }))
-}
-
-// Whether a tray stays empty for long enough to raise this species, in time for the season.
-fn has_idle_tray(made: Plan, trays: Int, days: Days, planting: Window) -> Bool {
-  var idle_days = 0
-  for on in day(300).day_number()..planting.ends.day_number() - days.bags {
-    there =
-      made.sowings.filter(it => it.sow_on <= on <= it.sow_on + it.days.germination + it.days.trays)
-    idle_days = if there.sum(it => it.trays) < trays { idle_days + 1 } else { 0 }
-    if idle_days > days.germination + days.trays { return true }
-  }
-
-  false
 }

@@ -1,5 +1,5 @@
 import random
-import ./origins { Drawn, Plant }
+import ./each_plant { Plant, plants_for, small_nursery }
 import ./samples { day }
 
 fn Parcel.plants(self) -> List<Plant> {
@@ -18,11 +18,11 @@ fn in_order(plants: [Plant]) -> List<Plant> {
 
 test "each need gets the plants that it would if they were handed out one by one" (seed: u64) {
   var rng = random.new(seed)
-  drawn = Drawn(edit rng)
-  today = day(origins.today).day_number()
+  drawn = small_nursery(edit rng)
+  today = day(drawn.today).day_number()
   for at in 0..drawn.seasons.size {
     parcels = hand_out(drawn.outlooks, drawn.earlier_plans(at), drawn.plan(at), today)
     expect in_order(parcels.flat_map(parcel => parcel.plants()))
-      == in_order(drawn.plants_for(at).filter(it => it.need is not none))
+      == in_order(plants_for(drawn, at).filter(it => it.need is not none))
   }
 }
