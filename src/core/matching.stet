@@ -9,6 +9,10 @@ import ./survival { Share }
 // When plants are short, 1 is served first.
 pub type Priority = Int where 1 <= it <= 5
 
+// The plants that are covered at each of priorities 1 to 5. These compare by their first
+// difference, so a plant at a better priority counts above any number at a worse one.
+pub type Coverage = [Int; 5]
+
 // The plants of one species that a site needs in a season, and how many it has been sent.
 pub data Need is Row {
   site_id: Int,

@@ -9,7 +9,7 @@ part planning/terms
 
 import time { Date, DayNumber }
 import ./counts { Count, Several }
-import ./matching { Allocation, Basis, Need, Priority, Supply }
+import ./matching { Allocation, Basis, Coverage, Need, Priority, Supply }
 import ./outlook { Outlook }
 import ./schedule {
   Bookings, Request, Seed, Sowing, is_in_time, plants_sown, seeds_sown, trays_taken,

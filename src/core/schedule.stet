@@ -2,7 +2,7 @@
 import time { DayNumber }
 import ./counts { Count, Several }
 import ./growth { Days, SeedsPerTray }
-import ./matching { Priority }
+import ./matching { Coverage, Priority }
 import ./survival { Rates }
 import ./window { Window }
 
@@ -220,9 +220,9 @@ fn Bookings.book(edit self, sowing: Sowing) {
   @sowings.push(sowing)
 }
 
-// How well a schedule does. Lists compare by their first difference, so a better priority counts
-// above any number of a worse one, and being ready when planting starts only settles a tie.
-data Score { by_priority: List<Int> = [0, 0, 0, 0, 0], ready_at_start: Int = 0 }
+// How well a schedule does. The first difference decides, so being ready when planting starts only
+// settles a tie.
+data Score { covered: Coverage = [0; 5], ready_at_start: Int = 0 }
 Score is Ordered
 
 // Places each request in turn, aiming to have it ready `lead` days before planting starts.
@@ -233,7 +233,7 @@ fn Bookings.place_all(edit self, requests: [Request], lead: Int, planting: Windo
   var score = Score {}
   for request in requests {
     start = planting.ready_for_start() - request.days.to_mature()
-    score.by_priority[request.priority - 1] += @place(request, start - lead, planting)
+    score.covered[request.priority - 1] += @place(request, start - lead, planting)
   }
 
   score.ready_at_start = @ready_at_start(planting)
@@ -305,7 +305,7 @@ fn Bookings.keep_best(edit self, orders: [List<Request>], planting: Window) -> I
     }
   }
 
-  best_score.by_priority.sum()
+  best_score.covered.sum()
 }
 
 // These bookings come from the same trays and seed as `earlier`, and have gained no sowing that

@@ -6,59 +6,68 @@ import ./growth { SeedsPerTray }
 import ./matching { Need }
 import ./schedule { Seed }
 
-pub data Source { id: Int, range: elevation.Range, stock: Count, seed: Seed, trays: Count }
+// A seed source that could be given trays, with the `trays` that it has so far.
+pub data Candidate { id: Int, range: elevation.Range, stock: Count, seed: Seed, trays: Count }
 
 // Looks for a use of the trays that covers more of the needs, or as much with fewer trays. Returns
 // the plants that each source's trays could then give, by its id.
-pub fn improve(sources: [Source], seeds_per_tray: SeedsPerTray, needs: [Need]) -> Map<Int, Count>? {
-  species = Species(sources, seeds_per_tray, needs)
-  first = species.layout(species.sources.map(source => source.trays))
+pub fn improve(
+  sources: [Candidate],
+  seeds_per_tray: SeedsPerTray,
+  needs: [Need],
+) -> Map<Int, Count>? {
+  sharing = Sharing(sources, seeds_per_tray, needs)
+  first = sharing.layout(sharing.sources.map(source => source.trays))
   var best = copy first
   loop {
     before = best.score
-    species.move_trays(edit best)
-    for source in species.weakest_first(best) { species.drop_idle_trays(edit best, source) }
-    species.save_trays(edit best)
+    sharing.move_trays(edit best)
+    for source in sharing.weakest_first(best) { sharing.drop_idle_trays(edit best, source) }
+    sharing.save_trays(edit best)
     if best.score == before { break }
   }
 
-  if best.score.covered == first.score.covered and best.score.saved == 0 { return none }
+  if best.score.covered_up_to == first.score.covered_up_to and best.score.saved == 0 { return none }
   Map.of_pairs(List.filled_by(sources.size, at => {
-    (species.sources[at].id, species.plants_in(at, best.trays[at]))
+    (sharing.sources[at].id, sharing.plants_in(at, best.trays[at]))
   }))
 }
 
-// The sites that suit the same sources. `wanted` has their needs up to priority 1, up to 2 and so
-// on.
-data Band { elevation: Meters, wanted: [Int; 5] }
+// The plants at priority 1, at 1 and 2 together, and so on up to all five. A `matching.Coverage`
+// counts each priority by itself instead.
+type RunningTotals = [Int; 5]
 
-// The sources are in the order in which their ranges end, and the bands go upward.
-data Species { sources: List<Source>, seeds_per_tray: SeedsPerTray, bands: List<Band> }
+// The sites that suit the same sources.
+data Band { elevation: Meters, wanted_up_to: RunningTotals }
 
-fn Species.new(sources: [Source], seeds_per_tray: SeedsPerTray, needs: [Need]) -> Species {
+// The sources that share the trays, and the sites that they serve. The sources are in the order in
+// which their ranges end, and the bands go upward.
+data Sharing { sources: List<Candidate>, seeds_per_tray: SeedsPerTray, bands: List<Band> }
+
+fn Sharing.new(sources: [Candidate], seeds_per_tray: SeedsPerTray, needs: [Need]) -> Sharing {
   var bands = List<Band>()
   for alike in needs
       .sorted_by(need => need.elevation)
       .chunks_by(need => sources.map(source => source.range.includes(need.elevation))) {
-    var wanted = [0; 5]
+    var wanted_up_to: RunningTotals = [0; 5]
     for need in alike {
-      for at in need.priority - 1..5 { wanted[at] += need.outstanding() }
+      for at in need.priority - 1..5 { wanted_up_to[at] += need.outstanding() }
     }
 
-    bands.push(Band { elevation: alike[0].elevation, wanted })
+    bands.push(Band { elevation: alike[0].elevation, wanted_up_to })
   }
 
-  Species { sources: sources.sorted_by(source => source.range.max), seeds_per_tray, bands }
+  Sharing { sources: sources.sorted_by(source => source.range.max), seeds_per_tray, bands }
 }
 
-fn Species.plants_in(self, source: Size, trays: Int) -> Count {
+fn Sharing.plants_in(self, source: Size, trays: Int) -> Count {
   Seed { count, rates } = @sources[source].seed
   rates.plants_from(min(trays * @seeds_per_tray, count))
 }
 
-// The first difference decides. `covered` is counted as a band's `wanted` is, and `saved` is in
-// trays. More `plants` than are needed do no good yet, but can lead to a tray being saved.
-data Score { covered: [Int; 5] = [0; 5], saved: Int = 0, plants: Int = 0 }
+// The first difference decides. `saved` is in trays. More `plants` than are needed do no good yet,
+// but can lead to a tray being saved.
+data Score { covered_up_to: RunningTotals = [0; 5], saved: Int = 0, plants: Int = 0 }
 Score is Ordered
 
 // The trays that each source has.
@@ -66,21 +75,21 @@ data Layout { trays: List<Int>, score: Score }
 
 // Each source serves the lowest sites that it suits. That covers as much as `matching.allocate`
 // does, and is quick enough to try for every pair of sources.
-fn Species.layout(self, take trays: List<Int>) -> Layout {
+fn Sharing.layout(self, take trays: List<Int>) -> Layout {
   var score = Score {}, unfilled = copy @bands
   for source_at, source in @sources {
     sown = @plants_in(source_at, trays[source_at])
     score.plants += sown
     score.saved += source.trays - trays[source_at]
 
-    var left = [source.stock + sown; 5]
+    var left: RunningTotals = [source.stock + sown; 5]
     for edit band in unfilled {
       if not source.range.includes(band.elevation) { continue }
       for at in 0..5 {
-        given = min(left[at], band.wanted[at])
+        given = min(left[at], band.wanted_up_to[at])
         left[at] -= given
-        band.wanted[at] -= given
-        score.covered[at] += given
+        band.wanted_up_to[at] -= given
+        score.covered_up_to[at] += given
       }
     }
   }
@@ -89,7 +98,7 @@ fn Species.layout(self, take trays: List<Int>) -> Layout {
 }
 
 // Moves trays from one source to another wherever that covers more.
-fn Species.move_trays(self, edit best: Layout) {
+fn Sharing.move_trays(self, edit best: Layout) {
   for from in 0..@sources.size {
     for to in 0..@sources.size {
       if from == to { continue }
@@ -101,7 +110,7 @@ fn Species.move_trays(self, edit best: Layout) {
           trays[from] -= count
           trays[to] += count
           moved = @layout(trays)
-          if moved.score.covered > layout.score.covered { some(moved) } else { none }
+          if moved.score.covered_up_to > layout.score.covered_up_to { some(moved) } else { none }
         },
       )
     }
@@ -109,7 +118,7 @@ fn Species.move_trays(self, edit best: Layout) {
 }
 
 // Gives a source more trays wherever they can stand in for at least as many that give less.
-fn Species.save_trays(self, edit best: Layout) {
+fn Sharing.save_trays(self, edit best: Layout) {
   for to in 0..@sources.size {
     @repeat(
       edit best,
@@ -130,19 +139,19 @@ fn Species.save_trays(self, edit best: Layout) {
 }
 
 // Returns how many more trays the source has seed for.
-fn Species.spare_trays(self, layout: Layout, source: Size) -> Int {
+fn Sharing.spare_trays(self, layout: Layout, source: Size) -> Int {
   @sources[source].seed.count.ceil_div(@seeds_per_tray) - layout.trays[source]
 }
 
 // Returns the sources that have trays, by the plants that their last one gives.
-fn Species.weakest_first(self, layout: Layout) -> List<Size> {
+fn Sharing.weakest_first(self, layout: Layout) -> List<Size> {
   List
     .filled_by(@sources.size, at => Size(at))
     .filter(at => layout.trays[at] > 0)
     .sorted_by(at => @plants_in(at, layout.trays[at]) - @plants_in(at, layout.trays[at] - 1))
 }
 
-fn Species.drop_idle_trays(self, edit best: Layout, source: Size) {
+fn Sharing.drop_idle_trays(self, edit best: Layout, source: Size) {
   @repeat(
     edit best,
     it => it.trays[source],
@@ -150,7 +159,7 @@ fn Species.drop_idle_trays(self, edit best: Layout, source: Size) {
       var trays = copy layout.trays
       trays[source] -= count
       fewer = @layout(trays)
-      if fewer.score.covered == layout.score.covered { some(fewer) } else { none }
+      if fewer.score.covered_up_to == layout.score.covered_up_to { some(fewer) } else { none }
     },
   )
 }
@@ -161,7 +170,7 @@ const seeds_to_try = 100
 // Makes a change to as many trays as it suits, which may be millions. It tries a few, and if that
 // helps, the `most` that it can, half of that and so on. It takes the best of those and not the
 // first, since going too far has to be undone, and a round may then gain just a tray or two.
-fn Species.repeat(
+fn Sharing.repeat(
   self,
   edit best: Layout,
   most: fn(Layout) -> Int,

@@ -1,9 +1,9 @@
 import ./matching { Priority, Supply }
 import ./survival { Rates, Share }
 
-fn source(id: Int, germination: Share, seeds: Count, trays: Count) -> Source {
+fn source(id: Int, germination: Share, seeds: Count, trays: Count) -> Candidate {
   seed = Seed { count: seeds, rates: Rates { germination, trays: 10_000, bags: 10_000 } }
-  Source { id, range: elevation.Range { min: 0, max: 9 }, stock: 0, seed, trays }
+  Candidate { id, range: elevation.Range { min: 0, max: 9 }, stock: 0, seed, trays }
 }
 
 fn need(site_id: Int, at: Meters, plants: Several, priority: Priority = 3) -> Need {
@@ -30,8 +30,8 @@ test "a billion trays of one seed each go to the better source" {
   expect improve(sources, 1, [need(1, 5, counts.most)])?.get(2) == 300_000_000
 }
 
-fn Source.within(self, min: Meters, max: Meters) -> Source {
-  Source { ..self, range: elevation.Range { min, max } }
+fn Candidate.within(self, min: Meters, max: Meters) -> Candidate {
+  Candidate { ..self, range: elevation.Range { min, max } }
 }
 
 // Source 1's trays can all go to source 4. They could also go by way of 2 or 3, a few at a time.
@@ -60,7 +60,7 @@ test "a layout covers as much at each priority as the matching does" (
 ) {
   sources = List.filled_by(drawn.size, id => {
     (low, span, stock, trays) = drawn[id]
-    Source {
+    Candidate {
       ..source(id, 10_000, 99, trays),
       range: elevation.Range { min: low, max: low + span },
       stock,
@@ -76,8 +76,8 @@ test "a layout covers as much at each priority as the matching does" (
   })
 
   needs = List.filled_by(sites.size, at => need(at, sites[at].0 * 2, sites[at].1 + 1, sites[at].2))
-  species = Species(sources, 1, needs)
-  covered = species.layout(species.sources.map(it => it.trays)).score.covered
+  sharing = Sharing(sources, 1, needs)
+  covered = sharing.layout(sharing.sources.map(it => it.trays)).score.covered_up_to
   allocations = matching.allocate(supplies, needs)
   for worst in 1..=5 {
     expect covered[worst - 1]

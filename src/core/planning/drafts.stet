@@ -79,9 +79,6 @@ spec fn is_draft(draft: Bookings, unbooked: Bookings, outlooks: [Outlook], seaso
 // The best draft that has been found for some of a season's needs, and what it covers of them.
 data Choice { draft: Bookings, pools: List<Need>, covered: Coverage }
 
-// The plants that are covered at priorities 1 to 5. These compare by their first difference.
-type Coverage = [Int; 5]
-
 // A sowing for an urgent site may only serve to free stock for one that can wait, so a request's
 // priority doesn't say who gains by it. Whole drafts are compared instead, as the needs are added a
 // priority at a time. A step isn't given the later needs, since it has to make the same plan as if

@@ -122,8 +122,8 @@ fn resown(
     sources = outlooks.filter(source => source.species_id == species_id)
     own = draft.sowings.filter(sowing => is_of(sowing, sources))
     start = own.map(sowing => sowing.sow_on).min() else continue
-    shares = sources.map(source => share_of(source, draft, stock))
-    most = sharing.improve(shares, sources[0].seeds_per_tray, needs) else continue
+    candidates = sources.map(source => candidate(source, draft, stock))
+    most = sharing.improve(candidates, sources[0].seeds_per_tray, needs) else continue
     wanted = requests(sources, unbooked, stock, Season { ..season, needs }, (source, _) => {
       most.get(source.source_id) else panic("each source has its share")
     })
@@ -154,9 +154,9 @@ fn is_of(sowing: Sowing, sources: [Outlook]) -> Bool {
   sources.any(source => source.source_id == sowing.source_id)
 }
 
-fn share_of(source: Outlook, draft: Bookings, stock: [Supply]) -> sharing.Source {
+fn candidate(source: Outlook, draft: Bookings, stock: [Supply]) -> sharing.Candidate {
   id = source.source_id
-  sharing.Source {
+  sharing.Candidate {
     id,
     range: source.range,
     stock: stock.filter(it => it.source_id == id).sum(it => it.plants),
