@@ -11,9 +11,8 @@ import time { Date, DayNumber }
 import ./counts { Count, Several }
 import ./matching { Allocation, Basis, Coverage, Need, Priority, Supply }
 import ./outlook { Outlook }
-import ./schedule {
-  Bookings, Request, Seed, Sowing, is_in_time, plants_sown, seeds_sown, trays_taken,
-}
+import ./schedule { Bookings, Request, Sowing, is_in_time, plants_sown, seeds_sown, trays_taken }
+import ./seed_account { Seed }
 import ./window { Window }
 import ./sharing
 import ./survival

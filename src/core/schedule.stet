@@ -3,7 +3,7 @@ import time { DayNumber }
 import ./counts { Count, Several }
 import ./growth { Days, SeedsPerTray }
 import ./matching { Coverage, Priority }
-import ./survival { Rates }
+import ./seed_account { Seed, SeedAccount }
 import ./window { Window }
 
 // Plants that are wanted from one source's seed.
@@ -27,17 +27,13 @@ pub data Sowing {
 
 pub fn Sowing.ready_on(self) -> Int { @sow_on + @days.to_mature() }
 
-// The seed that one source has for a season.
-pub data Seed { count: Count, rates: Rates }
-
 // What a season has to sow with, and the sowings that have been given some of it.
 pub type Bookings {
   pub readonly today: DayNumber,
   // The trays that were free each day, from today on, at the start.
   pub readonly room: List<Count>,
-  free: List<Count>,                   // Those that still are.
-  pub readonly seeds: Map<Int, Seed>,  // What there was at the start, by source.
-  sown: Map<Int, Count>,               // How many of those seeds the sowings have.
+  free: List<Count>,  // Those that still are.
+  pub readonly seed: SeedAccount,
   pub readonly sowings: List<Sowing>,
 }
   claim @free.size == @room.size
@@ -46,13 +42,9 @@ pub type Bookings {
   claim every at in 0..@room.size { trays_taken(@sowings, @today + at) + @free[at] == @room[at] }
 
   // A source's plants are rounded down once, however many sowings share its seed.
-  claim every source_id: Int {
-    seeds_sown(@sowings, source_id) == (@sown.get(source_id) else 0)
-  }
-
-  claim every source_id, seed in @seeds {
-    (@sown.get(source_id) else 0) <= seed.count
-      and plants_sown(@sowings, source_id) == seed.rates.plants_from(@sown.get(source_id) else 0)
+  claim every source_id: Int { seeds_sown(@sowings, source_id) == @seed.sown_of(source_id) }
+  claim every source_id, seed in @seed.at_start {
+    plants_sown(@sowings, source_id) == seed.rates.plants_from(@seed.sown_of(source_id))
   }
 
 pub spec fn trays_taken(sowings: [Sowing], day: Int) -> Int {
@@ -86,24 +78,7 @@ pub spec fn Sowing.answers(self, request: Request) -> Bool {
 
 // `room` has to reach to the end of the season that's scheduled.
 pub fn Bookings.new(today: DayNumber, room: [Count], take seeds: Map<Int, Seed>) -> Bookings {
-  Bookings { today, room: copy room, free: copy room, seeds, sown: Map(), sowings: [] }
-}
-
-pub fn Bookings.seed(self, source_id: Int) -> Seed {
-  @seeds.get(source_id) else panic("each source has a stock of seed")
-}
-
-// Returns the plants that this many more of a source's seeds would add, as far as it has them.
-pub fn Bookings.plants_from(self, source_id: Int, seeds: Size) -> Count {
-  Seed { count, rates } = @seed(source_id)
-  sown = @sown.get(source_id) else 0
-  rates.plants_from(min(sown + seeds, count)) - rates.plants_from(sown)
-}
-
-// Returns the fewest seeds that add this many plants, which have to be within reach.
-fn Bookings.seeds_for(self, source_id: Int, plants: Several) -> Several {
-  (rates, sown) = (@seed(source_id).rates, @sown.get(source_id) else 0)
-  rates.seeds_for(rates.plants_from(sown) + plants) - sown
+  Bookings { today, room: copy room, free: copy room, seed: SeedAccount(seeds), sowings: [] }
 }
 
 // Returns the last day on which a species can be sown for a season.
@@ -124,19 +99,19 @@ pub fn Bookings.room_in_trays(self, request: Request) -> Size {
 
 // Puts as many of the seeds as fit in trays that are booked already, and returns the rest.
 fn Bookings.top_up(edit self, request: Request, seeds: Count, planting: Window) -> Count {
-  proved require @has_seeds(request.source_id, seeds)
+  proved require @seed.has_left(request.source_id, seeds)
 
   claim @is_extension_of(old self, planting)
   claim @has_only_added(old self, [request])
-  claim @has_seeds(request.source_id, result) and @free == old @free
+  claim @seed.has_left(request.source_id, result) and @free == old @free
   claim result == max(seeds - (old self).room_in_trays(request), 0)
 
   at = @latest_for(request) else return seeds
   added = min(seeds, @room_in_trays(request))
-  plants = @plants_from(request.source_id, added)
+  plants = @seed.plants_from(request.source_id, added)
   sowing = @sowings[at]
   @sowings[at] = Sowing { ..sowing, seeds: sowing.seeds + added, plants: sowing.plants + plants }
-  @sown.get_or_insert(request.source_id, 0) += added
+  @seed.spend(request.source_id, added)
   seeds - added
 }
 
@@ -159,8 +134,8 @@ fn Bookings.sow(
 
   Request { source_id, days, seeds_per_tray, .. } = request
   most_seeds = @room_in_trays(request) + new_trays * seeds_per_tray
-  plants = Several.of(min(request.plants, @plants_from(source_id, most_seeds))) else return 0
-  if Several.of(@top_up(request, @seeds_for(source_id, plants), planting)) is some(seeds) {
+  plants = Several.of(min(request.plants, @seed.plants_from(source_id, most_seeds))) else return 0
+  if Several.of(@top_up(request, @seed.seeds_for(source_id, plants), planting)) is some(seeds) {
     trays = seeds.ceil_div(seeds_per_tray)
     @book(Sowing {
       source_id,
@@ -168,7 +143,7 @@ fn Bookings.sow(
       sow_on: day,
       trays,
       seeds,
-      plants: @plants_from(source_id, seeds),
+      plants: @seed.plants_from(source_id, seeds),
     })
   }
 
@@ -205,16 +180,16 @@ fn fullest(free: [Count]) -> (Count, Size) {
 }
 
 fn Bookings.book(edit self, sowing: Sowing) {
-  proved require @has_seeds(sowing.source_id, sowing.seeds)
-  proved require sowing.plants == @plants_from(sowing.source_id, sowing.seeds)
+  proved require @seed.has_left(sowing.source_id, sowing.seeds)
+  proved require sowing.plants == @seed.plants_from(sowing.source_id, sowing.seeds)
 
   // So the subtraction below never has to stop a sowing that takes too much.
   proved require every at, trays in @free { trays_on(@today + at, sowing) <= trays }
 
   claim @today == old @today and @room == old @room and @sowings == old @sowings + [sowing]
-  claim identical(@seeds, old @seeds)
+  claim identical(@seed.at_start, old @seed.at_start)
 
-  @sown.get_or_insert(sowing.source_id, 0) += sowing.seeds
+  @seed.spend(sowing.source_id, sowing.seeds)
   first = sowing.sow_on - @today
   for at in first..first + sowing.days.on_benches() + 1 { @free[at] -= sowing.trays }
   @sowings.push(sowing)
@@ -313,16 +288,12 @@ fn Bookings.keep_best(edit self, orders: [List<Request>], planting: Window) -> I
 pub spec fn Bookings.is_extension_of(self, earlier: Bookings, planting: Window) -> Bool {
   @today == earlier.today
     and @room == earlier.room
-    and identical(@seeds, earlier.seeds)
+    and identical(@seed.at_start, earlier.seed.at_start)
     and if earlier.are_in_time(planting) { @are_in_time(planting) }
 }
 
 spec fn Bookings.are_in_time(self, planting: Window) -> Bool {
   every sowing in @sowings { is_in_time(sowing, @today, planting) }
-}
-
-spec fn Bookings.has_seeds(self, source_id: Int, seeds: Int) -> Bool {
-  @seeds.get(source_id) is some(seed) and (@sown.get(source_id) else 0) + seeds <= seed.count
 }
 
 // Each sowing that's new or has grown answers one of the requests.

@@ -1,4 +1,5 @@
 import ./samples { day }
+import ./survival { Rates }
 
 const today = day(0).day_number()
 

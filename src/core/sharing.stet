@@ -4,7 +4,7 @@ import ./counts { Count, Several }
 import ./elevation { Meters }
 import ./growth { SeedsPerTray }
 import ./matching { Need }
-import ./schedule { Seed }
+import ./seed_account { Seed }
 
 // A seed source that could be given trays, with the `trays` that it has so far.
 pub data Candidate { id: Int, range: elevation.Range, stock: Count, seed: Seed, trays: Count }

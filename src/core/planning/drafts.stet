@@ -6,12 +6,12 @@ fn can_mature(source: Outlook, planting: Window, today: Int) -> Bool {
 }
 
 fn plants_from_seed(source: Outlook, bookings: Bookings) -> Count {
-  bookings.plants_from(source.source_id, counts.most)
+  bookings.seed.plants_from(source.source_id, counts.most)
 }
 
 fn plants_in_booked_trays(source: Outlook, bookings: Bookings) -> Count {
   room = bookings.room_in_trays(request_for(source, priority: 1, plants: counts.most))
-  bookings.plants_from(source.source_id, room)
+  bookings.seed.plants_from(source.source_id, room)
 }
 
 // Matches the needs as if each source's seed could give its `most` plants, and asks for the part

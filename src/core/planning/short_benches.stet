@@ -160,7 +160,7 @@ fn candidate(source: Outlook, draft: Bookings, stock: [Supply]) -> sharing.Candi
     id,
     range: source.range,
     stock: stock.filter(it => it.source_id == id).sum(it => it.plants),
-    seed: draft.seed(id),
+    seed: draft.seed.seed_of(id),
     trays: draft.sowings.filter(it => it.source_id == id).sum(it => it.trays),
   }
 }
