@@ -10,12 +10,12 @@ import server/verbs { Verbs }
 import ./access { Worker }
 import ./benches
 import ./calendar
+import ./core/bookings { Sowing }
 import ./core/counts { Count }
 import ./core/growth { Days }
 import ./core/matching { Allocation, Need, Priority }
 import ./core/outlook { Outlook, SpeciesRecords }
 import ./core/planning { Obstacle, Outcome }
-import ./core/schedule { Sowing }
 import ./core/window { Window }
 import ./nursery { Label, Nursery }
 import ./seasons { Season }

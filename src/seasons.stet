@@ -43,11 +43,8 @@ fn list_seasons(_: Worker, paging: Paging) -> Page<Season> {
   db.page<Season>(access.seasons(), "id", paging.page())
 }
 
-// A plan counts the benches for each day until planting ends, so this bounds its work.
-const most_days_ahead = 3653
-
 fn check_in_reach(planting: Window) {
-  if planting.ends.day_number() > calendar.today().day_number() + most_days_ahead {
+  if planting.ends.day_number() > calendar.today().day_number() + window.most_days_ahead {
     fail error.with_field(error.bad_request("has to be within ten years"), "planting.ends")
   }
 }

@@ -2,6 +2,7 @@
 // tray at a time.
 import random { Rng }
 import time { Date }
+import ./bookings { Sowing }
 import ./counts { Count, Several }
 import ./drawing { SpeciesChoices, between, exactly, random_species }
 import ./elevation
@@ -9,7 +10,6 @@ import ./matching { Need }
 import ./outlook { BatchRecords, Outlook, SourceRecords }
 import ./planning { Plan, Season }
 import ./samples { day }
-import ./schedule { Sowing }
 import ./window { Window }
 
 // Batches were sown on day 0.

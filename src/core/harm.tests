@@ -1,13 +1,13 @@
 // Tries the planner on small generated nurseries, and looks for a plan that can't be carried out.
 // It works from the records and the plans alone, and only borrows the projection from the code.
 import time
+import ./bookings { Sowing }
 import ./elevation
 import ./growth { Days, Estimates }
 import ./matching { Need, Priority }
 import ./outlook { BatchRecords, Outlook, SourceRecords, SpeciesRecords }
 import ./planning { Plan, Season }
 import ./samples { Step, Tenths, day }
-import ./schedule { Sowing }
 import ./window { Window }
 import ./ledger
 import ./progress

@@ -2,11 +2,11 @@
 // in the order in which they're ready, and each need gets the next stretch of it.
 part lots/lemmas, lots/terms
 
+import ./bookings { Sowing }
 import ./counts { Several }
 import ./matching { Allocation, Need }
 import ./outlook { Growing, Outlook }
 import ./planning { Plan }
-import ./schedule { Sowing }
 
 // A batch is known by its id, and a sowing that's offered by its day.
 pub type Raised = batch(Int) | sowing(Int)

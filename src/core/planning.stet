@@ -8,12 +8,15 @@ part planning/short_benches
 part planning/terms
 
 import time { Date, DayNumber }
+import ./bookings {
+  Bookings, Request, Sowing, is_in_time, last_sowing_day, plants_sown, seeds_sown, trays_taken,
+}
 import ./counts { Count, Several }
 import ./matching { Allocation, Basis, Coverage, Need, Priority, Supply }
 import ./outlook { Outlook }
-import ./schedule { Bookings, Request, Sowing, is_in_time, plants_sown, seeds_sown, trays_taken }
 import ./seed_account { Seed }
 import ./window { Window }
+import ./schedule
 import ./sharing
 import ./survival
 

@@ -1,4 +1,8 @@
+import ./counts { Count }
+import ./growth { Days }
+import ./matching { Priority }
 import ./samples { day }
+import ./seed_account { Seed }
 import ./survival { Rates }
 
 const today = day(0).day_number()
@@ -9,6 +13,12 @@ fn request(source_id: Int, plants: Count, priority: Priority = 3, bag_days: Int 
   Request { source_id, days, seeds_per_tray: 100, priority, plants }
 }
 
+// Sources 1 and 2 each have this many seeds.
+fn with_seed(room: [Count], seeds: Count = 100_000) -> Bookings {
+  seed = Seed { count: seeds, rates: Rates { germination: 5000, trays: 8000, bags: 9000 } }
+  Bookings(today, room, Map.of_pairs([(1, seed), (2, seed)]))
+}
+
 // Returns the source, the day and the trays of each sowing.
 fn sowings(
   room: [Count],
@@ -17,10 +27,9 @@ fn sowings(
   ends: Int,
   seeds: Count = 100_000,
 ) -> List<(Int, Int, Int)> {
-  seed = Seed { count: seeds, rates: Rates { germination: 5000, trays: 8000, bags: 9000 } }
-  var bookings = Bookings(today, room, Map.of_pairs([(1, seed), (2, seed)]))
-  _ = bookings.schedule(requests, Window { starts: day(starts), ends: day(ends) })
-  bookings.sowings.map(sowing => (sowing.source_id, sowing.sow_on - today, Int(sowing.trays)))
+  var booked = with_seed(room, seeds)
+  _ = by_priority(edit booked, requests, Window { starts: day(starts), ends: day(ends) })
+  booked.sowings.map(sowing => (sowing.source_id, sowing.sow_on - today, Int(sowing.trays)))
 }
 
 fn benches(trays: Count) -> List<Count> { List.filled(400, trays) }
@@ -59,6 +68,17 @@ test "a slow species goes first if both then fit, and otherwise priority decides
 test "two requests share their source's seed" {
   requests = [request(1, 360, priority: 1), request(1, 360)]
   expect sowings(benches(99), requests, 200, 260, seeds: 1500) == [(1, 110, 10), (1, 110, 5)]
+}
+
+test "what fits by hand is booked, even if it takes every day until the furthest season" {
+  planting = Window { starts: day(window.most_days_ahead), ends: day(window.most_days_ahead) }
+  var booked = with_seed(List.filled(window.most_days_ahead + 1, Count(1)))
+
+  // One tray has time for 115 turns, if the first is sown within four weeks.
+  wanted = [request(1, 115 * 36)]
+  expect fits_by_hand(booked, wanted, planting)
+  by_hand(edit booked, wanted, planting)
+  expect booked.sowings.sum(it => it.plants) == 115 * 36
 }
 
 expect sowings(benches(0), [request(1, 360)], 200, 260) == []

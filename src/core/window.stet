@@ -3,6 +3,10 @@ import json { Json }
 import sql { Row }
 import time { Date }
 
+// Planting has to end within ten years of today. A plan counts the benches for each day until then,
+// so this bounds its work.
+pub const most_days_ahead = 3653
+
 // It includes both days.
 pub data Window { starts: Date, ends: Date } where starts <= ends, "can't end before it starts"
 pub Window is Json

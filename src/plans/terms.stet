@@ -81,12 +81,12 @@ spec fn are_shares_of(shares: [SourceShare], allocations: [Allocation]) -> Bool 
 }
 
 spec fn add_up_to(planned: [PlannedSowing], sowings: [Sowing]) -> Bool {
-  (every day: Int { trays_on(planned, day) == schedule.trays_taken(sowings, day) })
+  (every day: Int { trays_on(planned, day) == bookings.trays_taken(sowings, day) })
     and every id: Int {
       planned.sum(it => if it.source_id == id { it.seeds } else { 0 })
-          == schedule.seeds_sown(sowings, id)
+          == bookings.seeds_sown(sowings, id)
         and planned.sum(it => if it.source_id == id { it.plants } else { 0 })
-          == schedule.plants_sown(sowings, id)
+          == bookings.plants_sown(sowings, id)
     }
 }
 

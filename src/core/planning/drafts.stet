@@ -2,7 +2,7 @@
 part of planning
 
 fn can_mature(source: Outlook, planting: Window, today: Int) -> Bool {
-  today <= schedule.last_sowing_day(source.days, planting)
+  today <= last_sowing_day(source.days, planting)
 }
 
 fn plants_from_seed(source: Outlook, bookings: Bookings) -> Count {
@@ -181,7 +181,7 @@ fn rescheduled(
   added =
     requests(outlooks, draft, stock, season, plants_from_seed).map(it => Request { ..it, priority })
   var bookings = copy unbooked
-  _ = bookings.schedule(kept + added, season.planting)
+  _ = schedule.by_priority(edit bookings, kept + added, season.planting)
   bookings
 }
 
@@ -200,7 +200,7 @@ fn by_hand(unbooked: Bookings, outlooks: [Outlook], stock: [Supply], season: Sea
 
   wanted = requests(outlooks, unbooked, stock, season, plants_from_seed)
   var bookings = copy unbooked
-  bookings.schedule_by_hand(one_for_each_source(wanted, outlooks), season.planting)
+  schedule.by_hand(edit bookings, one_for_each_source(wanted, outlooks), season.planting)
   bookings
 }
 
@@ -224,11 +224,12 @@ fn completed(start: Bookings, outlooks: [Outlook], stock: [Supply], season: Seas
   loop {
     wanted = requests(outlooks, draft, stock, season, plants_from_seed)
     if wanted.is_empty() { return draft }
-    if draft.schedule(wanted, season.planting) == 0 { break }
+    if schedule.by_priority(edit draft, wanted, season.planting) == 0 { break }
   }
 
   // There are no more trays for the best seed, but another source's may have room.
-  _ = draft.schedule(
+  _ = schedule.by_priority(
+    edit draft,
     requests(outlooks, draft, stock, season, plants_in_booked_trays),
     season.planting,
   )

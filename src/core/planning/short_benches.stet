@@ -65,7 +65,7 @@ fn starts_from(
 
   if fitting.size == kept.size { return [draft] }
   var bookings = copy unbooked
-  bookings.schedule_by_hand(one_for_each_source(fitting, outlooks), season.planting)
+  schedule.by_hand(edit bookings, one_for_each_source(fitting, outlooks), season.planting)
   [draft, bookings]
 }
 
@@ -77,12 +77,12 @@ fn part_that_fits(
   unbooked: Bookings,
   planting: Window,
 ) -> List<Request> {
-  if not unbooked.fits_by_hand(kept + first_plants(wanted, 1), planting) { return [] }
+  if not schedule.fits_by_hand(unbooked, kept + first_plants(wanted, 1), planting) { return [] }
 
   var fitting = 1, too_many = wanted.sum(it => it.plants) + 1
   while too_many - fitting > 1 {
     middle = (fitting + too_many) / 2
-    if unbooked.fits_by_hand(kept + first_plants(wanted, middle), planting) {
+    if schedule.fits_by_hand(unbooked, kept + first_plants(wanted, middle), planting) {
       fitting = middle
     } else {
       too_many = middle
