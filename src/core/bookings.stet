@@ -5,18 +5,11 @@ part bookings/terms
 import time { DayNumber }
 import ./counts { Count, Several }
 import ./growth { Days, SeedsPerTray }
-import ./matching { Priority }
 import ./seed_account { Seed, SeedAccount }
 import ./window { Window }
 
 // Plants that are wanted from one source's seed.
-pub data Request {
-  source_id: Int,
-  days: Days,
-  seeds_per_tray: SeedsPerTray,
-  priority: Priority,
-  plants: Count,
-}
+pub data Request { source_id: Int, days: Days, seeds_per_tray: SeedsPerTray, plants: Count }
 
 // Its trays are on the benches from the day of sowing through the day of bagging.
 pub data Sowing {

@@ -14,9 +14,9 @@ import ./bookings {
 import ./counts { Count, Several }
 import ./matching { Allocation, Basis, Coverage, Need, Priority, Supply }
 import ./outlook { Outlook }
+import ./schedule { Ranked }
 import ./seed_account { Seed }
 import ./window { Window }
-import ./schedule
 import ./sharing
 import ./survival
 

@@ -1,17 +1,20 @@
 // Looks for the order and the days that get the most of some requests onto the benches.
 import ./bookings { Bookings, Request }
-import ./matching { Coverage }
+import ./matching { Coverage, Priority }
 import ./window { Window }
 
-// Books as much of the requests as it can fit, and returns how many plants that adds. It tries a
+// A request, and the priority at which its plants count when they compete for trays.
+pub data Ranked { request: Request, priority: Priority }
+
+// Books as much of what's wanted as it can fit, and returns how many plants that adds. It tries a
 // few ways and keeps the best, which isn't always the best that there is.
-pub fn by_priority(edit booked: Bookings, requests: [Request], planting: Window) -> Int {
+pub fn by_priority(edit booked: Bookings, wanted: [Ranked], planting: Window) -> Int {
   claim booked.is_extension_of(old booked, planting)
-  claim booked.has_only_added(old booked, requests)
+  claim booked.has_only_added(old booked, wanted.map(it => it.request))
 
   orders = [
-    requests.sorted_by(request => (request.priority, -request.days.to_mature())),
-    requests.sorted_by(request => (-request.days.to_mature(), request.priority)),
+    wanted.sorted_by(it => (it.priority, -it.request.days.to_mature())),
+    wanted.sorted_by(it => (-it.request.days.to_mature(), it.priority)),
   ]
 
   keep_best(edit booked, orders, planting)
@@ -39,7 +42,9 @@ pub fn by_hand(edit booked: Bookings, requests: [Request], planting: Window) {
   claim booked.is_extension_of(old booked, planting)
   claim booked.has_only_added(old booked, requests)
 
-  _ = keep_best(edit booked, [order_by_hand(requests)], planting)
+  // Every plant counts the same by hand, so any one priority would do for them all.
+  order = order_by_hand(requests).map(request => Ranked { request, priority: 1 })
+  _ = keep_best(edit booked, [order], planting)
 }
 
 // Plants that mature just as the rains start wait least in their bags, so that's tried first. If
@@ -67,10 +72,11 @@ data Score { covered: Coverage = [0; 5], ready_at_start: Int = 0 }
 Score is Ordered
 
 // Tries each order with each lead, and returns how many plants the best attempt adds.
-fn keep_best(edit booked: Bookings, orders: [List<Request>], planting: Window) -> Int {
+fn keep_best(edit booked: Bookings, orders: [List<Ranked>], planting: Window) -> Int {
   claim booked.is_extension_of(old booked, planting)
-  claim booked.sowings == old booked.sowings
-    or any order in orders { booked.has_only_added(old booked, order) }
+  claim booked.sowings == old booked.sowings or any order in orders {
+    booked.has_only_added(old booked, order.map(it => it.request))
+  }
 
   before = copy booked
   var best_score = Score {}
@@ -89,14 +95,14 @@ fn keep_best(edit booked: Bookings, orders: [List<Request>], planting: Window) -
 }
 
 // Places each request in turn, aiming to have it ready `lead` days before planting starts.
-fn place_all(edit booked: Bookings, requests: [Request], lead: Int, planting: Window) -> Score {
+fn place_all(edit booked: Bookings, order: [Ranked], lead: Int, planting: Window) -> Score {
   claim booked.is_extension_of(old booked, planting)
-  claim booked.has_only_added(old booked, requests)
+  claim booked.has_only_added(old booked, order.map(it => it.request))
 
   var score = Score {}
-  for request in requests {
-    start = planting.ready_for_start() - request.days.to_mature()
-    score.covered[request.priority - 1] += booked.place(request, start - lead, planting)
+  for it in order {
+    start = planting.ready_for_start() - it.request.days.to_mature()
+    score.covered[it.priority - 1] += booked.place(it.request, start - lead, planting)
   }
 
   score.ready_at_start = booked.ready_at_start(planting)

@@ -8,9 +8,9 @@ import ./survival { Rates }
 const today = day(0).day_number()
 
 // A tray gives 36 plants. It's on the benches for 31 days, and they're ready 90 days after sowing.
-fn request(source_id: Int, plants: Count, priority: Priority = 3, bag_days: Int = 60) -> Request {
+fn request(source_id: Int, plants: Count, priority: Priority = 3, bag_days: Int = 60) -> Ranked {
   days = Days { germination: 10, trays: 20, bags: bag_days }
-  Request { source_id, days, seeds_per_tray: 100, priority, plants }
+  Ranked { request: Request { source_id, days, seeds_per_tray: 100, plants }, priority }
 }
 
 // Sources 1 and 2 each have this many seeds.
@@ -22,7 +22,7 @@ fn with_seed(room: [Count], seeds: Count = 100_000) -> Bookings {
 // Returns the source, the day and the trays of each sowing.
 fn sowings(
   room: [Count],
-  requests: [Request],
+  requests: [Ranked],
   starts: Int,
   ends: Int,
   seeds: Count = 100_000,
@@ -75,7 +75,7 @@ test "what fits by hand is booked, even if it takes every day until the furthest
   var booked = with_seed(List.filled(window.most_days_ahead + 1, Count(1)))
 
   // One tray has time for 115 turns, if the first is sown within four weeks.
-  wanted = [request(1, 115 * 36)]
+  wanted = [request(1, 115 * 36).request]
   expect fits_by_hand(booked, wanted, planting)
   by_hand(edit booked, wanted, planting)
   expect booked.sowings.sum(it => it.plants) == 115 * 36

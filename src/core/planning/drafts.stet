@@ -10,20 +10,20 @@ fn plants_from_seed(source: Outlook, bookings: Bookings) -> Count {
 }
 
 fn plants_in_booked_trays(source: Outlook, bookings: Bookings) -> Count {
-  room = bookings.room_in_trays(request_for(source, priority: 1, plants: counts.most))
+  room = bookings.room_in_trays(request_for(source, counts.most))
   bookings.seed.plants_from(source.source_id, room)
 }
 
 // Matches the needs as if each source's seed could give its `most` plants, and asks for the part
 // that gets used. So the stock goes to the sites that no seed could serve.
-fn requests(
+fn shortfalls(
   outlooks: [Outlook],
   draft: Bookings,
   stock: [Supply],
   season: Season,
   most: fn(Outlook, Bookings) -> Count,
-) -> List<Request> {
-  claim every it in result { is_for_one_of(it, outlooks) }
+) -> List<Ranked> {
+  claim every it in result { is_for_one_of(it.request, outlooks) }
 
   seed = outlooks.filter_map(source => {
     if not can_mature(source, season.planting, draft.today) { return none }
@@ -42,24 +42,20 @@ fn requests(
     }
   }
 
-  wanted.map(((source_id, priority), plants) => request(outlooks, source_id, priority, plants))
+  wanted.map(((source_id, priority), plants) => {
+    Ranked { request: request_for(source_with(outlooks, source_id), plants), priority }
+  })
 }
 
-fn request(outlooks: [Outlook], source_id: Int, priority: Priority, plants: Count) -> Request {
-  claim is_for_one_of(result, outlooks)
+fn source_with(outlooks: [Outlook], source_id: Int) -> read Outlook {
+  claim outlooks.has(result)
 
-  source = outlooks.first_where(it => it.source_id == source_id) else panic("it supplied the seed")
-  request_for(source, priority, plants)
+  outlooks.first_where(it => it.source_id == source_id) else panic("it supplied the seed")
 }
 
-fn request_for(source: Outlook, priority: Priority, plants: Count) -> Request {
-  Request {
-    source_id: source.source_id,
-    days: source.days,
-    seeds_per_tray: source.seeds_per_tray,
-    priority,
-    plants,
-  }
+fn request_for(source: Outlook, plants: Count) -> Request {
+  Outlook { source_id, days, seeds_per_tray, .. } = source
+  Request { source_id, days, seeds_per_tray, plants }
 }
 
 spec fn is_for_one_of(request: Request, outlooks: [Outlook]) -> Bool {
@@ -135,7 +131,7 @@ fn Choice.extended(
 
   drafts = starts.map(start => completed(start, outlooks, stock, so_far))
   best = Choice { ..self, pools: so_far.needs }.best_of(drafts, outlooks, stock, so_far)
-  if requests(outlooks, best.draft, stock, so_far, plants_from_seed).is_empty() { return best }
+  if shortfalls(outlooks, best.draft, stock, so_far, plants_from_seed).is_empty() { return best }
   best.tightened(drafts, unbooked, outlooks, stock, so_far, priority)
 }
 
@@ -177,20 +173,20 @@ fn rescheduled(
   claim result.is_extension_of(unbooked, season.planting)
   claim if are_from(unbooked.sowings, outlooks) { are_from(result.sowings, outlooks) }
 
-  kept = requests_for_sown(draft, outlooks)
-  added =
-    requests(outlooks, draft, stock, season, plants_from_seed).map(it => Request { ..it, priority })
+  kept = already_sown(draft, outlooks).map(request => Ranked { request, priority: 1 })
+  added = shortfalls(outlooks, draft, stock, season, plants_from_seed)
+    .map(it => Ranked { ..it, priority })
   var bookings = copy unbooked
   _ = schedule.by_priority(edit bookings, kept + added, season.planting)
   bookings
 }
 
 // Asks again for the plants that the draft has.
-fn requests_for_sown(draft: Bookings, outlooks: [Outlook]) -> List<Request> {
+fn already_sown(draft: Bookings, outlooks: [Outlook]) -> List<Request> {
   claim every it in result { is_for_one_of(it, outlooks) }
 
   sown = sown_supplies(outlooks, draft.sowings).filter(supply => supply.plants > 0)
-  sown.map(supply => request(outlooks, supply.source_id, 1, supply.plants))
+  sown.map(supply => request_for(source_with(outlooks, supply.source_id), supply.plants))
 }
 
 // Schedules all that the season wants as a nursery would by hand, without regard to priorities.
@@ -198,7 +194,7 @@ fn by_hand(unbooked: Bookings, outlooks: [Outlook], stock: [Supply], season: Sea
   claim result.is_extension_of(unbooked, season.planting)
   claim if are_from(unbooked.sowings, outlooks) { are_from(result.sowings, outlooks) }
 
-  wanted = requests(outlooks, unbooked, stock, season, plants_from_seed)
+  wanted = shortfalls(outlooks, unbooked, stock, season, plants_from_seed).map(it => it.request)
   var bookings = copy unbooked
   schedule.by_hand(edit bookings, one_for_each_source(wanted, outlooks), season.planting)
   bookings
@@ -211,7 +207,12 @@ fn one_for_each_source(wanted: [Request], outlooks: [Outlook]) -> List<Request> 
 
   wanted
     .group_by(it => it.source_id)
-    .map((source_id, parts) => request(outlooks, source_id, 1, parts.sum(it => it.plants)))
+    .map(
+      (source_id, parts) => request_for(
+        source_with(outlooks, source_id),
+        parts.sum(it => it.plants),
+      )
+    )
 }
 
 // Sows for the shortfalls, as far as they fit.
@@ -222,7 +223,7 @@ fn completed(start: Bookings, outlooks: [Outlook], stock: [Supply], season: Seas
   // A round's requests all start with the same lead, so another round may find room before it.
   var draft = copy start
   loop {
-    wanted = requests(outlooks, draft, stock, season, plants_from_seed)
+    wanted = shortfalls(outlooks, draft, stock, season, plants_from_seed)
     if wanted.is_empty() { return draft }
     if schedule.by_priority(edit draft, wanted, season.planting) == 0 { break }
   }
@@ -230,7 +231,7 @@ fn completed(start: Bookings, outlooks: [Outlook], stock: [Supply], season: Seas
   // There are no more trays for the best seed, but another source's may have room.
   _ = schedule.by_priority(
     edit draft,
-    requests(outlooks, draft, stock, season, plants_in_booked_trays),
+    shortfalls(outlooks, draft, stock, season, plants_in_booked_trays),
     season.planting,
   )
   draft

@@ -54,13 +54,13 @@ fn starts_from(
     every start in result { is_draft(start, unbooked, outlooks, season) }
   }
 
-  kept = requests_for_sown(draft, outlooks)
-  wanted = requests(outlooks, draft, stock, season, plants_from_seed).sorted_by(it => it.priority)
+  kept = already_sown(draft, outlooks)
+  wanted = shortfalls(outlooks, draft, stock, season, plants_from_seed).sorted_by(it => it.priority)
 
   // Each species has its own search, since more of one may fit when no more of another does.
   var fitting = copy kept
-  for _, alike in wanted.group_by(it => (it.priority, it.days)) {
-    fitting.append(part_that_fits(alike, fitting, unbooked, season.planting))
+  for _, alike in wanted.group_by(it => (it.priority, it.request.days)) {
+    fitting.append(part_that_fits(alike.map(it => it.request), fitting, unbooked, season.planting))
   }
 
   if fitting.size == kept.size { return [draft] }
@@ -124,18 +124,18 @@ fn resown(
     start = own.map(sowing => sowing.sow_on).min() else continue
     candidates = sources.map(source => candidate(source, draft, stock))
     most = sharing.improve(candidates, sources[0].seeds_per_tray, needs) else continue
-    wanted = requests(sources, unbooked, stock, Season { ..season, needs }, (source, _) => {
+    wanted = shortfalls(sources, unbooked, stock, Season { ..season, needs }, (source, _) => {
       most.get(source.source_id) else panic("each source has its share")
     })
 
     var changed = copy unbooked
     for sowing in bookings.sowings.filter(sowing => not is_of(sowing, sources)) {
-      kept = request(outlooks, sowing.source_id, 1, sowing.plants)
+      kept = request_for(source_with(outlooks, sowing.source_id), sowing.plants)
       _ = changed.place(kept, sowing.sow_on, season.planting)
     }
 
     var unplaced = 0
-    for it in one_for_each_source(wanted, outlooks) {
+    for it in one_for_each_source(wanted.map(it => it.request), outlooks) {
       unplaced += it.plants - changed.place(it, start, season.planting)
     }
 
