@@ -117,6 +117,8 @@ pub fn pool(supplies: [Supply], needs: [Need]) -> List<Need> {
     wanted_like(model, result, supplies) == wanted_like(model, needs, supplies)
   }
 
+  claim if needs.is_empty() { result.is_empty() }
+
   var pools = List<Need>(), latest = Map<(Priority, List<Bool>), Size>()
   for done, need in needs {
     invariant every pool in pools { pool.dispatched == 0 }

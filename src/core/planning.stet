@@ -3,6 +3,7 @@ part planning/available
 part planning/drafts
 part planning/lemmas
 part planning/priorities
+part planning/search
 part planning/seasons_together
 part planning/short_benches
 part planning/terms
@@ -137,17 +138,17 @@ fn plan_after(
 
   // It covers just what the search found, which is what priorities.stet reasons about.
   claim result.coverage()
-    == sow_by_priority(
+    == Search(
       left_to_book(outlooks, bench_trays, earlier, season.planting, today),
       outlooks,
       unpromised_stock(outlooks, earlier, season.planting, today),
       season,
-    ).covered
+    ).by_priority().covered
 
   unbooked = left_to_book(outlooks, bench_trays, earlier, season.planting, today)
   stock = unpromised_stock(outlooks, earlier, season.planting, today)
 
-  choice = sow_by_priority(unbooked, outlooks, stock, season)
+  choice = Search(unbooked, outlooks, stock, season).by_priority()
   (bookings, sowings) = (choice.draft, choice.draft.sowings)
   sown = sown_supplies(outlooks, sowings)
   proof offers_are_as_listed(stock, :stock, outlooks)

@@ -23,7 +23,11 @@ pub proof fn less_urgent_needs_do_no_harm(
   plans = plan_in_turn(outlooks, bench_trays, earlier, today)
   unbooked = left_to_book(outlooks, bench_trays, plans, season.planting, today)
   stock = unpromised_stock(outlooks, plans, season.planting, today)
-  choice_is_no_worse(unbooked, outlooks, stock, season, shorter, worst)
+  choice_is_no_worse(
+    Search(unbooked, outlooks, stock, season),
+    Search(unbooked, outlooks, stock, shorter),
+    worst,
+  )
 
   made = plan_after(outlooks, bench_trays, plans, season, today)
   other = plan_after(outlooks, bench_trays, plans, shorter, today)
@@ -39,44 +43,33 @@ proof fn first_difference_decides(made: Plan, other: Plan, more: Coverage, less:
   claim made.is_as_good_as(other)
 }
 
-proof fn choice_is_no_worse(
-  unbooked: Bookings,
-  outlooks: [Outlook],
-  stock: [Supply],
-  season: Season,
-  shorter: Season,
-  worst: Priority,
-) {
-  require shorter.planting == season.planting
-  require shorter.needs == season.needs.filter(need => need.priority <= worst)
-  require sow_by_priority(unbooked, outlooks, stock, season) returns _
-  require sow_by_priority(unbooked, outlooks, stock, shorter) returns _
+proof fn choice_is_no_worse(search: Search, shorter: Search, worst: Priority) {
+  require identical(shorter, Search { ..search, needs: shorter.needs })
+  require shorter.needs == search.needs.filter(need => need.priority <= worst)
+  require search.by_priority() returns _
+  require shorter.by_priority() returns _
 
-  claim sow_by_priority(unbooked, outlooks, stock, season).covered
-    >= sow_by_priority(unbooked, outlooks, stock, shorter).covered
+  claim search.by_priority().covered >= shorter.by_priority().covered
 
   prove every priority in 1..6 {
-    shorter.only(priority)
-      == if priority <= worst {
-        season.only(priority)
-      } else {
-        Season { planting: season.planting, needs: [] }
-      }
+    shorter.needs_of(priority) == if priority <= worst { search.needs_of(priority) } else { [] }
   } by {
-    same_needs(season.needs, worst, priority)
+    same_needs(search.needs, worst, priority)
   }
 
   // The two searches take the same steps up to `worst`, and then the longer one only gains.
   prove every steps in 0..worst + 1 {
     identical(
-      sow_by_priority.given(unbooked, outlooks, stock, season).after(steps).best,
-      sow_by_priority.given(unbooked, outlooks, stock, shorter).after(steps).best,
+      Search.by_priority.given(search).after(steps).best,
+      Search.by_priority.given(shorter).after(steps).best,
     )
+      and Search.by_priority.given(search).after(steps).pools
+        == Search.by_priority.given(shorter).after(steps).pools
   }
 
   prove every steps in worst..6 {
-    sow_by_priority.given(unbooked, outlooks, stock, season).after(steps).best.covered
-      >= sow_by_priority.given(unbooked, outlooks, stock, shorter).after(steps).best.covered
+    Search.by_priority.given(search).after(steps).best.covered
+      >= Search.by_priority.given(shorter).after(steps).best.covered
   }
 }
 

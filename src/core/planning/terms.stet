@@ -12,6 +12,20 @@ pub spec fn are_from(sowings: [Sowing], outlooks: [Outlook]) -> Bool {
   }
 }
 
+spec fn is_for_one_of(request: Request, outlooks: [Outlook]) -> Bool {
+  any source in outlooks {
+    request.source_id == source.source_id
+      and request.days == source.days
+      and request.seeds_per_tray == source.seeds_per_tray
+  }
+}
+
+// It's made from the season's trays and seed, and only adds sowings of the recorded sources.
+spec fn Search.is_draft(self, draft: Bookings) -> Bool {
+  draft.is_extension_of(@unbooked, @planting)
+    and if are_from(@unbooked.sowings, @outlooks) { are_from(draft.sowings, @outlooks) }
+}
+
 pub spec fn promise_what_seeds_give(sowings: [Sowing], outlooks: [Outlook]) -> Bool {
   every source in outlooks {
     0 <= seeds_sown(sowings, source.source_id) <= source.seeds_left
