@@ -135,6 +135,16 @@ pub Migrations is db.Schema {
         create index entry_by_batch on entry (batch_id, date, id)
         """,
     ),
+
+    // Five steps make up the rule on elevation. Together, they hold an entry's site_id to the range
+    // of its batch's source when:
+    // - the entry is added (dispatch_suits_site)
+    // - its site changes or its count is raised (corrected_dispatch_suits_site)
+    // - it moves to another batch (moved_dispatch_suits_site)
+    // - its batch moves to another source (moved_batch_suits_sites)
+    // - its kind changes (changed_kind_suits_site)
+    // That covers forwardings too, whose site_id is where the plants went. Nothing is checked when
+    // an elevation or a range changes, so a stored entry may be outside today's range.
     db_rules.on_insert(
       "dispatch_suits_site",
       "entry",
@@ -147,7 +157,9 @@ pub Migrations is db.Schema {
       message: "that site is outside the elevation range of the batch's seed source",
     ),
 
-    // A range may have changed since a dispatch, so a correction that sends no more is let through.
+    // A range may have changed since a dispatch, so this step doesn't judge a correction that keeps
+    // the site and doesn't raise the count. changed_kind_suits_site still does, if the kind
+    // changes.
     db_rules.on_update(
       "corrected_dispatch_suits_site",
       "entry",
@@ -202,8 +214,9 @@ pub Migrations is db.Schema {
         """,
     ),
 
-    // No route moves an entry to another batch, or a batch to another source. These are for one
-    // that's added, since either would change the range that a dispatch has to suit.
+    // These two are part of the rule on elevation, at dispatch_suits_site. No route moves an entry
+    // to another batch, or a batch to another source. They're for one that's added, since either
+    // would change the range that a dispatch has to suit.
     db_rules.on_update(
       "moved_dispatch_suits_site",
       "entry",
@@ -289,8 +302,9 @@ pub Migrations is db.Schema {
         """,
     ),
 
-    // A dispatch's count and a forwarding's are of different plants, so a correction between those
-    // kinds sends new ones even if corrected_dispatch_suits_site sees no more.
+    // This is part of the rule on elevation, at dispatch_suits_site. A dispatch's count and a
+    // forwarding's are of different plants, so a correction between those kinds sends new ones even
+    // if corrected_dispatch_suits_site sees no more.
     db_rules.on_update(
       "changed_kind_suits_site",
       "entry",

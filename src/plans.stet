@@ -58,8 +58,10 @@ pub fn load(edit tx: Tx, id: Int, today: Date) -> Inputs {
   }
 }
 
-// A need's `dispatched` is what its site holds. A dispatch has no from_site_id, so no site loses
-// it.
+// Loads the season's needs, each with what its site holds of that species as `dispatched`. Only
+// dispatches and forwardings have a season. `moved` makes two rows of each: its count for the site
+// that got the plants, and minus its count for the site that they left. `held` adds those up by
+// site and species. A dispatch has no from_site_id, so its second row matches no need.
 fn with_needs(edit tx: Tx, season: Season) -> planning.Season {
   needs = tx.all<Need>("""
     select need.site_id, need.species_id, site.elevation_m as elevation, need.priority, need.plants,

@@ -13,13 +13,14 @@ pub type Priority = Int where 1 <= it <= 5
 // difference, so a plant at a better priority counts above any number at a worse one.
 pub type Coverage = [Int; 5]
 
-// The plants of one species that a site needs in a season, and how many it has been sent.
+// The plants of one species that a site needs in a season.
 pub data Need is Row {
   site_id: Int,
   species_id: Int,
   elevation: Meters,
   priority: Priority,
   plants: Several,
+  // What the site holds: all that was dispatched or forwarded to it, less what it has forwarded.
   dispatched: Size,
 }
 

@@ -1,7 +1,7 @@
 // Looks for the order and the days that get the most of some requests onto the benches.
 import ./bookings { Bookings, Request }
 import ./matching { Coverage, Priority }
-import ./window { Window }
+import ./window { Window, most_days_ahead }
 
 // A request, and the priority at which its plants count when they compete for trays.
 pub data Ranked { request: Request, priority: Priority }
@@ -50,21 +50,7 @@ pub fn by_hand(edit booked: Bookings, requests: [Request], planting: Window) {
 // Plants that mature just as the rains start wait least in their bags, so that's tried first. If
 // the benches need several turns, an earlier start does better. The last lead reaches back to today
 // from any season.
-const leads: List<Int> = [
-  0,
-  7,
-  14,
-  30,
-  60,
-  90,
-  120,
-  180,
-  270,
-  365,
-  730,
-  1460,
-  window.most_days_ahead,
-]
+const leads: List<Int> = [0, 7, 14, 30, 60, 90, 120, 180, 270, 365, 730, 1460, most_days_ahead]
 
 // How well an attempt does. The first difference decides, so being ready when planting starts only
 // settles a tie.

@@ -34,7 +34,7 @@ pub spec fn promise_what_seeds_give(sowings: [Sowing], outlooks: [Outlook]) -> B
   }
 }
 
-// Each need has its outcome, which accounts for every plant that hasn't been sent yet.
+// Each need has its outcome, which accounts for every plant that its site still lacks.
 pub spec fn meets(outcomes: [Outcome], needs: [Need], outlooks: [Outlook]) -> Bool {
   outcomes.size == needs.size
     and every at, outcome in outcomes { outcome.need == needs[at] and outcome.is_sound(outlooks) }
