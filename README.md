@@ -1,90 +1,141 @@
 # Seedlings for the Rainy Season
 
-An HTTP service on Postgres for a community forest's nursery. Workers record seed, sowings, sprouts,
-deaths, bagging, samples, dispatches and plants that are taken on to another site. The service learns
-the losses at each stage, and projects how many plants of each species and origin will be ready for
-the rains. It then gives the forester allocations by site, a sowing schedule for the shortfalls that
-fits on the benches, and which batch goes to which site on which day.
+This is an HTTP service for a community forest's nursery, which raises trees to plant in the rainy
+season. It keeps its records in Postgres.
 
-## Running it
-`stet build` writes the server to tmp/main. It needs Postgres 14 or later, and creates its tables.
+Workers record seed, sowings, sprouts, deaths, bagging, samples, dispatches and plants that are taken
+on to another site. The service learns the losses at each stage, and projects how many plants of each
+species and origin will be ready for the rains. It then tells the forester which plants go to each
+site, what to sow for the shortfalls within the bench space, and which batch to deliver on which day.
 
-    export ADMIN_TOKEN=$(openssl rand -hex 16)
-    DATABASE_URL=postgres://nursery@localhost/nursery tmp/main
+## An example, from seed to site
+Run these commands in order, in one shell, from the project's folder. They need `stet`, curl,
+openssl and GNU `date`, and work on any day.
 
-`ADMIN_TOKEN` signs in the first forester. `HOST` and `PORT` default to 127.0.0.1 and 8080, `HOSTS`
-lists the server's public names, and `TIME_ZONE` defaults to America/Mexico_City.
+### Start the server
+`stet run` builds the server and starts a Postgres for it. `DATA` gives it an empty database, so the
+ids begin at 1. `ADMIN_TOKEN` signs in the first forester. The `curl` waits until the server is up,
+and server.log says what's wrong if it doesn't start.
 
-## From seed to a plan
-Set the season's dates to your next rains.
+```sh
+export ADMIN_TOKEN=$(openssl rand -hex 16) PORT=${PORT:-8080} TIME_ZONE=UTC
+DATA=$(mktemp -d) stet run > server.log 2>&1 &
+curl -fs --retry 300 --retry-delay 1 --retry-all-errors "127.0.0.1:$PORT/healthz"
 
-    call() { curl -sS -X "$1" "127.0.0.1:8080$2" -H "Authorization: Bearer $ADMIN_TOKEN" ${3:+--json "$3"}; echo; }
-    call POST /species '{"name": "Pinus patula", "seeds_per_tray": 200,
-      "days": {"germination": 20, "trays": 40, "bags": 120},
-      "survival_percent": {"germination": 70, "trays": 90, "bags": 85}}'
-    call POST /sources '{"species_id": 1, "origin": "La Cumbre", "elevation_m": {"min": 2300, "max": 2800}}'
-    call POST /sites '{"name": "Llano Verde", "elevation_m": 2550}'
-    call POST /seasons '{"name": "Lluvias 2027", "planting": {"starts": "2027-07-15", "ends": "2027-09-15"}}'
-    call PUT /seasons/1/sites/1/needs/1 '{"plants": 5000}'
-    call PUT /benches '{"trays": 40}'
+call() { curl -sS -X "$1" "127.0.0.1:$PORT$2" -H "Authorization: Bearer $ADMIN_TOKEN" ${3:+--json} ${3:+"$3"}; echo; }
+day() { date -u -d "$1 days" +'"%F"'; }
+```
 
-    call POST /collections '{"source_id": 1, "collected_on": "2026-09-10", "seeds": 20000}'
-    call POST /batches '{"source_id": 1, "sown_on": "2026-10-01", "trays": 30, "seeds": 6000}'
-    call POST /batches/1/entries '{"kind": "sprouted", "date": "2026-10-22", "count": 3900}'
-    call POST /batches/1/entries '{"kind": "died", "date": "2026-11-30", "place": "trays", "count": 300}'
-    call POST /batches/1/entries '{"kind": "bagged", "date": "2026-11-30", "count": 3600}'
-    call POST /batches/1/entries '{"kind": "sampled", "date": "2027-01-05", "place": "bags", "count": 200, "alive": 188}'
+`call` sends a request, and `day` writes the date that many days from today.
 
-    call GET /losses
-    call GET /seasons/1/projection
-    call GET /seasons/1/plan
+### Describe the nursery
+The forester adds a species, a seed source, a site and the bench space. This year's planting starts
+today, and the site needs plants both this year and next.
 
-The plan splits each site's need into `dispatched`, `from_stock`, `from_sowings` and `uncovered`, and
+```sh
+call POST /species '{"name": "Pinus patula", "seeds_per_tray": 200,
+  "days": {"germination": 20, "trays": 40, "bags": 120},
+  "survival_percent": {"germination": 70, "trays": 90, "bags": 85}}'
+call POST /sources '{"species_id": 1, "origin": "La Cumbre", "elevation_m": {"min": 2300, "max": 2800}}'
+call POST /sites '{"name": "Llano Verde", "elevation_m": 2550}'
+call PUT /benches '{"trays": 40}'
+call POST /seasons '{"name": "This year", "planting": {"starts": '$(day 0)', "ends": '$(day 60)'}}'
+call POST /seasons '{"name": "Next year", "planting": {"starts": '$(day 365)', "ends": '$(day 425)'}}'
+call PUT /seasons/1/sites/1/needs/1 '{"plants": 3000}'
+call PUT /seasons/2/sites/1/needs/1 '{"plants": 4000}'
+```
+
+### Record a batch
+Workers record the seed that they collect, each sowing, and what then happens to that batch.
+
+```sh
+call POST /collections '{"source_id": 1, "collected_on": '$(day -220)', "seeds": 20000}'
+call POST /batches '{"source_id": 1, "sown_on": '$(day -200)', "trays": 30, "seeds": 6000}'
+call POST /batches/1/entries '{"kind": "sprouted", "date": '$(day -180)', "count": 3900}'
+call POST /batches/1/entries '{"kind": "died", "date": '$(day -140)', "place": "trays", "count": 300}'
+call POST /batches/1/entries '{"kind": "bagged", "date": '$(day -140)', "count": 3600}'
+call POST /batches/1/entries '{"kind": "sampled", "date": '$(day -10)', "place": "bags", "count": 200, "alive": 188}'
+```
+
+### Get the plans
+```sh
+call GET /losses
+call GET /seasons/1/projection
+call GET /seasons/1/plan
+call GET /seasons/2/plan
+```
+
+The batch is projected to give 3,384 plants. This year's plan takes 3,000 of them. Next year's takes
+the other 384, and offers a sowing for the rest.
+
+A plan splits each site's need into `dispatched`, `from_stock`, `from_sowings` and `uncovered`, and
 its `allocations` say which origins to send. What's uncovered has an `obstacle`, which is
-`no_source_for_elevation`, `too_late_to_sow`, `not_enough_seed` or `no_bench_space`. Each of the
-`sowings` has its trays, seeds and expected plants, and the days to sow, to bag and to expect them.
-List every need, with its priority: a plan is never worse than it would be with the least urgent
-priorities left out. The seed with the best yield is sown first, but when trays are short they go to
-the seed that gives the most plants in a tray.
+`no_source_for_elevation`, `too_late_to_sow`, `not_enough_seed` or `no_bench_space`. List every need,
+with its priority: a plan is never worse than it would be with the least urgent priorities left out.
+
+Each of the `sowings` has its trays, seeds and expected plants, and the days to sow, to bag and to
+expect them. A source's sowing of one day may be several lines, so add those up. The seed with the
+best yield is sown first, but when trays are short they go to the seed that gives the most plants in
+a tray.
 
 `overdue_batch_ids` lists the batches that should have been bagged by now. They expect no more
 sprouts, so such a batch is undercounted until its sprouts are recorded. If it failed, record 0.
 
-## From a plan to deliveries
+### Deliver the plants
 **The plan's cover takes no account of the crew.** A need can be covered in full by plants that
 there's no day left to plant. The deliveries show that, once the season's crew is set. A crew only
 affects its own season's deliveries.
 
-    call PUT /seasons/1/crew '{"plants_per_day": 800, "days_off": ["2027-07-18"]}'
-    call GET /seasons/1/deliveries
+```sh
+call PUT /seasons/1/crew '{"plants_per_day": 800, "days_off": ['$(day 3)']}'
+call GET /seasons/1/deliveries
+```
 
-Each morning, load the `deliveries` whose `date` is the reply's `as_of`. On the first day, that's:
+Each morning, load the `deliveries` whose `date` is the reply's `as_of`. Today that's 800 plants of
+batch 1, for Llano Verde. Record each delivery as a dispatch from its batch when it leaves, which
+can't be done before its day.
 
-    {"date": "2027-07-15", "site_id": 1, "site": "Llano Verde", "species_id": 1,
-      "species": "Pinus patula", "source_id": 1, "origin": "La Cumbre", "plants": 800, "batch_id": 1}
+```sh
+call POST /batches/1/entries '{"kind": "dispatched", "date": '$(day 0)', "count": 800,
+  "site_id": 1, "season_id": 1}'
+```
 
-Record each as a dispatch from its batch when it leaves, which can't be done before its day:
-
-    call POST /batches/1/entries '{"kind": "dispatched", "date": "2027-07-15", "count": 800,
-      "site_id": 1, "season_id": 1}'
-
-That counts against the day's limit, so the next reply starts on July 16. Deliveries reserve nothing,
-and are worked out again on each request. Plants that are still to be sown have their sowing's
-`sow_on` in place of a `batch_id`.
+That counts against today's limit, so the next reply starts tomorrow. Plans and deliveries reserve
+nothing, and are worked out again on each request. Plants that are still to be sown have their
+sowing's `sow_on` in place of a `batch_id`.
 
 `unplanted` lists each need's covered plants that have no day left. `plants_per_day_needed` is the
 smallest limit that would leave none. It's 0 if there's nothing to deliver, and is left out if no
 limit would do, as when some plants are only ready after the last working day.
 
-If the crew takes plants on to another site, leave their dispatch as it is, and record that too:
+### Forward some to another site
+If the crew takes plants on to another site, leave their dispatch as it is, and record that too.
 
-    call POST /sites '{"name": "El Mirador", "elevation_m": 2700}'
-    call POST /batches/1/entries '{"kind": "forwarded", "date": "2027-07-16", "count": 300,
-      "season_id": 1, "from_site_id": 1, "to_site_id": 2}'
+```sh
+call POST /sites '{"name": "El Mirador", "elevation_m": 2700}'
+call POST /batches/1/entries '{"kind": "forwarded", "date": '$(day 0)', "count": 300,
+  "season_id": 1, "from_site_id": 1, "to_site_id": 2}'
+call GET /seasons/1/plan
+```
 
-A need's `dispatched` is what its site holds, so Llano Verde's is then 500. A forwarding only changes
+A need's `dispatched` is what its site holds, so Llano Verde's is now 500. A forwarding only changes
 what the two sites hold, and not the batch's tally or what's left of the crew's day. A site can only
 forward what it holds of that batch for that season, and only to a site in the seed source's range.
+
+When you're done, stop the server.
+
+```sh
+kill $!
+```
+
+## Running it for a real nursery
+`stet build` writes the server to tmp/main. It needs Postgres 14 or later, and creates its tables.
+Set `ADMIN_TOKEN` to a secret of at least 16 bytes, and name the database:
+
+    DATABASE_URL=postgres://nursery@localhost/nursery tmp/main
+
+`HOST` and `PORT` default to 127.0.0.1 and 8080, and `HOSTS` lists the server's public names.
+`TIME_ZONE` decides which day it is, and defaults to America/Mexico_City.
 
 ## Routes
 Every route but `/healthz` needs a bearer token. Anyone who has one can read all but the accounts.
