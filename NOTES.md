@@ -75,8 +75,8 @@ Losses and projections
   Each starting point counts as 100 plants. All years count equally.
 - A plant is ready after all of its days in bags, counted from bagging or from the day bagging was
   due, whichever is later. No losses are expected after that, until a check finds some.
-- The plants that die or leave are taken to be the oldest, and those that leave to be alive. Losses
-  are expected only of the plants that were there at the last check, or came after it.
+- The plants that leave a place are taken to be the oldest, and to be alive. Losses are expected only
+  of the plants that were there at the last check, or came after it.
 - A projection doesn't subtract what other seasons will take. A plan does.
 
 Plans

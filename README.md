@@ -171,9 +171,51 @@ all the dead were counted, so they're taken to be among the expected losses. It 
 projection, but teaches nothing until there's a sample, or no living plant is left in that place.
 
 Lists come in pages of up to 100: pass a page's `next` as `?after=`. Collections and batches also
-take `?source_id=`. A write that's sent again with the same `Idempotency-Key` header isn't done
-twice. An error is `{"error": …}`, with 400 for a bad field and 409 for a clash with the records.
+take `?source_id=`. An error is `{"error": …}`, with 400 for a bad field and 409 for a clash with the
+records.
+
+A write that's sent again with the same `Idempotency-Key` header isn't done twice. A key lasts a day,
+so look at the records before you retry any later. It's ignored when a token is renewed: each request
+gets a new token, and ends the last one.
+
 NOTES.md has the finer rules.
+
+## Limits to know about
+- **A small sample counts as much as a large one.** Look at plenty of plants. If a sample misleads,
+  correct it or take a larger one.
+- **A small batch that dies can set the losses of a large one with no sample.** Sample the large one.
+- **Young plants' deaths are charged to the batch's oldest.** Record trays that will be bagged far
+  apart as separate batches.
+- **Trays whose seedlings all died still expect sprouts until germination is closed.** To close it,
+  record 0 sprouts on or after its last day.
+- **A forgotten batch stays stock, and one seedling holds all of its batch's trays.** Go through
+  `overdue_batch_ids`, and record what's left in those trays as bagged or dead. Record the dead in
+  old bags too, since no list shows those.
+- **An earlier season takes plants that its crew can't plant, and can take a sowing recorded for a
+  later one.** Lower its needs by what its deliveries leave `unplanted`. A batch can't be reserved
+  for a season, so look at every open season's plan after you record a sowing.
+- **Cover outranks being planted in time.** An urgent site can be given plants that are ready late,
+  so that a less urgent one is covered too. If that leaves some `unplanted`, raise the crew's limit
+  or leave out the less urgent need.
+- **On short benches, recording the plan's own sowing can lower its cover.** Keep a copy of the
+  earlier plan, since its other sowings can still be carried out.
+
+### How good the schedule is
+The schedule is the best of a few attempts. One is what a nursery would try by hand: the species
+with the most days in bags goes first (on a tie, the slower to mature), and each tray is sown as
+early as there's room. Among attempts that cover as much, being ready as planting starts decides.
+- If all that a season wants sown fits that way, none of its needs is left short for bench space.
+- If the better priorities fit that way, and the next wants just one species sown, it gets at least
+  the part that fits beside them. That's what adding a tray at a time gives, until one doesn't fit.
+
+Beyond that, a better schedule may exist, even where a need says `no_bench_space`. In particular,
+where a priority that doesn't fit wants several species sown, or a better one doesn't fit by hand,
+asking for more can still give less. The seed is improved by moving trays between two of a species'
+sources at a time. Where their ranges differ, changing several at once may cover more. And if a full
+tray gives less than one plant, each turn can lose a plant to rounding.
+
+A plan for 5,000 sites, 10,000 batches and three seasons takes from one to five seconds, and so do
+its deliveries. Short benches take the longest. slow/largest-nursery.sh tries that size.
 
 ## How sure it is
 What's proved holds for every input, and `stet prove` checks it. What's only tested was tried on
@@ -189,8 +231,8 @@ and so would deliveries that left everything unplanted.
   entries.
 - No site forwards more of it than the earlier entries leave that site for that season. So in its
   books, what all sites hold for a season adds up to what was dispatched for that season.
-- Its entries are accepted just when, at every point, its books add up and each site holds what it
-  forwards. The reports can use any entries that are accepted.
+- Its entries pass the check on the books just when, at every point, they add up and each site holds
+  what it forwards. The reports accept any entries that pass.
 - Its projection is never more than its plants on record, plus the seeds that may yet sprout. It
   counts no plant that won't have had all of its days, and it's never lower for a later day.
 - Once its bagging is overdue, its projection is never more than its plants on record.
@@ -267,20 +309,3 @@ day. A plan reserves nothing, so two that are made at different times may overla
   a time. So are the batch that a need gets, the order of the lines and `plants_per_day_needed`.
 - The names on a line, the obstacle that's named and the list of overdue batches are tested on
   examples.
-
-## The schedule's limit
-The schedule is the best of a few attempts. One is what a nursery would try by hand: the species
-with the most days in bags goes first (on a tie, the slower to mature), and each tray is sown as
-early as there's room. Among attempts that cover as much, being ready as planting starts decides.
-- If all that a season wants sown fits that way, none of its needs is left short for bench space.
-- If the better priorities fit that way, and the next wants just one species sown, it gets at least
-  the part that fits beside them. That's what adding a tray at a time gives, until one doesn't fit.
-
-Beyond that, a better schedule may exist, even where a need says `no_bench_space`. In particular,
-where a priority that doesn't fit wants several species sown, or a better one doesn't fit by hand,
-asking for more can still give less. The seed is improved by moving trays between two of a species'
-sources at a time. Where their ranges differ, changing several at once may cover more. And if a full
-tray gives less than one plant, each turn can lose a plant to rounding.
-
-A plan for 5,000 sites, 10,000 batches and three seasons takes from one to five seconds, and so do
-its deliveries. Short benches take the longest. slow/largest-nursery.sh tries that size.
