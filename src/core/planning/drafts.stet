@@ -60,7 +60,8 @@ fn Search.by_hand(self, wanted: [Request]) -> Bookings {
 
 // Sows for the shortfalls, as far as they fit.
 fn Search.completed(self, take draft: Bookings) -> Bookings {
-  claim if @is_draft(old draft) { @is_draft(result) }
+  // It builds on its start just as any draft builds on the unbooked trays.
+  claim Search { ..self, unbooked: old draft }.is_draft(result)
 
   // A round's requests all start with the same lead, so another round may find room before it.
   loop {
